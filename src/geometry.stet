@@ -1,0 +1,80 @@
+// Lengths and rectangles on the ground, in centimeters. x grows to the east, and y to the south.
+
+// Far more than any plot. The range only keeps arithmetic from overflowing.
+pub type Cm = Int where -1_000_000 <= it <= 1_000_000
+
+pub type Axis = east_west | north_south
+
+pub fn Axis.other(self) -> Axis {
+  if self is :east_west { :north_south } else { :east_west }
+}
+
+// Includes `start`, and stops just before `end`.
+pub data Span { start: Cm, end: Cm }
+
+pub fn Span.length(self) -> Int { @end - @start }
+pub fn Span.has(self, at: Int) -> Bool { @start <= at < @end }
+pub fn Span.has_edge(self, at: Int) -> Bool { at == @start or at == @end }
+pub fn Span.contains(self, inner: Span) -> Bool { @start <= inner.start and inner.end <= @end }
+pub fn Span.overlaps(self, other: Span) -> Bool { @start < other.end and other.start < @end }
+
+// Also true of spans that only meet end to end.
+pub fn Span.touches(self, other: Span) -> Bool { @start <= other.end and other.start <= @end }
+
+pub fn Span.joined(self, other: Span) -> Span {
+  Span { start: min(@start, other.start), end: max(@end, other.end) }
+}
+
+pub data Point { x: Cm, y: Cm }
+
+pub fn Point.on(axis: Axis, along: Cm, across: Cm) -> Point {
+  if axis is :east_west { Point { x: along, y: across } } else { Point { x: across, y: along } }
+}
+
+pub fn Point.along(self, axis: Axis) -> Cm {
+  if axis is :east_west { @x } else { @y }
+}
+
+pub fn Point.across(self, axis: Axis) -> Cm { @along(axis.other()) }
+
+pub data Rect { x: Span, y: Span }
+
+pub fn Rect.on(axis: Axis, along: Span, across: Span) -> Rect {
+  if axis is :east_west { Rect { x: along, y: across } } else { Rect { x: across, y: along } }
+}
+
+pub fn Rect.square(corner: Point, side: Cm) -> Rect {
+  Rect {
+    x: Span { start: corner.x, end: corner.x + side },
+    y: Span { start: corner.y, end: corner.y + side },
+  }
+}
+
+pub fn Rect.along(self, axis: Axis) -> Span {
+  if axis is :east_west { @x } else { @y }
+}
+
+pub fn Rect.across(self, axis: Axis) -> Span { @along(axis.other()) }
+pub fn Rect.has(self, x: Int, y: Int) -> Bool { @x.has(x) and @y.has(y) }
+pub fn Rect.contains(self, inner: Rect) -> Bool { @x.contains(inner.x) and @y.contains(inner.y) }
+pub fn Rect.overlaps(self, other: Rect) -> Bool { @x.overlaps(other.x) and @y.overlaps(other.y) }
+pub fn Rect.touches(self, other: Rect) -> Bool { @x.touches(other.x) and @y.touches(other.y) }
+
+pub fn Rect.joined(self, other: Rect) -> Rect {
+  Rect { x: @x.joined(other.x), y: @y.joined(other.y) }
+}
+
+// Writes a length in meters, as builders' plans do.
+pub fn meters(length: Int) -> Text {
+  sign = if length < 0 { "-" } else { "" }
+  "{sign}{length.abs() / 100}.{(length.abs() % 100).zero_pad(2)}"
+}
+
+expect meters(305) == "3.05" and meters(0) == "0.00" and meters(-20) == "-0.20"
+
+test "spans that meet end to end touch, but don't overlap" {
+  (left, right) = (Span { start: 0, end: 40 }, Span { start: 40, end: 60 })
+  expect left.touches(right) and not left.overlaps(right)
+  expect left.has(0) and not left.has(40)
+  expect left.joined(right).length() == 60
+}

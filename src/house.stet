@@ -1,0 +1,158 @@
+// What the technician draws: walls, columns and openings.
+//
+// Every size is nominal, so it includes half of a 1 cm joint at each end. A point stands for the
+// square, one wall thick, that has it as its north-west corner. The distance between two points is
+// therefore also the distance between the axes of the walls that pass through them.
+import ./geometry { Axis, Point, Rect, Span }
+
+pub const grid = 5
+pub const whole_length = 40
+pub const half_length = 20
+pub const course_height = 20
+
+// How far the plot reaches from the starting point, in each direction.
+pub const plot_reach = 5000
+pub const max_courses = 40
+
+pub type GridLine = Int where -plot_reach <= it <= plot_reach and it % grid == 0
+pub type Width = Int where grid <= it <= 2 * plot_reach and it % grid == 0
+pub type Thickness = Int where 15 <= it <= 20 and it % grid == 0
+pub type CourseCount = Int where 1 <= it <= max_courses
+
+// A height, as a number of courses above the floor.
+pub type Level = Int where 0 <= it <= max_courses
+
+pub data Spot { x: GridLine, y: GridLine }
+
+pub fn Spot.point(self) -> Point { Point { x: @x, y: @y } }
+
+// `line` is the y of an east-west wall, and the x of a north-south one.
+pub data Wall { axis: Axis, line: GridLine, from: GridLine, to: GridLine } where from < to
+
+pub fn Wall.passes(self, spot: Spot) -> Bool {
+  spot.point().across(@axis) == @line and @from <= spot.point().along(@axis) <= @to
+}
+
+// Returns where the axes of two walls meet at a right angle.
+pub fn Wall.meeting(self, other: Wall) -> Spot? {
+  spot = Spot.on(@axis, other.line, @line)
+  if @axis != other.axis and @passes(spot) and other.passes(spot) { spot } else { none }
+}
+
+pub fn Spot.on(axis: Axis, along: GridLine, across: GridLine) -> Spot {
+  if axis is :east_west { Spot { x: along, y: across } } else { Spot { x: across, y: along } }
+}
+
+pub table OpeningKind | title: Str       | is_filled: Bool {
+  door                | "door"           | false
+  window              | "window"         | false
+  future_doorway      | "future doorway" | true
+}
+
+pub data Opening {
+  kind: OpeningKind,
+  axis: Axis,
+  line: GridLine,
+  start: GridLine,
+  width: Width,
+  sill: Level,
+  head: Level,
+} where sill < head
+
+pub fn Opening.span(self) -> Span { Span { start: @start, end: @start + @width } }
+
+// Courses are counted from 0 everywhere but on the screen and on paper.
+pub fn Opening.is_in_course(self, course: Int) -> Bool { @sill <= course < @head }
+
+pub data House {
+  thickness: Thickness = 20,
+  courses: CourseCount = 12,
+  walls: List<Wall> = [],
+  columns: List<Spot> = [],
+  openings: List<Opening> = [],
+}
+
+pub fn House.strip(self, axis: Axis, line: GridLine, span: Span) -> Rect {
+  Rect.on(axis, span, Span { start: line, end: line + @thickness })
+}
+
+pub fn House.wall_area(self, wall: Wall) -> Rect {
+  @strip(wall.axis, wall.line, Span { start: wall.from, end: wall.to + @thickness })
+}
+
+pub fn House.opening_area(self, opening: Opening) -> Rect {
+  @strip(opening.axis, opening.line, opening.span())
+}
+
+pub fn House.square(self, spot: Spot) -> Rect { Rect.square(spot.point(), @thickness) }
+
+pub fn House.wall_holds(self, wall: Wall, opening: Opening) -> Bool {
+  wall.axis == opening.axis and @wall_area(wall).contains(@opening_area(opening))
+}
+
+// Returns every corner, T and crossing, once each.
+pub fn House.junctions(self) -> List<Spot> {
+  @walls
+    .filter(wall => wall.axis is :east_west)
+    .flat_map(wall => @walls.filter_map(other => wall.meeting(other)))
+}
+
+// Returns the junctions that have no column, and so have to be built of blocks.
+pub fn House.bonded_junctions(self) -> List<Spot> {
+  @junctions().filter(spot => not @columns.has(spot))
+}
+
+pub table Flaw        | message: Str {
+  walls_side_by_side  | "Two walls would touch side by side."
+  walls_miss          | "Walls that touch have to meet on their center lines."
+  column_off_wall     | "A column has to stand on a wall's center line."
+  columns_overlap     | "Two columns would overlap."
+  column_off_junction | "A column has to be exactly where walls meet, or clear of it."
+  opening_off_wall    | "An opening has to fit inside a wall."
+  opening_too_tall    | "An opening can't be taller than the walls."
+  opening_on_junction | "An opening can't reach into a place where walls meet."
+  opening_on_column   | "An opening and a column would overlap."
+  openings_overlap    | "Two openings would overlap."
+}
+
+// Fails with a Flaw unless this is a house that blocks could be planned for.
+pub fn House.check(self) {
+  junctions = @junctions().map(spot => @square(spot))
+  @check_walls()
+  @check_columns(junctions)
+  @check_openings(junctions)
+}
+
+fn House.check_walls(self) {
+  for at, wall in @walls {
+    for other in @walls[..at] {
+      if not @wall_area(wall).touches(@wall_area(other)) { continue }
+      if wall.axis == other.axis { fail Flaw.walls_side_by_side }
+      if wall.meeting(other) is none { fail Flaw.walls_miss }
+    }
+  }
+}
+
+fn House.check_columns(self, junctions: [Rect]) {
+  for at, column in @columns {
+    area = @square(column)
+    if not @walls.any(wall => wall.passes(column)) { fail Flaw.column_off_wall }
+    if @columns[..at].any(other => @square(other).overlaps(area)) { fail Flaw.columns_overlap }
+    if junctions.any(junction => junction != area and junction.overlaps(area)) {
+      fail Flaw.column_off_junction
+    }
+  }
+}
+
+fn House.check_openings(self, junctions: [Rect]) {
+  for at, opening in @openings {
+    area = @opening_area(opening)
+    if not @walls.any(wall => @wall_holds(wall, opening)) { fail Flaw.opening_off_wall }
+    if opening.head > @courses { fail Flaw.opening_too_tall }
+    if junctions.any(junction => junction.overlaps(area)) { fail Flaw.opening_on_junction }
+    if @columns.any(column => @square(column).overlaps(area)) { fail Flaw.opening_on_column }
+    if @openings[..at].any(other => @opening_area(other).overlaps(area)) {
+      fail Flaw.openings_overlap
+    }
+  }
+}
