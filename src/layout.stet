@@ -1,0 +1,287 @@
+// A house with all of its blocks in place, and the rules that those blocks have to obey.
+//
+// The screen, the counts and the printed sheets all start from a Layout, and the only way to get
+// one is to pass the inspection here. It looks only at rectangles on the ground, so it shares
+// nothing with the search that proposes them.
+import ./geometry { Axis, Rect, Span }
+import ./house { House, Wall, grid, half_length, whole_length }
+
+// Joints in neighboring courses are at least a quarter of a block apart.
+pub const min_lap = 10
+
+pub type BlockKind = whole | half | cut
+
+pub fn BlockKind.of_length(length: Int) -> BlockKind {
+  if length == whole_length { :whole } else if length == half_length { :half } else { :cut }
+}
+
+// `area` includes half a joint at each end. `axis` is the direction that the block lies in.
+pub data Block { axis: Axis, area: Rect }
+
+pub fn Block.span(self) -> Span { @area.along(@axis) }
+pub fn Block.length(self) -> Int { @span().length() }
+pub fn Block.kind(self) -> BlockKind { BlockKind.of_length(@length()) }
+
+pub type Layout { pub readonly house: House, pub readonly courses: List<List<Block>> }
+  claim @courses.size == @house.courses
+  claim every course, blocks in @courses { leaves_no_gap(@house, course, blocks) }
+  claim every course, blocks in @courses { stays_in_place(@house, course, blocks) }
+  claim every blocks in @courses { shares_no_place(blocks) }
+  claim every course, blocks in @courses { frees_doorways(@house, course, blocks) }
+  claim every upper in 1..@courses.size {
+    is_staggered(@house, upper, @courses[upper - 1], @courses[upper])
+  }
+  claim every upper in 1..@courses.size { interlocks(@house, @courses[upper - 1], @courses[upper]) }
+
+spec fn is_in_wall(house: House, x: Int, y: Int) -> Bool {
+  any wall in house.walls { house.wall_area(wall).has(x, y) }
+}
+
+spec fn is_kept_clear(house: House, course: Int, x: Int, y: Int) -> Bool {
+  (any column in house.columns { house.square(column).has(x, y) })
+    or any opening in house.openings {
+      opening.kind is :door | :window
+        and opening.sill <= course < opening.head
+        and house.opening_area(opening).has(x, y)
+    }
+}
+
+spec fn leaves_no_gap(house: House, course: Int, blocks: [Block]) -> Bool {
+  every x: Int, y: Int {
+    if is_in_wall(house, x, y) and not is_kept_clear(house, course, x, y) {
+      any block in blocks { block.area.has(x, y) }
+    }
+  }
+}
+
+spec fn stays_in_place(house: House, course: Int, blocks: [Block]) -> Bool {
+  every block in blocks {
+    5 <= block.length() <= 40
+      and block.area.across(block.axis).length() == house.thickness
+      and every x: Int, y: Int {
+        if block.area.has(x, y) {
+          is_in_wall(house, x, y) and not is_kept_clear(house, course, x, y)
+        }
+      }
+  }
+}
+
+// This is why a corner is counted only once, though it belongs to two walls.
+spec fn shares_no_place(blocks: [Block]) -> Bool {
+  every i in 0..blocks.size {
+    every j in 0..i {
+      every x: Int, y: Int { not (blocks[i].area.has(x, y) and blocks[j].area.has(x, y)) }
+    }
+  }
+}
+
+// No block is partly inside a future doorway and partly outside it.
+spec fn frees_doorways(house: House, course: Int, blocks: [Block]) -> Bool {
+  every opening in house.openings {
+    if opening.kind is :future_doorway and opening.sill <= course < opening.head {
+      every block in blocks {
+        house.opening_area(opening).contains(block.area)
+          or not house.opening_area(opening).overlaps(block.area)
+      }
+    }
+  }
+}
+
+// Two blocks meet at `at`, and it isn't the side of a future doorway. One may belong to another
+// wall. Beside a column or an opening there's only one block, so those are left out too.
+spec fn is_joint(house: House, wall: Wall, course: Int, blocks: [Block], at: Int) -> Bool {
+  (any block in blocks {
+    block.area.overlaps(house.wall_area(wall)) and block.area.along(wall.axis).end == at
+  })
+    and (any block in blocks {
+      block.area.overlaps(house.wall_area(wall)) and block.area.along(wall.axis).start == at
+    })
+    and not any opening in house.openings {
+      opening.kind is :future_doorway
+        and opening.sill <= course < opening.head
+        and house.wall_holds(wall, opening)
+        and (at == opening.start or at == opening.start + opening.width)
+    }
+}
+
+spec fn is_staggered(house: House, upper: Int, below: [Block], above: [Block]) -> Bool {
+  every wall in house.walls {
+    every low: Int, high: Int {
+      if is_joint(house, wall, upper - 1, below, low)
+          and is_joint(house, wall, upper, above, high) {
+        low - high >= 10 or high - low >= 10
+      }
+    }
+  }
+}
+
+// Where two walls meet without a column, they take turns to run through.
+spec fn interlocks(house: House, below: [Block], above: [Block]) -> Bool {
+  every spot in house.bonded_junctions() {
+    every low in below {
+      every high in above {
+        if low.area.overlaps(house.square(spot)) and high.area.overlaps(house.square(spot)) {
+          low.axis != high.axis
+        }
+      }
+    }
+  }
+}
+
+pub type Defect =
+  | wrong_height
+  | gap
+  | misplaced
+  | overlap
+  | doorway_tied
+  | joints_line_up
+  | not_interlocked
+
+// Fails with a Defect unless these courses, from the floor up, obey every rule.
+pub fn Layout.inspected(take house: House, take courses: List<List<Block>>) -> Layout {
+  claim if succeeds { result.house == old house and result.courses == old courses }
+
+  if courses.size != house.courses { fail Defect.wrong_height }
+  for course, blocks in courses {
+    if not has_no_gap(house, course, blocks) { fail Defect.gap }
+    if not has_none_misplaced(house, course, blocks) { fail Defect.misplaced }
+    if not has_no_overlap(blocks) { fail Defect.overlap }
+    if not has_free_doorways(house, course, blocks) { fail Defect.doorway_tied }
+  }
+
+  for upper in 1..courses.size {
+    (below, above) = (courses[upper - 1][..], courses[upper][..])
+    if not has_laps(house, upper, below, above) { fail Defect.joints_line_up }
+    if not has_interlocks(house, below, above) { fail Defect.not_interlocked }
+  }
+
+  Layout { house, courses }
+}
+
+fn clear_areas(house: House, course: Int) -> List<Rect> {
+  open =
+    house.openings.filter(opening => not opening.kind.is_filled and opening.is_in_course(course))
+  house.columns.map(column => house.square(column))
+    + open.map(opening => house.opening_area(opening))
+}
+
+fn has_no_gap(house: House, course: Int, blocks: [Block]) -> Bool {
+  claim if result { leaves_no_gap(house, course, blocks) }
+
+  parts = clear_areas(house, course) + blocks.map(block => block.area)
+  house.walls.all(wall => is_covered(house.wall_area(wall), parts))
+}
+
+// Looks at the area one square of the grid at a time.
+fn is_covered(area: Rect, parts: [Rect]) -> Bool {
+  claim if result {
+    every x: Int, y: Int {
+      if area.has(x, y) {
+        any part in parts { part.has(x, y) }
+      }
+    }
+  }
+
+  nearby = parts.filter(part => part.overlaps(area))
+  var left = Int(area.x.start)
+  while left < area.x.end {
+    invariant every x: Int, y: Int {
+      if area.has(x, y) and x < left {
+        any part in parts { part.has(x, y) }
+      }
+    }
+
+    var top = Int(area.y.start)
+    while top < area.y.end {
+      invariant every x: Int, y: Int {
+        if area.has(x, y) and left <= x < left + grid and y < top {
+          any part in parts { part.has(x, y) }
+        }
+      }
+
+      (right, bottom) = (left + grid, top + grid)
+      if not nearby.any(part => part.has(left, top) and part.has(right - 1, bottom - 1)) {
+        return false
+      }
+
+      top = bottom
+    }
+
+    left += grid
+  }
+
+  true
+}
+
+fn has_none_misplaced(house: House, course: Int, blocks: [Block]) -> Bool {
+  claim if result { stays_in_place(house, course, blocks) }
+
+  clear = clear_areas(house, course)
+  blocks.all(
+    block => grid <= block.length() <= whole_length
+      and block.area.across(block.axis).length() == house.thickness
+      and house.walls.any(wall => house.wall_area(wall).contains(block.area))
+      and not clear.any(area => area.overlaps(block.area))
+  )
+}
+
+fn has_no_overlap(blocks: [Block]) -> Bool {
+  claim if result { shares_no_place(blocks) }
+
+  for at, block in blocks {
+    if blocks[..at].any(other => other.area.overlaps(block.area)) { return false }
+  }
+
+  true
+}
+
+fn has_free_doorways(house: House, course: Int, blocks: [Block]) -> Bool {
+  claim if result { frees_doorways(house, course, blocks) }
+
+  house.openings.all(opening => {
+    area = house.opening_area(opening)
+    not (opening.kind.is_filled and opening.is_in_course(course))
+      or blocks.all(block => area.contains(block.area) or not area.overlaps(block.area))
+  })
+}
+
+fn joints(house: House, wall: Wall, course: Int, blocks: [Block]) -> List<Int> {
+  claim every at: Int {
+    if is_joint(house, wall, course, blocks, at) { result.has(at) }
+  }
+
+  spans = blocks
+    .filter(block => block.area.overlaps(house.wall_area(wall)))
+    .map(block => block.area.along(wall.axis))
+  doorways = house.openings.filter(
+    opening => opening.kind.is_filled
+      and opening.is_in_course(course)
+      and house.wall_holds(wall, opening)
+  )
+  spans
+    .map(span => Int(span.end))
+    .filter(
+      at => spans.any(span => span.start == at)
+        and not doorways.any(doorway => doorway.span().has_edge(at))
+    )
+}
+
+fn has_laps(house: House, upper: Int, below: [Block], above: [Block]) -> Bool {
+  claim if result { is_staggered(house, upper, below, above) }
+
+  house.walls.all(wall => {
+    (lows, highs) = (joints(house, wall, upper - 1, below), joints(house, wall, upper, above))
+    lows.all(low => highs.all(high => (low - high).abs() >= min_lap))
+  })
+}
+
+fn has_interlocks(house: House, below: [Block], above: [Block]) -> Bool {
+  claim if result { interlocks(house, below, above) }
+
+  house.bonded_junctions().all(spot => {
+    highs = above.filter(high => high.area.overlaps(house.square(spot)))
+    below.all(
+      low => not low.area.overlaps(house.square(spot)) or highs.all(high => low.axis != high.axis)
+    )
+  })
+}

@@ -1,0 +1,71 @@
+// The inspection is tried on courses that were laid by hand, both right and wrong.
+import ./examples { across, down, north, spot }
+import ./geometry { Cm }
+import ./house { Opening }
+
+// Blocks between each edge and the next, in the wall that runs from the starting point.
+fn row(edges: [Cm], axis: Axis = :east_west) -> List<Block> {
+  List.filled_by(edges.size - 1, at => {
+    span = Span { start: edges[at], end: edges[at + 1] }
+    Block { axis, area: Rect.on(axis, span, Span { start: 0, end: 20 }) }
+  })
+}
+
+fn defect_of(house: House, first: [Block], second: [Block]) -> Defect? {
+  _ = Layout.inspected(house, [first, second]) catch defect { return defect }
+  none
+}
+
+const straight = House { courses: 2, walls: [across(0, 0, 100)] }
+const corner = House { courses: 2, walls: [across(0, 0, 60), down(0, 0, 60)] }
+
+fn defect_on_wholes(second: [Block]) -> Defect? {
+  defect_of(straight, row([0, 40, 80, 120]), second)
+}
+
+test "joints have to be a quarter of a block apart" {
+  expect defect_on_wholes(row([0, 20, 60, 100, 120])) is none
+  expect defect_on_wholes(row([0, 30, 70, 110, 120])) is none
+  expect defect_on_wholes(row([0, 20, 60, each(75, 80, 85), 100, 120])) == :joints_line_up
+}
+
+test "a course has to be filled exactly, with pieces that a block can give" {
+  expect defect_on_wholes(row([0, 20, 60, 100, 115])) == :gap
+  expect defect_on_wholes(row([0, 20]) + row([21, 60, 100, 120])) == :gap
+  expect defect_on_wholes(row([0, 20, 60, 100, 125])) == :misplaced
+  expect defect_on_wholes(row([0, 20, 65, 100, 120])) == :misplaced
+  expect defect_on_wholes(row([0, 20, 60]) + row([55, 95, 120])) == :overlap
+  expect Layout.inspected(straight, [row([0, 40, 80, 120])]) fails Defect.wrong_height
+}
+
+test "columns and openings stay clear, and joints may line up beside them" {
+  house = each(
+    House { ..straight, columns: [spot(40, 0)] },
+    House { ..straight, openings: [Opening { ..north(:door, 40, 20), head: 2 }] },
+  )
+  first = row([0, 40]) + row([60, 100, 120])
+  expect defect_of(house, first, row([0, 40]) + row([60, 80, 120])) is none
+  expect defect_of(house, first, row([0, 20, 60, 80, 120])) == :misplaced
+}
+
+test "a future doorway is filled, with a straight joint up each side" {
+  house = House { ..straight, openings: [Opening { ..north(:future_doorway, 40, 40), head: 2 }] }
+  first = row([0, 40, 80, 120])
+  expect defect_of(house, first, row([0, 20, 40, 60, 80, 120])) is none
+  expect defect_of(house, first, row([0, 20, 60, 100, 120])) == :doorway_tied
+  expect defect_of(house, first, row([0, 40]) + row([80, 120])) == :gap
+}
+
+test "a corner has one block, from each wall in turn" {
+  first = row([0, 40, 80]) + row([20, 60, 80], :north_south)
+  expect defect_of(corner, first, row([20, 60, 80]) + row([0, 40, 80], :north_south)) is none
+  expect defect_of(corner, first, row([0, 20, 60, 80]) + row([0, 40, 80], :north_south)) == :overlap
+  expect defect_of(corner, first, row([0, 20, 60, 80]) + row([20, 40, 80], :north_south))
+    == :joints_line_up
+}
+
+test "a corner interlocks even where it has no joint to line up" {
+  door = Opening { ..north(:door, 20, 60), axis: :north_south, head: 2 }
+  house = House { ..corner, openings: [door] }
+  expect defect_of(house, row([0, 40, 80]), row([0, 20, 60, 80])) == :not_interlocked
+}
