@@ -1,0 +1,213 @@
+// Lays out a whole house: splits its walls into panels, decides which wall runs through each
+// junction first, and has the result inspected.
+import ./bond { Bond, Crossing, Panel, Turn }
+import ./geometry { Point, Span }
+import ./house { House, Spot, Wall }
+import ./layout { Block, Layout, min_lap }
+
+// No bond was found for the stretch of `wall` that begins at `start`.
+pub data Stuck { wall: Wall, start: Point }
+
+// A panel's place in the house. `junctions` has an index into the house's bonded junctions for each
+// of the panel's crossings.
+data Site { wall: Wall, panel: Panel, junctions: List<Int> }
+
+// Remembers each panel's bond, since the same panels come up again and again.
+pub type Mason { bonds: Map<Panel, Bond?> = Map() }
+
+pub fn Mason.new() -> Mason { Mason {} }
+
+// Fails with a Flaw if the house is drawn wrong, and with Stuck if it has no bond.
+pub fn lay_out(house: House) -> Layout {
+  claim if succeeds { result.house == house }
+
+  house.check()
+  var mason = Mason.new()
+  courses = mason.propose(house)
+  Layout.inspected(house, courses) catch defect { panic("the blocks were laid wrong: {defect}") }
+}
+
+// Returns the blocks of each course of a checked house. They haven't been inspected.
+pub fn Mason.propose(edit self, house: House) -> List<List<Block>> {
+  junctions = house.bonded_junctions()
+  sites = house.walls.flat_map(wall => sites_of(house, wall, junctions))
+  var turns = @rough_turns(sites, junctions.size)
+  @polish_turns(sites, edit turns)
+  turns = @workable_turns(sites, turns) else turns
+
+  var courses = List.filled(house.courses, List<Block>())
+  for site in sites {
+    (wall, panel) = (site.wall, site.panel_with(turns))
+    bond = @bond_of(panel)
+      else fail Stuck { wall, start: Point.on(wall.axis, panel.span.start, wall.line) }
+    for course in 0..house.courses {
+      for piece in panel.pieces(bond, course) {
+        courses[course].push(Block {
+          axis: wall.axis,
+          area: house.strip(wall.axis, wall.line, piece),
+        })
+      }
+    }
+  }
+
+  courses
+}
+
+fn Mason.bond_of(edit self, panel: Panel) -> Bond? {
+  @bonds.get_or_insert_by(panel, () => panel.best_bond())
+}
+
+// More than any house takes, so that a panel with no bond loses to every panel that has one.
+const effort_of_no_bond = 1_000_000_000_000
+
+fn Mason.effort(edit self, panel: Panel) -> Int { @bond_of(panel)?.effort else effort_of_no_bond }
+
+// Returns the stretches of a wall that lie between its columns.
+fn spans_between_columns(house: House, wall: Wall) -> List<Span> {
+  whole = house.wall_area(wall).along(wall.axis)
+  columns = house.columns
+    .filter(column => wall.passes(column))
+    .map(column => house.square(column).along(wall.axis))
+    .sorted_by(span => span.start)
+
+  var spans = List<Span>(), start = whole.start
+  for column in columns {
+    spans.push(Span { start, end: column.start })
+    start = column.end
+  }
+
+  spans.push(Span { start, end: whole.end })
+  spans.filter(span => span.length() > 0)
+}
+
+fn sites_of(house: House, wall: Wall, junctions: [Spot]) -> List<Site> {
+  var crossings = List<(Int, Span)>()
+  for index, spot in junctions {
+    if wall.passes(spot) { crossings.push((index, house.square(spot).along(wall.axis))) }
+  }
+
+  crossings.sort_by(((_, span)) => span.start)
+  openings = house.openings.filter(opening => house.wall_holds(wall, opening))
+  spans_between_columns(house, wall).map(span => {
+    inside = crossings.filter(((_, crossing)) => span.contains(crossing))
+    panel = Panel {
+      span,
+      courses: house.courses,
+      openings: openings.filter(opening => span.contains(opening.span())),
+      crossings: inside.map(((_, crossing)) => Crossing { span: crossing, our_turn: :first }),
+    }
+
+    Site { wall, panel, junctions: inside.map(((index, _)) => index) }
+  })
+}
+
+// `turns` says, for each junction, in which turn its east-west wall runs through it.
+fn Site.panel_with(self, turns: [Turn]) -> Panel {
+  var panel = @panel
+  for at, junction in @junctions {
+    turn = turns[junction]
+    panel.crossings[at].our_turn = if @wall.axis is :east_west { turn } else { turn.other() }
+  }
+
+  panel
+}
+
+// Estimates the effort of the part of a panel from one crossing to the next, as if they were its
+// two corners.
+fn Mason.effort_of_bay(edit self, panel: Panel, at: Int, second_turn: Turn) -> Int {
+  crossings = [
+    Crossing { ..panel.crossings[at], our_turn: :first },
+    Crossing { ..panel.crossings[at + 1], our_turn: second_turn },
+  ]
+
+  // Where the wall goes on past two close crossings, the laps beyond them can rule a turn out.
+  span = crossings[0].span.joined(crossings[1].span)
+  wider = Span {
+    start: max(span.start - min_lap, panel.span.start),
+    end: min(span.end + min_lap, panel.span.end),
+  }
+
+  if @bond_of(Panel { span: wider, courses: 2, crossings }) is none { return effort_of_no_bond }
+
+  openings = panel.openings.filter(opening => span.contains(opening.span()))
+  @effort(Panel { span, courses: panel.courses, openings, crossings })
+}
+
+// Two neighboring junctions, and the effort that's saved if they have the same turn. It's negative
+// if they should differ.
+data Link { first: Int, second: Int, saving: Int }
+
+// Grants the links in order of what they save. Around a room, the last link is already decided by
+// the others, so if one has to lose, it's the one that matters least.
+fn Mason.rough_turns(edit self, sites: [Site], junction_count: Size) -> List<Turn> {
+  var links = List<Link>()
+  for site in sites {
+    for at in 0..site.junctions.size - 1 {
+      saving = @effort_of_bay(site.panel, at, :second) - @effort_of_bay(site.panel, at, :first)
+      links.push(Link { first: site.junctions[at], second: site.junctions[at + 1], saving })
+    }
+  }
+
+  var turns = List.filled(junction_count, Turn.first)
+  var groups = List.filled_by(junction_count, junction => Int(junction))
+  for link in links.sorted_by(link => -link.saving.abs()) {
+    (kept, merged) = (groups[link.first], groups[link.second])
+    if kept == merged { continue }
+
+    must_flip = (turns[link.first] == turns[link.second]) != (link.saving >= 0)
+    for junction in 0..junction_count {
+      if groups[junction] != merged { continue }
+      groups[junction] = kept
+      if must_flip { turns[junction] = turns[junction].other() }
+    }
+  }
+
+  turns
+}
+
+// Flips single junctions for as long as that helps, since a bay is only an estimate of its panel.
+fn Mason.polish_turns(edit self, sites: [Site], edit turns: [Turn]) {
+  var has_improved = true
+  while has_improved {
+    has_improved = false
+    for junction in 0..turns.size {
+      before = @effort_around(junction, sites, turns)
+      turns[junction] = turns[junction].other()
+      if @effort_around(junction, sites, turns) < before {
+        has_improved = true
+      } else {
+        turns[junction] = turns[junction].other()
+      }
+    }
+  }
+}
+
+fn Mason.effort_around(edit self, junction: Int, sites: [Site], turns: [Turn]) -> Int {
+  var effort = 0
+  for site in sites {
+    if site.junctions.has(junction) { effort += @effort(site.panel_with(turns)) }
+  }
+
+  effort
+}
+
+// The search below could take forever on a house that has no bond at all.
+const max_attempts = 300
+
+// Returns the nearest turns that give every panel a bond. Three junctions within a block of each
+// other can need several flips at once.
+fn Mason.workable_turns(edit self, sites: [Site], turns: [Turn]) -> List<Turn>? {
+  var queue: List<List<Turn>> = [turns], seen = Set.of(queue)
+  for attempt in 0..max_attempts {
+    candidate = copy try queue.get(attempt)
+    stuck =
+      sites.first_where(site => @bond_of(site.panel_with(candidate)) is none) else return candidate
+    for junction in stuck.junctions {
+      var next = candidate
+      next[junction] = next[junction].other()
+      if seen.add(next) { queue.push(next) }
+    }
+  }
+
+  none
+}

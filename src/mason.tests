@@ -1,0 +1,95 @@
+// `lay_out` panics if the inspection finds anything, so each call of it here tests every rule.
+import ./examples { across, down, north, random_house, room, spot }
+import ./house { Flaw, GridLine }
+import ./layout { BlockKind }
+
+fn count(house: House, kind: BlockKind) -> Int {
+  lay_out(house).courses.sum(blocks => blocks.count(block => block.kind() == kind))
+}
+
+test "a room on the module takes only whole blocks, and each corner only once" {
+  (width, depth) = (GridLine(each(400, 420)), GridLine(each(300, 320)))
+  for blocks in lay_out(room(width, depth)).courses {
+    expect blocks.size == 2 * (width + depth) / 40 and blocks.all(block => block.kind() is :whole)
+  }
+}
+
+test "15 cm blocks go around a room like a pinwheel, with no cuts" {
+  expect count(House { ..room(400, 320), thickness: 15 }, :cut) == 0
+}
+
+test "a door on the module takes halves, and one off it takes cuts" {
+  house = House { ..room(400, 300), openings: [north(:door, 100, 100)] }
+  expect count(house, :cut) == 0 and count(house, :half) == 11
+  expect count(House { ..house, openings: [north(:door, 110, 100)] }, :cut) == 22
+}
+
+test "a T takes a cut for each course, unless it has a column" {
+  house = House { walls: room(400, 300).walls + [down(200, 0, 200)] }
+  expect count(house, :cut) == 12
+  expect count(House { ..house, columns: [spot(200, 0)] }, :cut) == 0
+}
+
+test "an empty plot has empty courses" { expect lay_out(House { courses: 2 }).courses == [[], []] }
+
+test "a house that's drawn wrong isn't laid" {
+  expect lay_out(House { columns: [spot(0, 0)] }) fails Flaw.column_off_wall
+}
+
+test "a step too small to bond is reported, and a column mends it" {
+  house = House { walls: [across(0, 0, 100), down(100, 0, 25), across(25, 100, 200)] }
+  expect lay_out(house) fails Stuck { wall: down(100, 0, 25), start: Point { x: 100, y: 0 } }
+  expect count(House { ..house, columns: [spot(100, 0)] }, :whole) > 0
+}
+
+fn is_tee(house: House, junction: Spot) -> Bool {
+  house.walls.any(
+    wall => wall.passes(junction) and wall.from < junction.point().along(wall.axis) < wall.to
+  )
+}
+
+test "nothing is cut in a house on the module that has a column at each T" (seed: u32) {
+  var house = House { ..random_house(seed, 20, 30), thickness: 20 }
+  house.check() catch _ { return }  // Its walls were 15 cm thick, and some touch now.
+  house.columns.extend(house.bonded_junctions().filter(junction => is_tee(house, junction)))
+  expect count(house, :cut) == 0
+}
+
+// Whether some wall has two junctions without columns, and under 10 cm between them.
+fn is_cramped(house: House) -> Bool {
+  junctions = house.bonded_junctions()
+  junctions.any(
+    one => junctions.any(
+      other => one != other
+        and (one.x - other.x).abs() + (one.y - other.y).abs() < house.thickness + 10
+    )
+  )
+}
+
+test "any house is laid, unless its junctions are cramped" (seed: u32) {
+  house = random_house(seed, 5, each(30, 100))
+  _ = lay_out(house) catch _ {
+    expect is_cramped(house)
+    return
+  }
+}
+
+test "junctions in a close row are bonded" {
+  seed: u32 = each(
+    40,
+    346,
+    43342,
+    44935,
+    50672,
+    52452,
+    59789,
+    63937,
+    91109,
+    93177,
+    100787,
+    104116,
+    108415,
+    124637,
+  )
+  expect lay_out(random_house(seed, 5, if seed % 2 == 0 { 30 } else { 100 })) succeeds
+}
