@@ -43,10 +43,10 @@ pub fn Spot.on(axis: Axis, along: GridLine, across: GridLine) -> Spot {
   if axis is :east_west { Spot { x: along, y: across } } else { Spot { x: across, y: along } }
 }
 
-pub table OpeningKind | title: Str       | is_filled: Bool {
-  door                | "door"           | false
-  window              | "window"         | false
-  future_doorway      | "future doorway" | true
+pub table OpeningKind | title: Str       | letter: Str | is_filled: Bool {
+  door                | "door"           | "D"         | false
+  window              | "window"         | "W"         | false
+  future_doorway      | "future doorway" | "F"         | true
 }
 
 pub data Opening {
@@ -155,4 +155,22 @@ fn House.check_openings(self, junctions: [Rect]) {
       fail Flaw.openings_overlap
     }
   }
+}
+
+// Walls are called A to Z, then AA, and so on, in the order they were drawn.
+pub fn House.wall_name(self, wall: Wall) -> Text {
+  var number = (@walls.find(wall) else panic("the wall is one of this house's")) + 1, name = ""
+  while number > 0 {
+    name = "{Char(u8('A' + (number - 1) % 26))}{name}"
+    number = (number - 1) / 26
+  }
+
+  name
+}
+
+pub fn House.opening_name(self, index: Size) -> Text { "{@openings[index].kind.letter}{index + 1}" }
+
+// Whether a block with this area is one that comes out when a future doorway is opened.
+pub fn House.is_infill(self, area: Rect, course: Int) -> Bool {
+  @openings.any(opening => opening.is_in_course(course) and @opening_area(opening).contains(area))
 }

@@ -43,3 +43,8 @@ test "an opening may touch a corner, a column or another opening, but not reach 
   expect flaw_in_room([], [Opening { ..door, head: 12 }]) is none
   expect flaw_in_room([], [Opening { ..door, head: 13 }]) == :opening_too_tall
 }
+
+test "walls are named by letters" {
+  house = House { walls: List.filled_by(28, at => across(GridLine(at * 40), 0, 100)) }
+  expect [0, 25, 26, 27].map(at => house.wall_name(house.walls[at])) == ["A", "Z", "AA", "AB"]
+}

@@ -1,0 +1,94 @@
+// How lengths become a terminal's cells, and what blocks look like there. Each kind of block has
+// its own characters as well as its own color.
+import extra/tui { Color, Frame, Style }
+import ./geometry { Span }
+import ./house { OpeningKind }
+import ./layout { BlockKind }
+
+pub table Zoom | title: Str | next: Zoom {
+  fit          | "fit"      | :near
+  near         | "near"     | :nearest
+  nearest      | "nearest"  | :fit
+}
+
+// Returns the centimeters in a column. `is_enough` says whether a scale shows everything.
+pub fn Zoom.scale(self, is_enough: fn(Int) -> Bool) -> Int {
+  match self {
+    :fit => [10, 20, 40, 80, 160].first_where(scale => is_enough(scale)) else 320
+    :near => 10
+    :nearest => 5
+  }
+}
+
+// Maps positions along one axis to cells. `first` is the cell at the screen's edge.
+pub data Ruler { scale: Int, first: Int }
+
+pub fn fits(content: Span, scale: Int, cell_count: Int, margin: Int) -> Bool {
+  content.end.ceil_div(scale) - content.start.floor_div(scale) + 2 * margin <= cell_count
+}
+
+// Shows all of the content if it fits, and otherwise the part around `focus`.
+pub fn Ruler.around(content: Span, focus: Int, scale: Int, cell_count: Int, margin: Int) -> Ruler {
+  earliest = content.start.floor_div(scale) - margin
+  latest = content.end.ceil_div(scale) + margin - cell_count
+  Ruler { scale, first: max(earliest, min(focus.floor_div(scale) - cell_count / 2, latest)) }
+}
+
+// Returns a span's first cell and its number of cells. The span always reaches the cells of its
+// last square of wall, so that rounding leaves no hole at a corner.
+pub fn Ruler.cover(self, span: Span, thickness: Int) -> (Int, Int) {
+  start = span.start.floor_div(@scale)
+  last_square_end = (span.end - thickness).floor_div(@scale) + max(thickness / @scale, 1)
+  end = max(span.end.floor_div(@scale), last_square_end)
+  (start - @first, max(end - start, 1))
+}
+
+pub data Cells { column: Int, row: Int, width: Int, height: Int }
+
+pub fn Cells.fill(self, edit frame: Frame, glyph: Str, style: Style) {
+  line = glyph.repeat(@width)
+  for row in @row..@row + @height { frame.put(@column, row, line, style) }
+}
+
+table paint(kind: BlockKind, is_infill: Bool) -> Color {
+  :cut   | _     => :numbered(203)
+  _      | true  => :numbered(114)
+  :whole | false => :numbered(180)
+  :half  | false => :numbered(110)
+}
+
+pub fn block_style(kind: BlockKind, is_infill: Bool = false) -> Style {
+  Style { color: :numbered(16), background: paint(kind, is_infill) }
+}
+
+pub fn opening_style(kind: OpeningKind) -> Style {
+  Style { color: if kind.is_filled { :green } else { :cyan } }
+}
+
+pub fn Cells.draw_block(self, edit frame: Frame, kind: BlockKind, is_infill: Bool) {
+  style = block_style(kind, is_infill)
+  if kind is :cut { return @fill(edit frame, "/", style) }
+  if @width == 1 {
+    return @fill(edit frame, if kind is :whole { "□" } else { "▫" }, style)
+  }
+
+  for row in 0..@height {
+    (left, middle, right) = if @height == 1 {
+      ("[", "_", "]")
+    } else if row == 0 {
+      ("┌", "─", "┐")
+    } else if row == @height - 1 {
+      ("└", "─", "┘")
+    } else {
+      ("│", " ", "│")
+    }
+
+    frame.put(@column, @row + row, "{left}{middle.repeat(@width - 2)}{right}", style)
+  }
+}
+
+pub fn Cells.draw_column(self, edit frame: Frame) { @fill(edit frame, "█", Style {}) }
+
+pub fn Cells.draw_cursor(self, edit frame: Frame) {
+  @fill(edit frame, "+", Style { color: :yellow, bold: true, reverse: true })
+}

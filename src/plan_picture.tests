@@ -1,0 +1,46 @@
+import ./examples { north, room, spot }
+import ./mason
+
+fn picture(house: House, course: Int, cursor: Spot, zoom: Zoom = :fit) -> List<Text> {
+  var frame = Frame.new((40, 12))
+  draw(edit frame, Scene {
+    house,
+    course,
+    blocks: mason.lay_out(house).courses[course],
+    cursor,
+    zoom,
+  })
+
+  frame.text().lines().map(line => Text(line.trim_end())).filter(line => not line.is_empty())
+}
+
+const hut = House { ..room(280, 120), columns: [spot(280, 120)], openings: [north(:door, 70, 100)] }
+
+test "a course shows whole, half and cut blocks, a door and a column" {
+  expect picture(hut, 0, spot(100, 60)) == [
+    "                  A",
+    "    [__]///··········///[__][__]┌┐",
+    "    ┌┐         D1               └┘",
+    "    └┘                          ┌┐",
+    "  D ┌┐        ++              B └┘",
+    "    └┘                          ┌┐",
+    "    ┌┐            C             └┘",
+    "    └┘[__][__][__][__][__][__][]██",
+  ]
+}
+
+test "blocks pass over a door" { expect not picture(hut, 11, spot(100, 60))[1].contains("·") }
+
+test "a larger house is drawn smaller, so that all of it shows" {
+  lines = picture(room(600, 300), 0, spot(100, 60))
+  expect lines[1] == "    [][][][][][][][][][][][][][][]□" and lines.size == 9
+}
+
+test "15 cm blocks leave no holes in the picture" {
+  lines = picture(House { ..room(280, 120), thickness: 15 }, each(0, 1), spot(100, 60))
+  expect not lines[1].trim().contains(" ") and not lines[7].trim().contains(" ")
+}
+
+test "the cursor is in view, wherever it is" (cursor: Spot, zoom: Zoom) {
+  expect picture(House { ..hut, courses: 11 }, 0, cursor, zoom).any(line => line.contains("+"))
+}
