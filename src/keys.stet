@@ -1,0 +1,70 @@
+// What each key does.
+import extra/tui { Key }
+import ./app { App, Number, Refusal, Stride }
+import ./house { Flaw }
+
+// What a key can ask of the world outside the editor.
+pub type Request = quit
+
+pub fn press(edit app: App, key: Key, has_shift: Bool) -> Request? {
+  app.warning.clear()
+  if key is :char(char) and char.to_digit(10) is some(digit) {
+    longer = Number.of((app.number else 0) * 10 + digit)
+    if longer is none {
+      app.warning = "A number can't have more than 5 digits."
+    } else {
+      app.number = longer
+    }
+
+    return none
+  }
+
+  number = app.number.take()
+  if number is some(typed) and key is :backspace | :escape {
+    if key is :backspace and typed >= 10 { app.number = typed / 10 }
+    return none
+  }
+
+  command(edit app, key, has_shift, number) catch e {
+    app.warning = match e {
+      Refusal(refusal) => refusal.message
+      Flaw(flaw) => flaw.message
+    }
+
+    none
+  }
+}
+
+fn command(edit app: App, key: Key, has_shift: Bool, number: Number?) -> Request? {
+  stride: Stride = if number is some(length) {
+    :exactly(length)
+  } else if has_shift {
+    :jump
+  } else {
+    :step
+  }
+
+  count = i32(number else 1)
+  match key {
+    :left => app.move(:east_west, -1, stride)
+    :right => app.move(:east_west, 1, stride)
+    :up => app.move(:north_south, -1, stride)
+    :down => app.move(:north_south, 1, stride)
+    :char(']') | :page_up => app.climb(count)
+    :char('[') | :page_down => app.climb(-count)
+    :char('z') => app.zoom = app.zoom.next
+    :char('w') | :enter => app.draw_wall()
+    :escape => app.stop_drawing()
+    :char('c') => app.add_column()
+    :char('x') | :delete => app.erase()
+    :char('H') => app.add_courses(count)
+    :char('h') => app.add_courses(-count)
+    :char('b') => app.switch_thickness()
+    :char('u') => app.undo()
+    :char('r') => app.redo()
+    :char('q') => return :quit
+    else => {}
+  }
+
+  none
+}
