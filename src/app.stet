@@ -1,9 +1,9 @@
 // The editor's state, and what each command does to it. This module knows nothing of keys, the
 // screen or files.
 import ./cells { Zoom }
-import ./drawing
+import ./drawing { Adjustment }
 import ./geometry { Axis }
-import ./house { CourseCount, Flaw, GridLine, House, Spot, Wall, half_length }
+import ./house { CourseCount, Flaw, GridLine, House, OpeningKind, Spot, Wall, Width, half_length }
 import ./layout { Block, Layout }
 import ./mason { Stuck }
 
@@ -15,6 +15,9 @@ pub table Refusal | message: Str {
   off_plot        | "That's beyond the plot, which reaches 50 m each way."
   crooked         | "A wall has to run straight across or down. Esc cancels it."
   no_wall         | "Move to a wall first."
+  no_opening      | "Move to a door, a window or a future doorway first."
+  no_sill         | "Only a window has a sill."
+  no_such_opening | "An opening can't be that size, or go that far."
   no_such_height  | "Walls can be 1 to 40 courses tall."
   nothing_to_undo | "There's nothing to undo."
   nothing_to_redo | "There's nothing to redo."
@@ -22,6 +25,8 @@ pub table Refusal | message: Str {
 
 // Long enough to cross the plot, in centimeters.
 pub type Number = Int where 0 <= it <= 99_999
+
+pub type Dialog = help
 
 pub type App {
   pub readonly house: House,
@@ -37,6 +42,7 @@ pub type App {
   // A number that was typed for the next command.
   pub number: Number? = none,
   pub zoom: Zoom = :fit,
+  pub dialog: Dialog? = none,
   pub warning: Text = "",
 }
   // The blocks on the screen always belong to the drawing on the screen.
@@ -148,6 +154,30 @@ pub fn App.stop_drawing(edit self) { @anchor = none }
 
 pub fn App.add_column(edit self) {
   @change(House { ..@house, columns: @house.columns + [@cursor] })
+}
+
+pub fn App.add_opening(edit self, kind: OpeningKind, typed_width: Number?) {
+  wall = @wall() else fail Refusal.no_wall
+  var width: Width? = none
+  if typed_width is some(typed) {
+    if typed % house.grid != 0 { fail Refusal.off_grid }
+    width = Width.of(typed) else fail Refusal.no_such_opening
+  }
+
+  opening = drawing.new_opening(@house, kind, wall, @cursor, width)
+  @change(House { ..@house, openings: @house.openings + [opening] })
+  @stop_drawing()
+}
+
+// The cursor follows the opening, so that the next key still applies to it.
+pub fn App.adjust_opening(edit self, by: Adjustment) {
+  index = drawing.opening_at(@house, @cursor) else fail Refusal.no_opening
+  if by.slide % house.grid != 0 or by.widen % house.grid != 0 { fail Refusal.off_grid }
+  if by.sill != 0 and @house.openings[index].kind is not :window { fail Refusal.no_sill }
+
+  opening = drawing.adjusted(@house.openings[index], by) else fail Refusal.no_such_opening
+  @change(drawing.with_opening(@house, index, opening))
+  @cursor = Spot.on(opening.axis, opening.start, opening.line)
 }
 
 // Erases the wall under the one that's being drawn, or else the smallest thing at the cursor.

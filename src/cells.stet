@@ -5,10 +5,10 @@ import ./geometry { Span }
 import ./house { OpeningKind }
 import ./layout { BlockKind }
 
-pub table Zoom | title: Str | next: Zoom {
-  fit          | "fit"      | :near
-  near         | "near"     | :nearest
-  nearest      | "nearest"  | :fit
+pub table Zoom | next: Zoom {
+  fit          | :near
+  near         | :nearest
+  nearest      | :fit
 }
 
 // Returns the centimeters in a column. `is_enough` says whether a scale shows everything.

@@ -59,11 +59,11 @@ pub fn wall_at(house: House, spot: Spot, preferred: Axis) -> Wall? {
   house.walls.filter(wall => wall.passes(spot)).min_by(wall => wall.axis != preferred)
 }
 
-pub fn column_at(house: House, spot: Spot) -> Int? {
+pub fn column_at(house: House, spot: Spot) -> Size? {
   house.columns.find_where(column => house.square(column).has(spot.x, spot.y))
 }
 
-pub fn opening_at(house: House, spot: Spot) -> Int? {
+pub fn opening_at(house: House, spot: Spot) -> Size? {
   house.openings.find_where(opening => house.opening_area(opening).has(spot.x, spot.y))
 }
 

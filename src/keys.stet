@@ -1,13 +1,16 @@
 // What each key does.
 import extra/tui { Key }
 import ./app { App, Number, Refusal, Stride }
-import ./house { Flaw }
+import ./drawing { Adjustment }
+import ./house { Flaw, grid }
 
 // What a key can ask of the world outside the editor.
 pub type Request = quit
 
 pub fn press(edit app: App, key: Key, has_shift: Bool) -> Request? {
   app.warning.clear()
+  if app.dialog.take() is not none { return none }
+
   if key is :char(char) and char.to_digit(10) is some(digit) {
     longer = Number.of((app.number else 0) * 10 + digit)
     if longer is none {
@@ -36,15 +39,15 @@ pub fn press(edit app: App, key: Key, has_shift: Bool) -> Request? {
 }
 
 fn command(edit app: App, key: Key, has_shift: Bool, number: Number?) -> Request? {
-  stride: Stride = if number is some(length) {
-    :exactly(length)
+  stride: Stride = if number is some(typed) {
+    :exactly(typed)
   } else if has_shift {
     :jump
   } else {
     :step
   }
 
-  count = i32(number else 1)
+  (count, length) = (i32(number else 1), i32(number else grid))
   match key {
     :left => app.move(:east_west, -1, stride)
     :right => app.move(:east_west, 1, stride)
@@ -56,12 +59,24 @@ fn command(edit app: App, key: Key, has_shift: Bool, number: Number?) -> Request
     :char('w') | :enter => app.draw_wall()
     :escape => app.stop_drawing()
     :char('c') => app.add_column()
+    :char('d') => app.add_opening(:door, number)
+    :char('v') => app.add_opening(:window, number)
+    :char('f') => app.add_opening(:future_doorway, number)
+    :char('<' | ',') => app.adjust_opening(Adjustment { slide: -length })
+    :char('>' | '.') => app.adjust_opening(Adjustment { slide: length })
+    :char('-') => app.adjust_opening(Adjustment { widen: -length })
+    :char('+' | '=') => app.adjust_opening(Adjustment { widen: length })
+    :char('s') => app.adjust_opening(Adjustment { sill: -count })
+    :char('S') => app.adjust_opening(Adjustment { sill: count })
+    :char('t') => app.adjust_opening(Adjustment { head: -count })
+    :char('T') => app.adjust_opening(Adjustment { head: count })
     :char('x') | :delete => app.erase()
     :char('H') => app.add_courses(count)
     :char('h') => app.add_courses(-count)
     :char('b') => app.switch_thickness()
     :char('u') => app.undo()
     :char('r') => app.redo()
+    :char('?') => app.dialog = :help
     :char('q') => return :quit
     else => {}
   }

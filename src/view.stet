@@ -4,6 +4,7 @@ import extra/tui { Run, Style }
 import ./app { App }
 import ./cells
 import ./delivery { Delivery, Tally }
+import ./drawing
 import ./geometry { meters }
 import ./house { course_height }
 import ./keys { Request }
@@ -11,6 +12,7 @@ import ./layout { Layout }
 import ./plan_picture { Scene }
 
 const heading_style = Style { bold: true }
+const key_style = Style { color: :cyan, bold: true }
 const warning_style = Style { color: :red, bold: true }
 
 // This runs several times for each key, but returns a key's request only once.
@@ -30,6 +32,7 @@ pub fn show(edit app: App) -> Request? {
 
   status_line(app)
   for line in hints(app) { key_line(line) }
+  if app.dialog is some(:help) { help_dialog() }
   request
 }
 
@@ -115,6 +118,13 @@ fn cursor_subject(app: App) -> Text {
     return "New wall: move straight across or down from its start"
   }
 
+  if drawing.opening_at(app.house, app.cursor) is some(index) {
+    opening = app.house.openings[index]
+    (sill, head) = (meters(opening.sill * course_height), meters(opening.head * course_height))
+    return "{app.house.opening_name(index)}, {opening.kind.title}, {meters(opening.width)} m wide, {sill} to {head} m high"
+  }
+
+  if drawing.column_at(app.house, app.cursor) is not none { return "Column" }
   wall = app.wall() else return ""
   "Wall {app.house.wall_name(wall)}, {meters(wall.to - wall.from)} m between axes"
 }
@@ -123,21 +133,54 @@ fn cursor_subject(app: App) -> Text {
 fn hints(app: App) -> [List<Text>; 2] {
   first: List<Text> = if app.anchor is not none {
     ["arrows move", "320→ go 320 cm", "Enter lay the wall", "x erase under it", "Esc stop"]
+  } else if drawing.opening_at(app.house, app.cursor) is not none {
+    ["arrows move", "<> slide", "-+ width", "sS sill", "tT top", "x erase"]
   } else {
-    ["arrows move", "w wall", "c column", "x erase", "u undo"]
+    ["arrows move", "w wall", "c column", "d door", "v window", "f future doorway", "x erase"]
   }
 
-  [first, ["[] course", "z zoom: {app.zoom.title}", "q quit"]]
+  [first, ["[] course", "z zoom", "u undo", "? help", "q quit"]]
 }
 
 fn key_line(line: [Text]) {
   var runs = List<Run>()
   for hint in line {
     (key, action) = hint.cut(' ')
-    runs.push(Run { text: key, style: Style { bold: true, color: :cyan } })
+    runs.push(Run { text: key, style: key_style })
     runs.push(Run { text: " {action else ""}  " })
   }
 
   tui.trim_row_end(edit runs)
   ui.styled_text(runs, wraps: false)
+}
+
+const help = [
+  ("arrows", "move 20 cm, or with Shift to the next wall or opening"),
+  ("320 →", "move exactly 320 cm. A number works with most keys"),
+  ("w, Enter", "start a wall, or end it and start the next. Esc stops"),
+  ("c", "put a reinforced column here"),
+  ("d, v, f", "door, window, future doorway. 90 d is 90 cm wide"),
+  ("< >  - +", "slide the opening, or change its width, by 5 cm"),
+  ("s S  t T", "lower or raise its sill, or its top, by a course"),
+  ("x", "erase what's here, or what's under a new wall"),
+  ("h H", "make the walls a course lower or higher"),
+  ("b", "switch between blocks 20 and 15 cm thick"),
+  ("[ ]", "show the course below or above"),
+  ("z", "zoom in, and then back out"),
+  ("u, r", "undo, redo"),
+  ("q", "quit"),
+]
+
+fn help_dialog() {
+  ui.dialog("help", "Keys. Press any key to go back", width: :fixed(70), () => {
+    for (key, action) in help {
+      ui.styled_text(
+        [
+          Run { text: "{key}{" ".repeat(10 - key.char_count())}", style: key_style },
+          Run { text: action },
+        ],
+        wraps: false,
+      )
+    }
+  })
 }

@@ -1,6 +1,6 @@
 // A Session runs the view with no terminal.
-import ./examples { across, down, room, spot }
-import ./house { House }
+import ./examples { across, down, north, room, spot }
+import ./house { House, Opening }
 
 // In `typed`, an arrow stands for its key, ⇉ for Shift and the right arrow, and ⎋ for Esc.
 fn type_into(edit app: App, typed: Str) -> Text {
@@ -96,4 +96,43 @@ test "a wall that can't be bonded is named, and can be mended" {
   step = "w100→\r25↓\r100→\r⎋"
   expect screen_after(House {}, step).contains("Wall B can't be")
   expect screen_after(House {}, "{step}100←c").contains("This course")
+}
+
+test "an opening starts at the cursor, with the usual width or the typed one" {
+  expect app_after(room(400, 300), "40→d120→90f100→v").house.openings
+    == [north(:door, 40, 100), north(:future_doorway, 160, 90), north(:window, 260, 120)]
+  expect screen_after(room(400, 300), "40↓v")
+    .contains("W1, window, 1.20 m wide, 1.00 to 2.20 m high")
+}
+
+const with_window = House { ..room(400, 300), openings: [north(:window, 100, 120)] }
+
+test "an opening is slid, resized and erased from anywhere in it" {
+  expect app_after(with_window, "200→>>30<+20-2St").house.openings
+    == [Opening { ..north(:window, 80, 105), sill: 7, head: 10 }]
+  expect app_after(with_window, "200→x").house == room(400, 300)
+}
+
+test "an opening that can't be built is refused" {
+  (typed, reason) = each(
+    ("d", "where walls meet"),
+    ("40→d", "Two openings would overlap"),
+    ("40→33d", "steps of 5 cm"),
+    ("40→0d", "can't be that size"),
+    ("100→c", "opening and a column"),
+    ("100→120-", "can't be that size"),
+    ("100→7>", "steps of 5 cm"),
+    ("100→2T", "taller than the walls"),
+    ("2h", "taller than the walls"),
+    (">", "Move to a door"),
+    ("40↓dS", "Only a window has a sill"),
+  )
+  expect screen_after(with_window, typed).contains(reason)
+  expect app_after(with_window, typed).house.openings[0] == with_window.openings[0]
+}
+
+test "the help is closed by any key, which does nothing else" {
+  expect screen_after(with_window, "?").contains("future doorway. 90 d is 90 cm wide")
+  expect not screen_after(with_window, "?x").contains("Keys.")
+  expect app_after(with_window, "?x").house == with_window
 }
