@@ -15,6 +15,7 @@ pub table Refusal | message: Str {
   off_plot        | "That's beyond the plot, which reaches 50 m each way."
   crooked         | "A wall has to run straight across or down. Esc cancels it."
   no_wall         | "Move to a wall first."
+  wall_ends       | "That's past the end of the wall. Press e to go back to the plan."
   no_opening      | "Move to a door, a window or a future doorway first."
   no_sill         | "Only a window has a sill."
   no_such_opening | "An opening can't be that size, or go that far."
@@ -37,6 +38,7 @@ pub type App {
   // Where the wall that's being drawn starts.
   pub readonly anchor: Spot? = none,
   pub readonly course: Size = 0,
+  is_side_view: Bool = false,
   past: List<Frozen<House>> = [],
   future: List<Frozen<House>> = [],
   // A number that was typed for the next command.
@@ -65,6 +67,21 @@ pub fn App.blocks(self) -> [Block] {
 
 pub fn App.wall(self) -> Wall? { drawing.wall_at(@house, @cursor, @heading) }
 pub fn App.sketch(self) -> Wall? { drawing.wall_between(try @anchor, @cursor) }
+
+// Returns the wall that's seen from the side, or none if the plan is shown.
+pub fn App.side_wall(self) -> Wall? {
+  if @is_side_view and @outcome is :laid(_) { @wall() } else { none }
+}
+
+pub fn App.switch_view(edit self) {
+  if @side_wall() is not none {
+    @is_side_view = false
+    return
+  }
+
+  if @wall() is none { fail Refusal.no_wall }
+  (@is_side_view, @anchor) = (true, none)
+}
 
 // Returns the house that was replaced.
 fn App.show(edit self, house: House) -> Frozen<House> {
@@ -136,8 +153,11 @@ pub fn App.move(edit self, axis: Axis, sign: i8, stride: Stride) {
   there = here + sign * distance
   if there.abs() > house.plot_reach { fail Refusal.off_plot }
   if there % house.grid != 0 { fail Refusal.off_grid }
-  @cursor = Spot.on(axis, GridLine(there), GridLine(@cursor.point().across(axis)))
-  @heading = axis
+
+  spot = Spot.on(axis, GridLine(there), GridLine(@cursor.point().across(axis)))
+  seen = @side_wall()
+  if seen is some(wall) and not wall.passes(spot) { fail Refusal.wall_ends }
+  (@cursor, @heading, @is_side_view) = (spot, axis, seen is not none)
 }
 
 // Starts a wall, or ends one and starts the next. Ending a wall where it began stops drawing.
@@ -147,7 +167,7 @@ pub fn App.draw_wall(edit self) {
     @change(drawing.with_wall(@house, @sketch() else fail Refusal.crooked))
   }
 
-  @anchor = @cursor
+  (@anchor, @is_side_view) = (@cursor, false)
 }
 
 pub fn App.stop_drawing(edit self) { @anchor = none }

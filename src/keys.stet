@@ -48,13 +48,17 @@ fn command(edit app: App, key: Key, has_shift: Bool, number: Number?) -> Request
   }
 
   (count, length) = (i32(number else 1), i32(number else grid))
+  side_wall = app.side_wall()
   match key {
-    :left => app.move(:east_west, -1, stride)
-    :right => app.move(:east_west, 1, stride)
+    :left => app.move(side_wall?.axis else :east_west, -1, stride)
+    :right => app.move(side_wall?.axis else :east_west, 1, stride)
+    :up if side_wall is not none => app.climb(count)
+    :down if side_wall is not none => app.climb(-count)
     :up => app.move(:north_south, -1, stride)
     :down => app.move(:north_south, 1, stride)
     :char(']') | :page_up => app.climb(count)
     :char('[') | :page_down => app.climb(-count)
+    :char('e') => app.switch_view()
     :char('z') => app.zoom = app.zoom.next
     :char('w') | :enter => app.draw_wall()
     :escape => app.stop_drawing()

@@ -33,6 +33,11 @@ pub type Layout { pub readonly house: House, pub readonly courses: List<List<Blo
   }
   claim every upper in 1..@courses.size { interlocks(@house, @courses[upper - 1], @courses[upper]) }
 
+// Returns the blocks that stand in a wall, including those of other walls that run through it.
+pub fn Layout.blocks_in(self, wall: Wall, course: Size) -> List<Block> {
+  @courses[course].filter(block => block.area.overlaps(@house.wall_area(wall)))
+}
+
 spec fn is_in_wall(house: House, x: Int, y: Int) -> Bool {
   any wall in house.walls { house.wall_area(wall).has(x, y) }
 }

@@ -10,6 +10,7 @@ import ./house { course_height }
 import ./keys { Request }
 import ./layout { Layout }
 import ./plan_picture { Scene }
+import ./side_picture
 
 const heading_style = Style { bold: true }
 const key_style = Style { color: :cyan, bold: true }
@@ -37,11 +38,21 @@ pub fn show(edit app: App) -> Request? {
 }
 
 fn title(app: App) -> Text {
+  if app.side_wall() is some(wall) {
+    return "Wall {app.house.wall_name(wall)}, seen from the {if wall.axis is :east_west { "south" } else { "west" }}"
+  }
+
   (low, high) = (meters(app.course * course_height), meters((app.course + 1) * course_height))
   "Course {app.course + 1} of {app.house.courses}, {low} to {high} m, {app.house.thickness} cm thick"
 }
 
 fn picture(app: App) {
+  if app.side_wall() is some(wall) and app.outcome is :laid(laid) {
+    return ui.canvas(
+      (edit frame) => side_picture.draw(edit frame, laid, wall, app.course, app.cursor, app.zoom)
+    )
+  }
+
   scene = Scene {
     house: app.house,
     course: app.course,
@@ -139,7 +150,17 @@ fn hints(app: App) -> [List<Text>; 2] {
     ["arrows move", "w wall", "c column", "d door", "v window", "f future doorway", "x erase"]
   }
 
-  [first, ["[] course", "z zoom", "u undo", "? help", "q quit"]]
+  [
+    first,
+    [
+      "[] course",
+      if app.side_wall() is none { "e side view" } else { "e plan" },
+      "z zoom",
+      "u undo",
+      "? help",
+      "q quit",
+    ],
+  ]
 }
 
 fn key_line(line: [Text]) {
@@ -166,6 +187,7 @@ const help = [
   ("h H", "make the walls a course lower or higher"),
   ("b", "switch between blocks 20 and 15 cm thick"),
   ("[ ]", "show the course below or above"),
+  ("e", "see this wall from the side, or go back to the plan"),
   ("z", "zoom in, and then back out"),
   ("u, r", "undo, redo"),
   ("q", "quit"),

@@ -136,3 +136,38 @@ test "the help is closed by any key, which does nothing else" {
   expect not screen_after(with_window, "?x").contains("Keys.")
   expect app_after(with_window, "?x").house == with_window
 }
+
+test "a wall is seen from the side, with its window and the ends of the other walls' blocks" {
+  screen = screen_after(with_window, "e↑")
+  expect screen.contains("Wall A, seen from the south")
+  expect screen.contains(" 7  [__][__][]            [][__][__][__][__]▒▒")
+  expect screen.contains(" 2▸ ▒▒[__][__][__][__][__][__][__][__][__][__]")
+  expect screen_after(with_window, "e↑e").contains("Course 2 of 12")
+}
+
+test "from the side, left and right go along the wall, and stop at its ends" {
+  expect app_after(with_window, "↓e→").cursor == spot(0, 40)
+  expect screen_after(with_window, "↓e←←").contains("past the end of the wall")
+  expect screen_after(with_window, "↓→e").contains("Move to a wall")
+}
+
+test "a tall wall scrolls to the course that's shown" {
+  expect screen_after(House { ..with_window, courses: 40 }, "e39↑").contains("40▸")
+}
+
+const some_keys = [
+  "→", "←", "↑", "↓", "100→", "100↓", "65←", "35↑", "w", "\r", "⎋", "c", "d", "v", "40f", "x", "<",
+  ">", "-", "+", "s", "T", "h", "H", "b", "]", "e", "z", "u", "r",
+]
+
+test "whatever is typed, the house stays buildable, and undoing it all gives the first house" (
+  choices: List<u8>,
+) {
+  typed = choices.first_items(30).map(choice => some_keys[choice % some_keys.size]).join("")
+  var app = App.new(with_window)
+  _ = type_into(edit app, typed)
+  expect app.house.check() succeeds
+
+  _ = type_into(edit app, "u".repeat(min(choices.size, 30)))
+  expect app.house == with_window
+}
