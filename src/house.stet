@@ -3,6 +3,7 @@
 // Every size is nominal, so it includes half of a 1 cm joint at each end. A point stands for the
 // square, one wall thick, that has it as its north-west corner. The distance between two points is
 // therefore also the distance between the axes of the walls that pass through them.
+import json { Json }
 import ./geometry { Axis, Point, Rect, Span }
 
 pub const grid = 5
@@ -71,6 +72,8 @@ pub data House {
   columns: List<Spot> = [],
   openings: List<Opening> = [],
 }
+
+pub House is Json { is_saved = true }
 
 pub fn House.strip(self, axis: Axis, line: GridLine, span: Span) -> Rect {
   Rect.on(axis, span, Span { start: line, end: line + @thickness })

@@ -1,29 +1,79 @@
-// blockplan
+// blockplan FOLDER
 //
-// Draws a concrete-block house on the terminal, and works out every course.
+// Draws a concrete-block house on the terminal, and works out every course. The drawing is saved in
+// FOLDER after each change.
 import cli
 import io
+import json
 import screen_io { ScreenIo }
 import terminal
 import extra/term_ui as ui
 import ./app { App }
-import ./house { House }
+import ./folder { Folder }
+import ./house { Flaw, House }
+import ./keys
+import ./sample
 import ./view
 
-// Plans a concrete-block house, course by course.
-data Options is cli.Cli {}
+// Plans a concrete-block house, course by course, and keeps it in FOLDER.
+data Options {
+  folder: cli.File,
+  sample: Bool,  // if FOLDER has no house yet, start from a sample
+}
+
+Options is cli.Cli { folder as "FOLDER" }
 
 // How long the program has to finish after a signal such as SIGTERM.
 const time_to_stop = 5s
+const save_interval = 100ms
 
 // Esc and a quick second key are two commands here, and never Alt.
 const screen_options = ui.Options { uses_mouse: false, uses_alt: false }
 
+type Failure { message: LogLine }
+type State { app: App, folder: Folder, save_failure: Text? = none }
+
+fn load(path: Path, first_house: House) -> State {
+  {
+    opened = Folder.open(path)
+    State { app: App.new(opened.saved else first_house), folder: opened }
+  } catch e {
+    reason: LogLine = match e {
+      io.Error(error) => "{error}"
+      json.Error(error) => "{error}"
+      Flaw(flaw) => "{flaw.message}"
+    }
+
+    fail Failure { message: "can't read house.json, so it's left as it is: {reason}" }
+  }
+}
+
+// This waits for a timer of its own, since a panic undoes the whole event that it's in, and a
+// save that goes wrong mustn't take the change with it. The timer also retries a save that failed.
+fn autosave(edit state: State) {
+  if state.folder.saved == state.app.house { return }
+  if ui.every("save", save_interval) {
+    state.save_failure = none
+    state.folder.save(state.app.house) catch e { state.save_failure = "Not saved: {e}" }
+  }
+
+  if state.save_failure is some(message) { view.warning_line(message) }
+}
+
+fn show(edit state: State) {
+  view.on_key((key, has_shift) => {
+    if keys.press(edit state.app, key, has_shift) is some(:quit) { ui.quit() }
+  })
+
+  view.show(state.app)
+  autosave(edit state)
+}
+
 // Takes over the terminal, runs the view until it ends, and then puts the terminal back.
-fn run_on_screen(edit app: App) -> ui.Ending {
+fn run_on_screen(edit state: State) -> ui.Ending {
   (ending, received) = terminal.full_screen(time_to_stop, screen => with ScreenIo = screen.io() {
-    ui.run(edit app, screen_options, (edit draft, edit provider) => with ui.View = edit provider {
-      if view.show(edit draft) is some(:quit) { ui.quit() }
+    ui.run(edit state, screen_options, (edit draft, edit provider) => with ui.View = edit provider {
+      show(edit draft)
     })
   })
 
@@ -32,14 +82,39 @@ fn run_on_screen(edit app: App) -> ui.Ending {
   ending
 }
 
-fn main() -> u8 {
-  _ = cli.read<Options>("blockplan") catch e { return cli.report(e) }
-  var app = App.new(House {})
-  ending = run_on_screen(edit app) catch e {
-    return io.report(1, "blockplan: can't use the terminal: {e}")
+fn run(path: Path, first_house: House) -> ui.Ending {
+  // Two copies of the program would save over each other's work.
+  _lock = {
+    io.make_folders(path)
+    io.lock("{path}/", 0s)
+  } catch e {
+    if e.reason is :busy {
+      fail Failure { message: "that house is already open somewhere else" }
+    }
+
+    fail Failure { message: "can't use that folder: {e}" }
   }
 
-  // Save the user's work however it ended, but act on what they chose only after a quit.
+  var state = load(path, first_house)
+  ending = run_on_screen(edit state) catch e {
+    fail Failure { message: "can't use the terminal: {e}" }
+  }
+
+  state.folder.save(state.app.house) catch e {
+    Console.print(json.encode(state.app.house))
+    fail Failure { message: "can't save house.json, so its text is printed above: {e}" }
+  }
+
+  ending
+}
+
+fn main() -> u8 {
+  options = cli.read<Options>("blockplan") catch e { return cli.report(e) }
+  first_house = if options.sample { sample.two_rooms } else { House {} }
+  ending = run(options.folder.path(), first_house) catch failure {
+    return io.report(1, "blockplan: {failure.message}")
+  }
+
   match ending {
     :quit => 0
     :interrupted => 130  // as a shell reports Ctrl-C

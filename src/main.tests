@@ -1,38 +1,144 @@
-// These tests run the real main on a fake terminal. Time is simulated, so waiting takes no time.
-import sockets { FakeSignals }
-import system { FakeEnv, FakeLog, FakeStdin, FakeStdout }
-import unix { FakeTerminal }
+// These tests run the real main on a simulated machine, with a terminal and a disk.
+import extra/tui
+import server/scenarios {
+  HostProcess, becomes_true, main_host, read_file, start_command, write_file,
+}
+import ./examples { across }
 
-with Env = FakeEnv.new(),
-  Log = FakeLog.new(),
-  Signals = FakeSignals.new(),
-  Stdin = FakeStdin { input: [], stays_open: true },
-  Stdout, Console = FakeStdout.new(),
-  Terminal = FakeTerminal.new()
-
-test "q quits, and the terminal is put back" {
-  // If the q were lost, the program would rightly keep running.
-  run_as_written()
-  Stdin.after(1s, "w")
-  Stdin.after(2s, "q")
-  expect main() == 0 and Terminal.mode is :normal
-  expect Stdout.out.contains("Course 1 of 12")
+fn screen(program: HostProcess) -> Text {
+  var pane = tui.Pane.new(80, 24, 0)
+  _ = pane.push(program.terminal_output().bytes)
+  pane.frame(0).text()
 }
 
-test "Ctrl-C isn't a success" {
-  run_as_written()
-  Stdin.after(1s, "\x03")
-  expect main() == 130
+// Types the keys, and waits for the screen to show the text.
+fn press(program: HostProcess, typed: Str, expected: Str) {
+  program.type_text(typed)
+  expect becomes_true(1s, () => screen(program).contains(expected))
 }
 
-test "the terminal is put back after SIGTERM" {
-  run_as_written()  // If the signal were lost, the program would rightly keep running.
-  Signals.after(1s, :term)
-  _ = main()
-  expect Terminal.mode is :normal and Signals.exit_signal == :term
+fn open(arguments: Str) -> HostProcess {
+  program = start_command(arguments, has_terminal: true)
+  press(program, "", "Course 1")
+  program
 }
 
-test "it says so if there's no terminal" {
-  Terminal.attached = false
-  expect main() == 1 and Log.lines.any(line => line.contains("can't use the terminal"))
+fn saved_house() -> House? { json.decode<House>(try read_file("casa/house.json")) }
+
+const draw_wall = "w400\x1b[C\r\r"
+const one_wall = House { walls: [across(0, 0, 400)] }
+
+test "a change survives however the program ends" with scenarios {
+  scenarios.run(main, autostart: false, () => {
+    program = open("casa")
+    press(program, draw_wall, "Wall A")
+    match each(0..4) {
+      0 => {
+        program.type_text("q")
+        expect program.wait_for_exit(1s) == 0
+      }
+      1 => {
+        program.type_text("\x03")
+        expect program.wait_for_exit(1s) == 130  // Ctrl-C isn't a success.
+      }
+      2 => program.signal(:term)
+      else => {
+        scenarios.wait(200ms)  // Only a kill leaves no time for a last save.
+        program.signal(:kill)
+      }
+    }
+
+    _ = program.wait_for_exit(6s)
+    expect saved_house() == one_wall
+    press(open("casa --sample"), "", "Wall A, 4.00 m")
+  })
+}
+
+test "the terminal is put back, even after a signal" with scenarios {
+  scenarios.run(main, autostart: false, () => {
+    program = open("casa")
+    if each(true, false) { program.type_text("q") } else { program.signal(:term) }
+    _ = program.wait_for_exit(6s)
+    expect program.terminal_output().contains("\x1b[?1049l")
+  })
+}
+
+test "after a crash or a failing disk, the file holds the old drawing or the new one"
+    with scenarios {
+  scenarios.run(main, autostart: false, () => {
+    write_file("casa/house.json", json.encode(one_wall))
+    code = simulate(() => {
+      program = start_command("casa", has_terminal: true)
+      program.type_text("H")
+      scenarios.wait(200ms)
+      program.type_text("q")
+      program.wait_for_exit(1m)
+    })
+
+    taller = House { ..one_wall, courses: 13 }
+    expect saved_house() == taller or (code != 0 and saved_house() == one_wall)
+  })
+}
+
+test "a new folder can start from the sample" with scenarios {
+  scenarios.run(main, autostart: false, () => {
+    program = open("casa --sample")
+    program.type_text("q")
+    expect program.wait_for_exit(1s) == 0 and saved_house() == sample.two_rooms
+  })
+}
+
+test "a house can't be open twice at once" with scenarios {
+  scenarios.run(main, autostart: false, () => {
+    first = open("casa")
+    second = start_command("casa", has_terminal: true)
+    press(first, draw_wall, "Wall A")
+    expect second.wait_for_exit(1s) == 1
+    expect becomes_true(1s, () => saved_house() == one_wall)
+  })
+}
+
+test "a file that isn't a good house is left alone" with scenarios {
+  scenarios.run(main, autostart: false, () => {
+    contents = each(
+      "shopping list",
+      "",
+      `{"thickness":12}`,
+      `{"roof":"tin"}`,
+      `{"columns":[{"x":0,"y":0}]}`,
+      `{"walls":[{"axis":"east_west","line":0,"from":0,"to":0}]}`,
+    )
+    write_file("casa/house.json", contents)
+    result = scenarios.run_command("casa")
+    expect result.exit_code == 1 and result.stderr.contains("can't read house.json")
+    expect read_file("casa/house.json") == contents
+  })
+}
+
+test "a full disk is reported, and the drawing is saved once there's room" with scenarios {
+  scenarios.run(main, autostart: false, () => {
+    program = open("casa")
+    main_host().edit_disk(disk => disk.free_bytes = 0)
+    press(program, draw_wall, "Not saved")
+    main_host().edit_disk(disk => disk.free_bytes = 1_000_000)
+    expect becomes_true(1s, () => not screen(program).contains("Not saved"))
+    expect saved_house() == one_wall
+  })
+}
+
+test "a drawing that can't be saved is printed at the end" with scenarios {
+  scenarios.run(main, autostart: false, () => {
+    program = open("casa")
+    main_host().edit_disk(disk => disk.free_bytes = 0)
+    program.type_text("{draw_wall}q")
+    expect program.wait_for_exit(1s) == 1
+    expect program.terminal_output().contains(json.encode(one_wall))
+  })
+}
+
+test "it says so if there's no terminal" with scenarios {
+  scenarios.run(main, autostart: false, () => {
+    result = scenarios.run_command("casa")
+    expect result.exit_code == 1 and result.stderr.contains("can't use the terminal")
+  })
 }

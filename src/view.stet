@@ -1,13 +1,12 @@
 // What the screen shows.
 import extra/term_ui as ui
-import extra/tui { Run, Style }
+import extra/tui { Key, Run, Style }
 import ./app { App }
 import ./cells
 import ./delivery { Delivery, Tally }
 import ./drawing
 import ./geometry { meters }
 import ./house { course_height }
-import ./keys { Request }
 import ./layout { Layout }
 import ./plan_picture { Scene }
 import ./side_picture
@@ -16,16 +15,18 @@ const heading_style = Style { bold: true }
 const key_style = Style { color: :cyan, bold: true }
 const warning_style = Style { color: :red, bold: true }
 
-// This runs several times for each key, but returns a key's request only once.
-pub fn show(edit app: App) -> Request? {
-  var request: Request? = none
+// Calls `handle` once for each key, with whether Shift is held. Keys such as Ctrl-C keep their
+// usual meanings.
+pub fn on_key(handle: fn(Key, Bool)) {
   ui.intercept_keys(event => {
     :key(key, mods) = event else return false
     if mods is not :plain | :shift { return false }
-    request = keys.press(edit app, key, mods.has_shift)
+    handle(key, mods.has_shift)
     true
   })
+}
 
+pub fn show(app: App) {
   ui.row(height: :fill, () => {
     ui.panel(title(app), width: :fill, height: :fill, () => picture(app))
     ui.panel("Blocks", width: :fixed(22), height: :fill, padding: (1, 0), () => counts(app))
@@ -34,7 +35,6 @@ pub fn show(edit app: App) -> Request? {
   status_line(app)
   for line in hints(app) { key_line(line) }
   if app.dialog is some(:help) { help_dialog() }
-  request
 }
 
 fn title(app: App) -> Text {
@@ -108,8 +108,10 @@ fn count_line(sample: Run, name: Str, count: Int) {
   )
 }
 
+pub fn warning_line(message: Str) { ui.label(message, style: warning_style) }
+
 fn status_line(app: App) {
-  if not app.warning.is_empty() { return ui.label(app.warning, style: warning_style) }
+  if not app.warning.is_empty() { return warning_line(app.warning) }
 
   subject = if app.number is some(number) {
     "{number}_  now press an arrow or a command"

@@ -1,6 +1,7 @@
 // A Session runs the view with no terminal.
 import ./examples { across, down, north, room, spot }
 import ./house { House, Opening }
+import ./keys
 
 // In `typed`, an arrow stands for its key, ⇉ for Shift and the right arrow, and ⎋ for Esc.
 fn type_into(edit app: App, typed: Str) -> Text {
@@ -17,7 +18,12 @@ fn type_into(edit app: App, typed: Str) -> Text {
   }
 
   session.send_keys(bytes, uses_alt: false)
-  session.render((edit provider) => with ui.View = edit provider { _ = show(edit app) }).text()
+  session
+    .render((edit provider) => with ui.View = edit provider {
+      on_key((key, has_shift) => { _ = keys.press(edit app, key, has_shift) })
+      show(app)
+    })
+    .text()
 }
 
 fn screen_after(house: House, typed: Str) -> Text {

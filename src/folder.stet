@@ -1,0 +1,29 @@
+// A house's folder on the disk, which holds its drawing.
+import io
+import json
+import ./house { House }
+
+pub type Folder {
+  path: Path,
+  // What the drawing's file holds, or none if there's no file yet.
+  pub readonly saved: House?,
+}
+
+// Fails if there's a drawing that can't be read, so that it's never saved over.
+pub fn Folder.open(path: Path) -> Folder {
+  bytes = io.read("{path}/house.json") catch io.Error { reason: :missing, .. } {
+    return Folder { path, saved: none }
+  }
+
+  Folder { path, saved: json.decode_saved<House>(bytes) }
+}
+
+pub fn Folder.save(edit self, house: House) {
+  claim if succeeds { @saved == house }
+  claim if succeeds and old @saved != house { io.save returned _ }
+  claim if fails { @saved == old @saved }
+
+  if @saved == house { return }
+  io.save("{@path}/house.json", json.pretty(json.encode(house)) + "\n")
+  @saved = house
+}
