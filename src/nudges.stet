@@ -1,0 +1,111 @@
+// Finds small changes to openings that would save cutting.
+import ./bond { sliver_length }
+import ./drawing { Adjustment }
+import ./geometry { Span }
+import ./house { House, Opening, Wall, grid, half_length }
+import ./layout { Block, Layout }
+import ./mason { Mason }
+
+// Far enough to reach the 20 cm module in either direction.
+const max_shift = 15
+const max_widening = 10
+
+// Changing the opening at `index` from `before` to `after` saves this many cuts in the whole house.
+pub type Nudge {
+  pub readonly index: Size,
+  pub readonly before: Opening,
+  pub readonly after: Opening,
+  pub readonly saves: Int,
+}
+  claim @saves > 0
+  // It's the same opening, in the same wall and at the same height.
+  claim @after.kind == @before.kind and @after.axis == @before.axis and @after.line == @before.line
+  claim @after.sill == @before.sill and @after.head == @before.head
+  // It's never narrower, and neither side moves far.
+  claim @before.width <= @after.width <= @before.width + 10
+  claim -15 <= @after.start - @before.start <= 15
+  claim -15 <= @after.start + @after.width - (@before.start + @before.width) <= 15
+
+pub fn Nudge.slide(self) -> Int { @after.start - @before.start }
+pub fn Nudge.widening(self) -> Int { @after.width - @before.width }
+
+// Returns the nudges that save the most first. An opening has its best move, and also its best
+// widening if that saves more. Each is worked out as if it were the only one taken.
+pub fn suggest(laid: Layout) -> List<Nudge> {
+  var mason = Mason.new(), nudges = List<Nudge>()
+  waste = Waste.of(laid.courses)
+  if waste.cuts == 0 { return nudges }
+
+  for index in 0..laid.house.openings.size {
+    found = helpful_nudges(edit mason, laid.house, index, waste)
+    var saved = 0
+    for may_widen in [false, true] {
+      best = found
+        .filter(nudge => may_widen or nudge.widening() == 0)
+        .min_by(nudge => (-nudge.saves, nudge.widening(), nudge.slide().abs()))
+      if best is some(nudge) and nudge.saves > saved {
+        saved = nudge.saves
+        nudges.push(nudge)
+      }
+    }
+  }
+
+  nudges.sorted_by(nudge => -nudge.saves)
+}
+
+data Waste { cuts: Int, slivers: Int }
+
+fn Waste.of(courses: [List<Block>]) -> Waste {
+  Waste {
+    cuts: courses.sum(blocks => blocks.count(block => block.kind() is :cut)),
+    slivers: courses.sum(blocks => blocks.count(block => block.length() == sliver_length)),
+  }
+}
+
+fn helpful_nudges(edit mason: Mason, house: House, index: Size, waste: Waste) -> List<Nudge> {
+  before = house.openings[index]
+  var nudges = List<Nudge>()
+  for widen in 0..=max_widening by grid {
+    for slide in -max_shift..=max_shift - widen by grid {
+      after =
+        drawing.adjusted(before, Adjustment { slide: i32(slide), widen: i32(widen) }) else continue
+      if not respects_design(house, before, after) { continue }
+
+      // A change that can't be built, or can't be bonded, just isn't suggested.
+      changed = drawing.with_opening(house, index, after)
+      changed.check() catch _ { continue }
+      left = Waste.of(mason.propose(changed) catch _ { continue })
+      if left.cuts < waste.cuts and left.slivers <= waste.slivers {
+        nudges.push(Nudge { index, before, after, saves: waste.cuts - left.cuts })
+      }
+    }
+  }
+
+  nudges
+}
+
+fn gap(a: Span, b: Span) -> Int { max(a.start - b.end, b.start - a.end) }
+
+// The engineer counted on the wall beside an opening, and on any column that frames it. So a nudge
+// doesn't pare a pier down to under half a block, or pull an opening away from its column.
+fn respects_design(house: House, before: Opening, after: Opening) -> Bool {
+  wall = house.walls.first_where(wall => house.wall_holds(wall, before))
+    else panic("the house was checked")
+  columns = house.columns
+    .filter(column => wall.passes(column))
+    .map(column => house.square(column).along(wall.axis))
+  columns.all(column => gap(column, before.span()) > 0 or gap(column, after.span()) == 0)
+    and pier_ends(house, wall, before, columns)
+      .all(end => gap(end, after.span()) >= min(gap(end, before.span()), half_length))
+}
+
+// Returns what a pier beside this opening could end at, apart from a column.
+fn pier_ends(house: House, wall: Wall, opening: Opening, columns: [Span]) -> List<Span> {
+  whole = house.wall_area(wall).along(wall.axis)
+  wall_ends = [whole.start, whole.end].filter(at => not columns.any(column => column.has_edge(at)))
+  junctions = house.bonded_junctions().filter(spot => wall.passes(spot))
+  others = house.openings.filter(other => other != opening and house.wall_holds(wall, other))
+  wall_ends.map(at => Span { start: at, end: at })
+    + junctions.map(spot => house.square(spot).along(wall.axis))
+    + others.map(other => other.span())
+}
