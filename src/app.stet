@@ -1,11 +1,15 @@
 // The editor's state, and what each command does to it. This module knows nothing of keys, the
 // screen or files.
 import ./cells { Zoom }
+import ./delivery { Tally }
 import ./drawing { Adjustment }
 import ./geometry { Axis }
-import ./house { CourseCount, Flaw, GridLine, House, OpeningKind, Spot, Wall, Width, half_length }
+import ./house {
+  CourseCount, Flaw, GridLine, House, Opening, OpeningKind, Spot, Wall, Width, half_length,
+}
 import ./layout { Block, Layout }
 import ./mason { Stuck }
+import ./nudges { Nudge }
 
 pub type Outcome = laid(Frozen<Layout>) | stuck(Stuck)
 
@@ -20,6 +24,9 @@ pub table Refusal | message: Str {
   no_sill         | "Only a window has a sill."
   no_such_opening | "An opening can't be that size, or go that far."
   no_such_height  | "Walls can be 1 to 40 courses tall."
+  not_laid        | "Mend the wall that can't be bonded first."
+  no_cuts         | "No block has to be cut."
+  no_nudges       | "No small move of an opening would save a cut."
   nothing_to_undo | "There's nothing to undo."
   nothing_to_redo | "There's nothing to redo."
 }
@@ -27,7 +34,10 @@ pub table Refusal | message: Str {
 // Long enough to cross the plot, in centimeters.
 pub type Number = Int where 0 <= it <= 99_999
 
-pub type Dialog = help
+// `chosen` is the nudge that Enter would take.
+pub data Offer { nudges: List<Nudge>, chosen: Size } where chosen < nudges.size
+
+pub type Dialog = help | offer(Offer)
 
 pub type App {
   pub readonly house: House,
@@ -197,7 +207,7 @@ pub fn App.adjust_opening(edit self, by: Adjustment) {
 
   opening = drawing.adjusted(@house.openings[index], by) else fail Refusal.no_such_opening
   @change(drawing.with_opening(@house, index, opening))
-  @cursor = Spot.on(opening.axis, opening.start, opening.line)
+  @point_at(opening)
 }
 
 // Erases the wall under the one that's being drawn, or else the smallest thing at the cursor.
@@ -224,6 +234,31 @@ pub fn App.add_courses(edit self, count: i32) {
 
 pub fn App.switch_thickness(edit self) {
   @change(House { ..@house, thickness: if @house.thickness == 20 { 15 } else { 20 } })
+}
+
+pub fn App.offer_nudges(edit self) {
+  :laid(laid) = @outcome else fail Refusal.not_laid
+  if Tally.of_house(laid).cuts() == 0 { fail Refusal.no_cuts }
+
+  found = nudges.suggest(laid)
+  if found.is_empty() { fail Refusal.no_nudges }
+  @choose_nudge(Offer { nudges: found, chosen: 0 }, 0)
+}
+
+// Moves the choice up or down the list, and puts the cursor on that opening.
+pub fn App.choose_nudge(edit self, offer: Offer, step: i8) {
+  chosen = (offer.chosen + step).floor_mod(offer.nudges.size)
+  @point_at(offer.nudges[chosen].before)
+  (@dialog, @anchor) = (:offer(Offer { ..offer, chosen }), none)
+}
+
+pub fn App.take_nudge(edit self, nudge: Nudge) {
+  @change(drawing.with_opening(@house, nudge.index, nudge.after))
+  @point_at(nudge.after)
+}
+
+fn App.point_at(edit self, opening: Opening) {
+  (@cursor, @heading) = (Spot.on(opening.axis, opening.start, opening.line), opening.axis)
 }
 
 // Stops at the floor and at the top.

@@ -1,6 +1,6 @@
 // What each key does.
 import extra/tui { Key }
-import ./app { App, Number, Refusal, Stride }
+import ./app { App, Number, Offer, Refusal, Stride }
 import ./drawing { Adjustment }
 import ./house { Flaw, grid }
 
@@ -9,7 +9,22 @@ pub type Request = quit
 
 pub fn press(edit app: App, key: Key, has_shift: Bool) -> Request? {
   app.warning.clear()
-  if app.dialog.take() is not none { return none }
+  respond(edit app, key, has_shift) catch e {
+    app.warning = match e {
+      Refusal(refusal) => refusal.message
+      Flaw(flaw) => flaw.message
+    }
+
+    none
+  }
+}
+
+fn respond(edit app: App, key: Key, has_shift: Bool) -> Request? {
+  // A dialog closes at any key that it has no use for.
+  if app.dialog.take() is some(dialog) {
+    if dialog is :offer(offer) { answer_offer(edit app, offer, key) }
+    return none
+  }
 
   if key is :char(char) and char.to_digit(10) is some(digit) {
     longer = Number.of((app.number else 0) * 10 + digit)
@@ -28,13 +43,15 @@ pub fn press(edit app: App, key: Key, has_shift: Bool) -> Request? {
     return none
   }
 
-  command(edit app, key, has_shift, number) catch e {
-    app.warning = match e {
-      Refusal(refusal) => refusal.message
-      Flaw(flaw) => flaw.message
-    }
+  command(edit app, key, has_shift, number)
+}
 
-    none
+fn answer_offer(edit app: App, offer: Offer, key: Key) {
+  match key {
+    :up => app.choose_nudge(offer, -1)
+    :down => app.choose_nudge(offer, 1)
+    :enter => app.take_nudge(offer.nudges[offer.chosen])
+    else => {}
   }
 }
 
@@ -78,6 +95,7 @@ fn command(edit app: App, key: Key, has_shift: Bool, number: Number?) -> Request
     :char('H') => app.add_courses(count)
     :char('h') => app.add_courses(-count)
     :char('b') => app.switch_thickness()
+    :char('n') => app.offer_nudges()
     :char('u') => app.undo()
     :char('r') => app.redo()
     :char('?') => app.dialog = :help

@@ -1,13 +1,14 @@
 // What the screen shows.
 import extra/term_ui as ui
 import extra/tui { Key, Run, Style }
-import ./app { App }
+import ./app { App, Offer }
 import ./cells
 import ./delivery { Delivery, Tally }
 import ./drawing
 import ./geometry { meters }
 import ./house { course_height }
 import ./layout { Layout }
+import ./nudges { Nudge }
 import ./plan_picture { Scene }
 import ./side_picture
 
@@ -31,6 +32,8 @@ pub fn show(app: App) {
     ui.panel(title(app), width: :fill, height: :fill, () => picture(app))
     ui.panel("Blocks", width: :fixed(22), height: :fill, padding: (1, 0), () => counts(app))
   })
+
+  if app.dialog is some(:offer(offer)) { return offer_panel(app, offer) }
 
   status_line(app)
   for line in hints(app) { key_line(line) }
@@ -85,7 +88,9 @@ fn block_counts(laid: Layout, course: Size) {
   tally_lines(Tally.of(laid.courses[course]))
   ui.label("")
   ui.label("All courses", style: heading_style)
-  tally_lines(Tally.of_house(laid))
+  total = Tally.of_house(laid)
+  tally_lines(total)
+  if total.cuts() > 0 and not laid.house.openings.is_empty() { key_line(["n looks for nudges"]) }
   ui.label("")
 
   order = Delivery.of(laid)
@@ -158,6 +163,7 @@ fn hints(app: App) -> [List<Text>; 2] {
       "[] course",
       if app.side_wall() is none { "e side view" } else { "e plan" },
       "z zoom",
+      "n nudges",
       "u undo",
       "? help",
       "q quit",
@@ -177,6 +183,40 @@ fn key_line(line: [Text]) {
   ui.styled_text(runs, wraps: false)
 }
 
+const offer_rows = 4
+
+fn offer_panel(app: App, offer: Offer) {
+  first = offer.chosen / offer_rows * offer_rows
+  ui.panel(
+    "Nudge {offer.chosen + 1} of {offer.nudges.size}. Check any change with the engineer",
+    () => {
+      for at in first..min(first + offer_rows, offer.nudges.size) {
+        is_chosen = at == offer.chosen
+        line = "{if is_chosen { "▸" } else { " " }} {nudge_text(app, offer.nudges[at])}"
+        ui.label(line, style: Style { reverse: is_chosen })
+      }
+    },
+  )
+  key_line(["↑↓ choose", "Enter take it", "Esc leave things as they are"])
+}
+
+fn nudge_text(app: App, nudge: Nudge) -> Text {
+  var steps = List<Text>()
+  (back, forward) = if nudge.before.axis is :east_west {
+    ("west", "east")
+  } else {
+    ("north", "south")
+  }
+
+  if nudge.slide() != 0 {
+    steps.push("move {nudge.slide().abs()} cm {if nudge.slide() < 0 { back } else { forward }}")
+  }
+
+  if nudge.widening() > 0 { steps.push("widen to {meters(nudge.after.width)} m") }
+  name = "{app.house.opening_name(nudge.index)}, {nudge.before.kind.title}"
+  "{name}: {steps.join(" and ")}. Saves {nudge.saves.with_noun("cut", "cuts")}"
+}
+
 const help = [
   ("arrows", "move 20 cm, or with Shift to the next wall or opening"),
   ("320 →", "move exactly 320 cm. A number works with most keys"),
@@ -186,6 +226,7 @@ const help = [
   ("< >  - +", "slide the opening, or change its width, by 5 cm"),
   ("s S  t T", "lower or raise its sill, or its top, by a course"),
   ("x", "erase what's here, or what's under a new wall"),
+  ("n", "suggest nudges to openings that would save cuts"),
   ("h H", "make the walls a course lower or higher"),
   ("b", "switch between blocks 20 and 15 cm thick"),
   ("[ ]", "show the course below or above"),

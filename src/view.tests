@@ -2,6 +2,7 @@
 import ./examples { across, down, north, room, spot }
 import ./house { House, Opening }
 import ./keys
+import ./sample { two_rooms }
 
 // In `typed`, an arrow stands for its key, ⇉ for Shift and the right arrow, and ⎋ for Esc.
 fn type_into(edit app: App, typed: Str) -> Text {
@@ -161,9 +162,27 @@ test "a tall wall scrolls to the course that's shown" {
   expect screen_after(House { ..with_window, courses: 40 }, "e39↑").contains("40▸")
 }
 
+test "nudges are listed with what they save, and nothing changes until one is taken" {
+  screen = screen_after(two_rooms, "n↓")
+  expect screen.contains("  W3, window: move 10 cm west. Saves 12 cuts")
+  expect screen.contains("▸ W4, window: move 5 cm east. Saves 12 cuts")
+  expect screen.contains("  D2, door: widen to 1.00 m. Saves 11 cuts")
+  expect app_after(two_rooms, "n↓⎋").house == two_rooms
+  expect app_after(two_rooms, "n↑\r").house.openings[1].width == 100
+  expect app_after(two_rooms, "n\ru").house == two_rooms
+}
+
+test "the sample's nudges save all of its cuts" {
+  expect screen_after(two_rooms, "n\rn\rn\rn").contains("No block has to be cut")
+}
+
+test "it says so if no nudge would help" {
+  expect screen_after(room(410, 300), "n").contains("No small move")
+}
+
 const some_keys = [
   "→", "←", "↑", "↓", "100→", "100↓", "65←", "35↑", "w", "\r", "⎋", "c", "d", "v", "40f", "x", "<",
-  ">", "-", "+", "s", "T", "h", "H", "b", "]", "e", "z", "u", "r",
+  ">", "-", "+", "s", "T", "h", "H", "b", "]", "e", "z", "n\r", "u", "r",
 ]
 
 test "whatever is typed, the house stays buildable, and undoing it all gives the first house" (
