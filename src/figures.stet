@@ -37,7 +37,7 @@ fn Figure.add_block(edit self, block: Block, area: Rect, is_infill: Bool) {
   if block.kind() is :cut {
     @labels.push(label_in(area, 11, "{block.length()}"))
   } else if is_infill {
-    @labels.push(label_in(area, 11, "×"))
+    @labels.push(label_in(area, 11, "F"))
   }
 }
 

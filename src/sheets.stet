@@ -1,0 +1,275 @@
+// The sheets that go to the site, as one web page that prints a course to a page. They're in
+// Spanish for the families, with English beside it.
+import markup
+import ./delivery { Delivery, Order, Tally }
+import ./figures
+import ./geometry { Span, meters }
+import ./house { OpeningKind, Wall, course_height, half_length }
+import ./layout { Block, Layout }
+
+const style: Html = embed "sheets.html"
+
+fn both(spanish: Str, english: Str) -> Html { "{spanish} <i lang='en'>{english}</i>" }
+
+pub fn page(laid: Layout, name: Str) -> Html {
+  courses = List.filled_by(laid.courses.size, index => course_sheet(laid, index, name))
+  sides = laid.house.walls.map(wall => side_figure(laid, wall))
+  """
+    <!doctype html>
+    <html lang='es'><meta charset='utf-8'><title>{name}</title>
+    {style}
+    <section><h1>{name}</h1>{delivery_tables(laid)}</section>
+    <section>{opening_table(laid)}{instructions(laid)}</section>
+    {courses}
+    <section><h2>{both("Muros", "Walls")}</h2>{sides}</section>
+    </html>
+
+    """
+}
+
+fn heads(titles: [(Str, Str)]) -> Html {
+  cells = titles.map(((spanish, english)) => head(both(spanish, english)))
+  "<tr>{cells}</tr>"
+}
+
+fn head(title: Html) -> Html { "<th>{title}</th>" }
+fn cell(value: Str) -> Html { "<td>{value}</td>" }
+
+fn row(title: Html, values: [Text]) -> Html {
+  "<tr>{head(title)}{values.map(value => cell(value))}</tr>\n"
+}
+
+fn count_row(title: Html, counts: [Int]) -> Html { row(title, counts.map(count => "{count}")) }
+
+fn order_row(title: Html, order: Order) -> Html {
+  count_row(title, [order.used, order.spare, order.total()])
+}
+
+fn delivery_tables(laid: Layout) -> Html {
+  (order, thickness) = (Delivery.of(laid), laid.house.thickness)
+  var rows = List<Html>(), wholes = 0, halves = 0
+  for index, blocks in laid.courses {
+    tally = Tally.of(blocks)
+    wholes += tally.wholes_used()
+    halves += tally.halves_used()
+    rows.push(count_row("{index + 1}", [tally.wholes, tally.halves, tally.cuts(), wholes, halves]))
+  }
+
+  order_heads =
+    heads([("Block", "Block"), ("Se usan", "Used"), ("Reserva", "Spare"), ("Pedir", "Order")])
+  course_heads = heads([
+    ("Hilada", "Course"),
+    ("Enteros", "Whole"),
+    ("Medios", "Half"),
+    ("Cortes", "Cut"),
+    ("Enteros usados hasta aquí", "Wholes used so far"),
+    ("Medios usados hasta aquí", "Halves used so far"),
+  ])
+  whole_row = order_row(both("Entero, {thickness} × 20 × 40 cm", "Whole"), order.wholes)
+  half_row = order_row(both("Medio, {thickness} × 20 × 20 cm", "Half"), order.halves)
+  """
+    <h2>{both("Entrega", "Delivery")}</h2>
+    <table>{order_heads}{whole_row}{half_row}</table>
+    <h2>{both("Por hilada", "By course")}</h2>
+    <table>{course_heads}{rows}</table>
+    {cut_table(laid)}
+    """
+}
+
+fn cut_table(laid: Layout) -> Html {
+  var counts = Map<Int, Int>()
+  for blocks in laid.courses {
+    for block in blocks {
+      if block.kind() is :cut { counts.increment(block.length()) }
+    }
+  }
+
+  if counts.is_empty() {
+    return "<p>{both("No hay que cortar ningún block.", "No block has to be cut.")}</p>"
+  }
+
+  rows = counts.keys().sorted().map(length => {
+    source = if length > half_length { "entero / whole" } else { "medio / half" }
+    row("{length}", ["{length - 1} cm", source, "{counts[length]}"])
+  })
+
+  titles = heads([
+    ("Pieza", "Piece"),
+    ("Cortar a", "Cut to"),
+    ("De un block", "From a"),
+    ("Cantidad", "Count"),
+  ])
+  "<h2>{both("Cortes", "Cuts")}</h2><table>{titles}{rows}</table>"
+}
+
+table spanish_title(kind: OpeningKind) -> Str {
+  :door           => "puerta"
+  :window         => "ventana"
+  :future_doorway => "puerta futura"
+}
+
+fn start_of(wall: Wall) -> Html {
+  if wall.axis is :east_west {
+    both("desde el oeste", "from the west")
+  } else {
+    both("desde el norte", "from the north")
+  }
+}
+
+fn opening_table(laid: Layout) -> Html {
+  house = laid.house
+  if house.openings.is_empty() { return "" }
+
+  var rows = List<Html>()
+  for index, opening in house.openings {
+    wall = house.walls.first_where(wall => house.wall_holds(wall, opening))
+      else panic("the house was checked")
+    lengths = [
+      opening.start - wall.from,
+      opening.width,
+      opening.sill * course_height,
+      opening.head * course_height,
+    ]
+    title = both("{house.opening_name(index)} {spanish_title(opening.kind)}", opening.kind.title)
+    rows.push(row(title, [house.wall_name(wall)] + lengths.map(length => meters(length))))
+  }
+
+  titles = heads([
+    ("Vano", "Opening"),
+    ("Muro", "Wall"),
+    ("Desde el extremo oeste o norte", "From its west or north end"),
+    ("Ancho", "Width"),
+    ("Desde la altura", "From height"),
+    ("Hasta la altura", "To height"),
+  ])
+  "<h2>{both("Vanos, en metros", "Openings, in meters")}</h2><table>{titles}{rows}</table>"
+}
+
+fn instruction(spanish: Str, english: Str) -> Html { "<li>{both(spanish, english)}</li>" }
+
+fn instructions(laid: Layout) -> Html {
+  var items: List<Html> = [
+    instruction(
+      "Cada medida incluye la junta de 1 cm: un block de 40 mide 39 cm.",
+      "Each size includes its 1 cm joint, so a 40 block is 39 cm long.",
+    ),
+    instruction(
+      "Las cotas del plano van de eje a eje de muro.",
+      "The plan's dimensions run between the walls' axes.",
+    ),
+    instruction(
+      "Cerramientos, cadenas, acero y concreto van según el plano del ingeniero. No se cuentan aquí.",
+      "Lintels, ring beams, steel and concrete follow the engineer's design. They aren't counted here.",
+    ),
+  ]
+  if laid.house.openings.any(opening => opening.kind.is_filled) {
+    items.push(
+      instruction(
+        "No amarre los blocks marcados F al resto del muro: se quitan al abrir la puerta futura, que necesita su cerramiento desde ahora.",
+        "Don't tie the blocks marked F into the wall. They come out when the future doorway is opened, so it needs its lintel now.",
+      )
+    )
+  }
+
+  "<h2>{both("Antes de empezar", "Before you start")}</h2><ul>{items}</ul>"
+}
+
+fn key(class: Str, width: Int, title: Html) -> Html {
+  "<svg class='key' viewBox='-1 -1 42 22'><rect class='{class}' width='{width}' height='20'/></svg>{title}"
+}
+
+fn course_sheet(laid: Layout, index: Size, name: Str) -> Html {
+  tally = Tally.of(laid.courses[index])
+  keys = [
+    key("whole", 40, both("{tally.wholes} enteros", "whole")),
+    key("half", 20, both("{tally.halves} medios", "half")),
+    key("cut", 30, both("{tally.cuts()} cortes", "cut")),
+    key("column", 20, both("castillo", "column")),
+  ]
+  title = both("Hilada {index + 1} de {laid.courses.size}", "Course {index + 1}")
+  rows = laid.house.walls.map(wall => wall_row(laid, wall, index))
+  """
+    <section><h2>{title}</h2>
+    <p>{name} · {meters(index * course_height)} – {meters((index + 1) * course_height)} m</p>
+    <p>{keys}</p>
+    {figures.course(laid, index)}
+    <table class='words'>{rows}</table></section>
+
+    """
+}
+
+// What comes next along a wall, in the order that it's laid.
+type Step =
+  | block(length: Int, is_infill: Bool)
+  | other_wall
+  | column
+  | opening(name: Text, width: Int)
+
+fn steps(laid: Layout, wall: Wall, index: Size) -> List<Step> {
+  house = laid.house
+  var found = List<(Int, Step)>()
+  for block in laid.blocks_in(wall, index) {
+    step: Step = if block.axis == wall.axis {
+      :block(block.length(), house.is_infill(block.area, index))
+    } else {
+      :other_wall
+    }
+
+    found.push((block.area.along(wall.axis).start, step))
+  }
+
+  for column in house.columns {
+    if wall.passes(column) { found.push((column.point().along(wall.axis), :column)) }
+  }
+
+  for number, opening in house.openings {
+    if house.wall_holds(wall, opening)
+        and opening.is_in_course(index)
+        and not opening.kind.is_filled {
+      found.push((opening.start, :opening(house.opening_name(number), opening.width)))
+    }
+  }
+
+  // At a T, two of the other wall's blocks may share one place in this one.
+  found.sort_by(((start, _)) => start)
+  found.dedup()
+  found.map(((_, step)) => step)
+}
+
+fn step_html(step: Step) -> Html {
+  match step {
+    :block(length, is_infill) => {
+      text = if is_infill { "{length} F" } else { "{length}" }
+      if layout.BlockKind.of_length(length) is :cut {
+        "<b class='saw'>{text}</b>"
+      } else {
+        "{text}"
+      }
+    }
+    :other_wall => both("otro muro", "other wall")
+    :column => both("castillo", "column")
+    :opening(name, width) => "{name} ({meters(width)} m)"
+  }
+}
+
+fn wall_row(laid: Layout, wall: Wall, index: Size) -> Html {
+  var parts = List<Html>()
+  for run in steps(laid, wall, index).chunks_by(step => step) {
+    if not parts.is_empty() { parts.push(", ") }
+    parts.push(if run.size == 1 { step_html(run[0]) } else { "{run.size} de {step_html(run[0])}" })
+  }
+
+  "<tr><th>{laid.house.wall_name(wall)}</th><td>{start_of(wall)}</td><td>{parts}</td></tr>\n"
+}
+
+fn side_figure(laid: Layout, wall: Wall) -> Html {
+  (name, length) =
+    (laid.house.wall_name(wall), meters(laid.house.wall_area(wall).along(wall.axis).length()))
+  seen = if wall.axis is :east_west {
+    both("visto desde el sur", "seen from the south")
+  } else {
+    both("visto desde el oeste", "seen from the west")
+  }
+
+  "<figure><h3>{name}: {length} m, {seen}</h3>{figures.side(laid, wall)}</figure>\n"
+}
