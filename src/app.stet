@@ -25,6 +25,7 @@ pub table Refusal | message: Str {
   no_such_opening | "An opening can't be that size, or go that far."
   no_such_height  | "Walls can be 1 to 40 courses tall."
   not_laid        | "Mend the wall that can't be bonded first."
+  no_walls        | "Draw a wall first."
   no_cuts         | "No block has to be cut."
   no_nudges       | "No small move of an opening would save a cut."
   nothing_to_undo | "There's nothing to undo."
@@ -38,6 +39,8 @@ pub type Number = Int where 0 <= it <= 99_999
 pub data Offer { nudges: List<Nudge>, chosen: Size } where chosen < nudges.size
 
 pub type Dialog = help | offer(Offer)
+
+pub type Notice = news(Text) | warning(Text)
 
 pub type App {
   pub readonly house: House,
@@ -55,7 +58,8 @@ pub type App {
   pub number: Number? = none,
   pub zoom: Zoom = :fit,
   pub dialog: Dialog? = none,
-  pub warning: Text = "",
+  // Shown until the next key.
+  pub notice: Notice? = none,
 }
   // The blocks on the screen always belong to the drawing on the screen.
   claim if @outcome is :laid(laid) { laid.house == @house }
@@ -236,8 +240,15 @@ pub fn App.switch_thickness(edit self) {
   @change(House { ..@house, thickness: if @house.thickness == 20 { 15 } else { 20 } })
 }
 
-pub fn App.offer_nudges(edit self) {
+// Returns the layout, for a command that has nothing to do without blocks.
+pub fn App.laid_walls(self) -> Frozen<Layout> {
   :laid(laid) = @outcome else fail Refusal.not_laid
+  if @house.walls.is_empty() { fail Refusal.no_walls }
+  laid
+}
+
+pub fn App.offer_nudges(edit self) {
+  laid = @laid_walls()
   if Tally.of_house(laid).cuts() == 0 { fail Refusal.no_cuts }
 
   found = nudges.suggest(laid)

@@ -1,7 +1,9 @@
-// A house's folder on the disk, which holds its drawing.
+// A house's folder on the disk, which holds its drawing and its sheets.
 import io
 import json
 import ./house { House }
+import ./layout { Layout }
+import ./sheets
 
 pub type Folder {
   path: Path,
@@ -26,4 +28,12 @@ pub fn Folder.save(edit self, house: House) {
   if @saved == house { return }
   io.save("{@path}/house.json", json.pretty(json.encode(house)) + "\n")
   @saved = house
+}
+
+// Returns the file's name, as the user would type it.
+pub fn Folder.print(self, laid: Layout) -> Text {
+  file: Path = "{@path}/sheets.html"
+  name = if @path.name() is some(last) { "{last}" } else { "Casa" }
+  io.save(file, sheets.page(laid, name).into_text())
+  file.display()
 }

@@ -3,18 +3,20 @@ import extra/tui { Key }
 import ./app { App, Number, Offer, Refusal, Stride }
 import ./drawing { Adjustment }
 import ./house { Flaw, grid }
+import ./layout { Layout }
 
 // What a key can ask of the world outside the editor.
-pub type Request = quit
+pub type Request = print(Frozen<Layout>) | quit
 
 pub fn press(edit app: App, key: Key, has_shift: Bool) -> Request? {
-  app.warning.clear()
+  app.notice = none
   respond(edit app, key, has_shift) catch e {
-    app.warning = match e {
+    message = match e {
       Refusal(refusal) => refusal.message
       Flaw(flaw) => flaw.message
     }
 
+    app.notice = :warning(message)
     none
   }
 }
@@ -29,7 +31,7 @@ fn respond(edit app: App, key: Key, has_shift: Bool) -> Request? {
   if key is :char(char) and char.to_digit(10) is some(digit) {
     longer = Number.of((app.number else 0) * 10 + digit)
     if longer is none {
-      app.warning = "A number can't have more than 5 digits."
+      app.notice = :warning("A number can't have more than 5 digits.")
     } else {
       app.number = longer
     }
@@ -99,6 +101,7 @@ fn command(edit app: App, key: Key, has_shift: Bool, number: Number?) -> Request
     :char('u') => app.undo()
     :char('r') => app.redo()
     :char('?') => app.dialog = :help
+    :char('p') => return :print(app.laid_walls())
     :char('q') => return :quit
     else => {}
   }

@@ -8,10 +8,11 @@ import json
 import screen_io { ScreenIo }
 import terminal
 import extra/term_ui as ui
-import ./app { App }
+import ./app { App, Notice }
 import ./folder { Folder }
 import ./house { Flaw, House }
 import ./keys
+import ./layout { Layout }
 import ./sample
 import ./view
 
@@ -60,9 +61,18 @@ fn autosave(edit state: State) {
   if state.save_failure is some(message) { view.warning_line(message) }
 }
 
+fn print(folder: Folder, laid: Layout) -> Notice {
+  file = folder.print(laid) catch e { return :warning("Not printed: {e}") }
+  :news("To print, open {file} in a browser.")
+}
+
 fn show(edit state: State) {
   view.on_key((key, has_shift) => {
-    if keys.press(edit state.app, key, has_shift) is some(:quit) { ui.quit() }
+    match keys.press(edit state.app, key, has_shift) {
+      some(:print(laid)) => state.app.notice = print(state.folder, laid)
+      some(:quit) => ui.quit()
+      none => {}
+    }
   })
 
   view.show(state.app)

@@ -88,6 +88,20 @@ test "a new folder can start from the sample" with scenarios {
   })
 }
 
+test "p writes the sheets for the house as it is now" with scenarios {
+  scenarios.run(main, autostart: false, () => {
+    program = open("casa")
+    press(program, "p", "Draw a wall first")
+    press(program, "{draw_wall}Hp", "open casa/sheets.html in a browser")
+    page = read_file("casa/sheets.html") else panic("there are no sheets")
+    expect page.contains("<h1>casa</h1>") and page.contains("Hilada 13 de 13")
+
+    main_host().edit_disk(disk => disk.free_bytes = 0)
+    press(program, "p", "Not printed")
+    expect read_file("casa/sheets.html") == page
+  })
+}
+
 test "a house can't be open twice at once" with scenarios {
   scenarios.run(main, autostart: false, () => {
     first = open("casa")

@@ -116,7 +116,8 @@ fn count_line(sample: Run, name: Str, count: Int) {
 pub fn warning_line(message: Str) { ui.label(message, style: warning_style) }
 
 fn status_line(app: App) {
-  if not app.warning.is_empty() { return warning_line(app.warning) }
+  if app.notice is some(:warning(message)) { return warning_line(message) }
+  if app.notice is some(:news(message)) { return ui.label(message, style: Style { color: :green }) }
 
   subject = if app.number is some(number) {
     "{number}_  now press an arrow or a command"
@@ -164,6 +165,7 @@ fn hints(app: App) -> [List<Text>; 2] {
       if app.side_wall() is none { "e side view" } else { "e plan" },
       "z zoom",
       "n nudges",
+      "p print",
       "u undo",
       "? help",
       "q quit",
@@ -232,6 +234,7 @@ const help = [
   ("[ ]", "show the course below or above"),
   ("e", "see this wall from the side, or go back to the plan"),
   ("z", "zoom in, and then back out"),
+  ("p", "write sheets.html, to open in a browser and print"),
   ("u, r", "undo, redo"),
   ("q", "quit"),
 ]
