@@ -34,13 +34,18 @@ pub fn Ruler.around(content: Span, focus: Int, scale: Int, cell_count: Int, marg
   Ruler { scale, first: max(earliest, min(focus.floor_div(scale) - cell_count / 2, latest)) }
 }
 
-// Returns a span's first cell and its number of cells. The span always reaches the cells of its
-// last square of wall, so that rounding leaves no hole at a corner.
-pub fn Ruler.cover(self, span: Span, thickness: Int) -> (Int, Int) {
+// Returns a span's first cell and its number of cells.
+pub fn Ruler.cover(self, span: Span) -> (Int, Int) {
   start = span.start.floor_div(@scale)
-  last_square_end = (span.end - thickness).floor_div(@scale) + max(thickness / @scale, 1)
-  end = max(span.end.floor_div(@scale), last_square_end)
-  (start - @first, max(end - start, 1))
+  (start - @first, max(span.end.floor_div(@scale) - start, 1))
+}
+
+// Like `cover`, for a span that ends a wall. It reaches the cell of the wall's last square, so that
+// rounding leaves no hole at a corner.
+pub fn Ruler.cover_to_corner(self, span: Span, thickness: Int) -> (Int, Int) {
+  (start, count) = @cover(span)
+  corner = (span.end - thickness).floor_div(@scale) - @first
+  (start, max(count, corner + 1 - start))
 }
 
 pub data Cells { column: Int, row: Int, width: Int, height: Int }

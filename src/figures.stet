@@ -146,7 +146,10 @@ pub fn side(laid: Layout, wall: Wall) -> Html {
     if not house.wall_holds(wall, opening) { continue }
     area = standing(opening.span(), opening.sill, opening.head)
     if opening.kind.is_filled { figure.shapes.push(rect(area, "doorway")) }
-    figure.labels.push(label_in(area, text_size(whole), house.opening_name(number)))
+
+    // A future doorway is full of blocks, so its name goes above the wall.
+    height = if opening.kind.is_filled { whole.y.start - 15 } else { middle(area.y) }
+    figure.labels.push(label(middle(area.x), height, text_size(whole), house.opening_name(number)))
   }
 
   svg("side", whole, 30, figure.shapes + figure.labels)

@@ -35,10 +35,35 @@ fn Viewport.of(scene: Scene, frame: Frame) -> Viewport {
   }
 }
 
-fn Viewport.cells(self, area: Rect) -> Cells {
-  (column, width) = @columns.cover(area.x, @thickness)
-  (row, height) = @rows.cover(area.y, @thickness)
+fn Viewport.cells(self, area: Rect, ends_wall: Bool = false) -> Cells {
+  ((column, width), (row, height)) = if ends_wall {
+    (@columns.cover_to_corner(area.x, @thickness), @rows.cover_to_corner(area.y, @thickness))
+  } else {
+    (@columns.cover(area.x), @rows.cover(area.y))
+  }
+
   Cells { column, row, width, height }
+}
+
+fn Viewport.wall_cells(self, house: House, wall: Wall) -> Cells {
+  @cells(house.wall_area(wall), ends_wall: true)
+}
+
+fn ends_wall(house: House, block: Block) -> Bool {
+  house.walls.any(
+    wall => wall.axis == block.axis
+      and wall.line == block.area.across(wall.axis).start
+      and wall.to + house.thickness == block.span().end
+  )
+}
+
+// Labels go a quarter of the way along a wall, since another wall often meets it in the middle.
+fn first_half(area: Cells, axis: Axis) -> Cells {
+  if axis is :east_west {
+    Cells { ..area, width: area.width / 2 }
+  } else {
+    Cells { ..area, height: area.height / 2 }
+  }
 }
 
 // Returns where a label starts, so that it's beside the middle of the area. `is_before` puts it to
@@ -60,7 +85,12 @@ fn label_place(area: Cells, axis: Axis, size: Int, is_before: Bool) -> (Int, Int
 fn draw_labels(edit frame: Frame, viewport: Viewport, house: House) {
   for wall in house.walls {
     name = house.wall_name(wall)
-    (column, row) = label_place(viewport.cells(house.wall_area(wall)), wall.axis, name.size, true)
+    (column, row) = label_place(
+      first_half(viewport.wall_cells(house, wall), wall.axis),
+      wall.axis,
+      name.size,
+      true,
+    )
     frame.put(column, row, name, Style { bold: true })
   }
 
@@ -79,7 +109,7 @@ pub fn draw(edit frame: Frame, scene: Scene) {
   // A house that couldn't be laid is still shown, so that it can be mended.
   if scene.blocks.is_empty() {
     for wall in house.walls {
-      viewport.cells(house.wall_area(wall)).fill(edit frame, "░", Style {})
+      viewport.wall_cells(house, wall).fill(edit frame, "░", Style {})
     }
   }
 
@@ -92,13 +122,13 @@ pub fn draw(edit frame: Frame, scene: Scene) {
 
   // A short piece may share a cell with its neighbor, and then it's the one worth seeing.
   for block in scene.blocks.sorted_by(block => (Int(block.kind()), block.axis is :east_west)) {
-    viewport.cells(block.area)
+    viewport.cells(block.area, ends_wall(house, block))
       .draw_block(edit frame, block.kind(), house.is_infill(block.area, scene.course))
   }
 
   for column in house.columns { viewport.cells(house.square(column)).draw_column(edit frame) }
   if scene.sketch is some(wall) {
-    viewport.cells(house.wall_area(wall)).fill(edit frame, "▒", Style { color: :yellow })
+    viewport.wall_cells(house, wall).fill(edit frame, "▒", Style { color: :yellow })
   }
 
   viewport.cells(house.square(scene.cursor)).draw_cursor(edit frame)

@@ -1,4 +1,4 @@
-import ./examples { north, room, spot }
+import ./examples { across, north, room, spot }
 import ./mason
 
 fn picture(house: House, course: Int, cursor: Spot, zoom: Zoom = :fit) -> List<Text> {
@@ -18,13 +18,13 @@ const hut = House { ..room(280, 120), columns: [spot(280, 120)], openings: [nort
 
 test "a course shows whole, half and cut blocks, a door and a column" {
   expect picture(hut, 0, spot(100, 60)) == [
-    "                  A",
+    "           A",
     "    [__]///··········///[__][__]┌┐",
-    "    ┌┐         D1               └┘",
+    "  D ┌┐         D1             B └┘",
     "    └┘                          ┌┐",
-    "  D ┌┐        ++              B └┘",
+    "    ┌┐        ++                └┘",
     "    └┘                          ┌┐",
-    "    ┌┐            C             └┘",
+    "    ┌┐     C                    └┘",
     "    └┘[__][__][__][__][__][__][]██",
   ]
 }
@@ -39,6 +39,13 @@ test "a larger house is drawn smaller, so that all of it shows" {
 test "15 cm blocks leave no holes in the picture" {
   lines = picture(House { ..room(280, 120), thickness: 15 }, each(0, 1), spot(100, 60))
   expect not lines[1].trim().contains(" ") and not lines[7].trim().contains(" ")
+}
+
+test "15 cm blocks keep their shape when they're drawn small, even off the module" {
+  house = House { thickness: 15, walls: [across(0, 15, 560)] }
+  expect [0, 1].any(
+    course => picture(house, course, spot(15, 40))[1].trim().starts_with("[]".repeat(13))
+  )
 }
 
 test "the cursor is in view, wherever it is" (cursor: Spot, zoom: Zoom) {

@@ -1,7 +1,7 @@
 // Draws one wall from the side, with a row for each course. West or north is on the left.
 import extra/tui { Frame, Style }
 import ./cells { Cells, Ruler, Zoom }
-import ./geometry { Rect }
+import ./geometry { Span }
 import ./house { Spot, Wall }
 import ./layout { Layout }
 
@@ -33,20 +33,18 @@ pub fn draw(
     })
   }
 
-  (column, width) = ruler.cover(here, house.thickness)
-  Cells { column, row: row_count, width, height: 1 }.draw_cursor(edit frame)
+  row_cells(here, ruler, row_count).draw_cursor(edit frame)
 }
 
-fn row_cells(area: Rect, wall: Wall, ruler: Ruler, row: Int) -> Cells {
-  (column, width) = ruler.cover(area.along(wall.axis), area.across(wall.axis).length())
+fn row_cells(span: Span, ruler: Ruler, row: Int) -> Cells {
+  (column, width) = ruler.cover(span)
   Cells { column, row, width, height: 1 }
 }
 
 fn draw_course(edit frame: Frame, laid: Layout, wall: Wall, course: Size, ruler: Ruler, row: Int) {
   house = laid.house
   for block in laid.blocks_in(wall, course).sorted_by(block => Int(block.kind())) {
-    place =
-      row_cells(house.strip(wall.axis, wall.line, block.area.along(wall.axis)), wall, ruler, row)
+    place = row_cells(block.area.along(wall.axis), ruler, row)
     if block.axis == wall.axis {
       place.draw_block(edit frame, block.kind(), house.is_infill(block.area, course))
     } else {
@@ -57,7 +55,7 @@ fn draw_course(edit frame: Frame, laid: Layout, wall: Wall, course: Size, ruler:
 
   for column in house.columns {
     if wall.passes(column) {
-      row_cells(house.square(column), wall, ruler, row).draw_column(edit frame)
+      row_cells(house.square(column).along(wall.axis), ruler, row).draw_column(edit frame)
     }
   }
 }
