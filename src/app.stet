@@ -93,6 +93,7 @@ pub fn App.switch_view(edit self) {
     return
   }
 
+  if @outcome is :stuck(_) { fail Refusal.not_laid }
   if @wall() is none { fail Refusal.no_wall }
   (@is_side_view, @anchor) = (true, none)
 }

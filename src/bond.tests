@@ -26,7 +26,7 @@ test "a wall off the module has one cut in each course" {
   expect cuts(panel, 0) == 1 and cuts(panel, 1) == 1
 }
 
-test "a sliver is left only where nothing else fits" {
+test "a plain wall takes a second cut to avoid a sliver" {
   expect lengths(plain(each(45, 65, 85, 105)), each(0, 1)).all(length => length >= 10)
   expect lengths(plain(5), 0) == [5]
 }

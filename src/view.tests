@@ -102,7 +102,7 @@ test "the course that's shown stays within the walls" {
 test "a wall that can't be bonded is named, and can be mended" {
   step = "w100→\r25↓\r100→\r⎋"
   expect screen_after(House {}, step).contains("Wall B can't be")
-  expect screen_after(House {}, "{step}p").contains("Mend the wall")
+  expect screen_after(House {}, "{step}{each("p", "n", "e")}").contains("Mend the wall")
   expect screen_after(House {}, "{step}100←c").contains("This course")
 }
 
