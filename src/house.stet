@@ -80,14 +80,38 @@ pub fn House.strip(self, axis: Axis, line: GridLine, span: Span) -> Rect {
 }
 
 pub fn House.wall_area(self, wall: Wall) -> Rect {
+  claim every x: Int, y: Int {
+    result.has(x, y)
+      == if wall.axis is :east_west {
+        wall.from <= x < wall.to + @thickness and wall.line <= y < wall.line + @thickness
+      } else {
+        wall.line <= x < wall.line + @thickness and wall.from <= y < wall.to + @thickness
+      }
+  }
+
   @strip(wall.axis, wall.line, Span { start: wall.from, end: wall.to + @thickness })
 }
 
 pub fn House.opening_area(self, opening: Opening) -> Rect {
+  claim every x: Int, y: Int {
+    result.has(x, y)
+      == if opening.axis is :east_west {
+        0 <= x - opening.start < opening.width and 0 <= y - opening.line < @thickness
+      } else {
+        0 <= x - opening.line < @thickness and 0 <= y - opening.start < opening.width
+      }
+  }
+
   @strip(opening.axis, opening.line, opening.span())
 }
 
-pub fn House.square(self, spot: Spot) -> Rect { Rect.square(spot.point(), @thickness) }
+pub fn House.square(self, spot: Spot) -> Rect {
+  claim every x: Int, y: Int {
+    result.has(x, y) == (0 <= x - spot.x < @thickness and 0 <= y - spot.y < @thickness)
+  }
+
+  Rect.square(spot.point(), @thickness)
+}
 
 pub fn House.wall_holds(self, wall: Wall, opening: Opening) -> Bool {
   wall.axis == opening.axis and @wall_area(wall).contains(@opening_area(opening))
@@ -95,13 +119,58 @@ pub fn House.wall_holds(self, wall: Wall, opening: Opening) -> Bool {
 
 // Returns every corner, T and crossing, once each.
 pub fn House.junctions(self) -> List<Spot> {
-  @walls
-    .filter(wall => wall.axis is :east_west)
-    .flat_map(wall => @walls.filter_map(other => wall.meeting(other)))
+  claim every row in @walls {
+    every upright in @walls {
+      if crosses(row, upright) { result.has(Spot { x: upright.line, y: row.line }) }
+    }
+  }
+
+  var spots = List<Spot>()
+  for at, row in @walls {
+    invariant every done in @walls[..at] {
+      every upright in @walls {
+        if crosses(done, upright) { spots.has(Spot { x: upright.line, y: done.line }) }
+      }
+    }
+
+    if row.axis is :east_west { spots.append(row.meetings(@walls)) }
+  }
+
+  spots
+}
+
+fn Wall.meetings(self, walls: [Wall]) -> List<Spot> {
+  claim every upright in walls {
+    if crosses(self, upright) { result.has(Spot { x: upright.line, y: @line }) }
+  }
+
+  var spots = List<Spot>()
+  for other in walls {
+    if @meeting(other) is some(spot) { spots.push(spot) }
+  }
+
+  spots
+}
+
+spec fn crosses(row: Wall, upright: Wall) -> Bool {
+  row.axis is :east_west
+    and upright.axis is :north_south
+    and row.from <= upright.line <= row.to
+    and upright.from <= row.line <= upright.to
 }
 
 // Returns the junctions that have no column, and so have to be built of blocks.
 pub fn House.bonded_junctions(self) -> List<Spot> {
+  // The rule that walls interlock is only as good as this list.
+  claim every row in @walls {
+    every upright in @walls {
+      if crosses(row, upright) {
+        @columns.has(Spot { x: upright.line, y: row.line })
+          or result.has(Spot { x: upright.line, y: row.line })
+      }
+    }
+  }
+
   @junctions().filter(spot => not @columns.has(spot))
 }
 
