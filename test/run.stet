@@ -1,7 +1,8 @@
-// Types into the built program, PROGRAM, on a terminal of its own, and checks what it draws.
-//
-// Keep this to starting, a key or two and quitting. Test whole screens with a ui.Session.
+// Types into the built program, PROGRAM, on a terminal of its own, and checks what it draws. It
+// follows the README's first house, and then grows it to fill the whole plot at the greatest
+// height.
 import exec
+import io
 import net
 import settings
 import tasks
@@ -10,9 +11,20 @@ import extra/tui
 // Plays the program's output on `screen`, which is a terminal emulator, until that shows `text`.
 fn wait_for(terminal: net.Conn, edit screen: tui.Pane, text: Str) {
   while not screen.frame(0).text().contains(text) {
-    output = tasks.limit_waits(10s, () => terminal.next()) catch _ { none }
+    output = tasks.limit_waits(60s, () => terminal.next()) catch _ { none }
     _ = screen.push(output else panic("it didn't show {text}, but {screen.frame(0).text()}"))
   }
+}
+
+// Types the keys, in which an arrow stands for its key, and waits for the screen to show `text`.
+fn press(terminal: net.Conn, edit screen: tui.Pane, keys: Str, text: Str) {
+  var bytes = Text(keys)
+  for (arrow, code) in [("↑", "\x1b[A"), ("↓", "\x1b[B"), ("→", "\x1b[C"), ("←", "\x1b[D")] {
+    bytes = bytes.replace(arrow, code)
+  }
+
+  terminal.add(bytes.bytes)
+  wait_for(terminal, edit screen, text)
 }
 
 fn main() {
@@ -29,11 +41,22 @@ fn main() {
   terminal = Exec.stream(child, :input) else panic("it has no terminal")
   var screen = tui.Pane.new(80, 24, 0)
   wait_for(terminal, edit screen, "Course 1 of 12")
-  terminal.add("]".bytes)
-  wait_for(terminal, edit screen, "Course 2 of 12")
+  press(terminal, edit screen, "w400→\r300↓\r400←\r300↑\r\r", "whole     420")
+  press(terminal, edit screen, "110→dn", "move 10 cm west. Saves 22 cuts")
+  press(terminal, edit screen, "\r", "whole     407")
+
+  yard = "100←5000←5000↑w10000→\r10000↓\r10000←\r10000↑\r\r"
+  press(terminal, edit screen, "{yard}28H", "whole   41367")
+  press(terminal, edit screen, "110→vn", "Saves 12 cuts")
+  press(terminal, edit screen, "\rp", "To print")
+  if not io.read_text("casa/sheets.html").contains("Hilada 40 de 40") {
+    panic("the sheets stop short")
+  }
+
   terminal.add("q".bytes)
 
   // Read to the end, since it can't end while the terminal's buffer is full.
-  while tasks.limit_waits(10s, () => terminal.next()) is not none {}
+  while tasks.limit_waits(60s, () => terminal.next()) is not none {}
   if not exec.wait_for_end(child) is :exited(0) { panic("it didn't end cleanly") }
+  if not io.read_text("casa/house.json").contains("window") { panic("the house wasn't saved") }
 }
