@@ -19,3 +19,27 @@
 7. A drawing is never lost: each change is saved, and a file that can't be read is left alone.
 
 ## Other rules
+- Sizes include a 1 cm joint, half at each end. So a 40 block is 39 cm long, and an opening is built 1 cm wider
+  than it's drawn. The cut list gives the length to saw.
+- Walls run east-west or north-south, on a 5 cm grid, within 50 m of the starting point. They all have the same
+  thickness and height, up to 40 courses. Sills and tops are at whole courses, so a new door is 2.20 m tall.
+- Walls that touch have to meet on their center lines, and walls in a line become one. An edit that breaks that,
+  or makes columns, openings or corners overlap, is refused with the reason.
+- A column is a square as thick as the wall, and runs its whole height. Blocks stop at its sides.
+- Erasing a wall also erases the openings and columns that it leaves without one.
+- Between two columns, a wall has one pattern of joints for odd courses and one for even courses. Openings
+  interrupt the pattern, and don't change it above or below.
+- Fewer cuts come first, then half-block laps, then fewer pieces. A 5 cm sliver counts as three cuts.
+- Some cuts can't be nudged away: those at a T or a crossing with no column, in a wall whose length is off the
+  20 cm module, and between an opening and an interlocked corner of 15 cm blocks.
+- If walls meet too close together to be bonded, the drawing is kept and the wall is named, but nothing is
+  counted or printed until it's mended.
+- Each cut piece uses up one block: a half if the piece is under 20 cm, and otherwise a whole. Offcuts aren't
+  reused. A future doorway's blocks are delivered with the rest.
+- A nudge widens an opening by at most 10 cm. It never adds a sliver, pulls an opening away from a column that it
+  touches, or shortens the pier to a corner, a wall's end or another opening to under 20 cm.
+- Each nudge's saving is for taking it alone. Press n again after taking one.
+- sheets.html changes only when p is pressed.
+- A change is saved within about 0.1 s. A failed save is shown and retried, and if it still fails at the end, the
+  drawing is printed on the terminal. Undo lasts until the program ends.
+- A house can be open in only one copy of the program at a time.
