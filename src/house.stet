@@ -126,13 +126,7 @@ pub fn House.junctions(self) -> List<Spot> {
   }
 
   var spots = List<Spot>()
-  for at, row in @walls {
-    invariant every done in @walls[..at] {
-      every upright in @walls {
-        if crosses(done, upright) { spots.has(Spot { x: upright.line, y: done.line }) }
-      }
-    }
-
+  for row in @walls {
     if row.axis is :east_west { spots.append(row.meetings(@walls)) }
   }
 

@@ -190,6 +190,7 @@ fn is_covered(area: Rect, parts: [Rect]) -> Bool {
   nearby = parts.filter(part => part.overlaps(area))
   var left = Int(area.x.start)
   while left < area.x.end {
+    // Everything to the west of `left` is covered.
     invariant every x: Int, y: Int {
       if area.has(x, y) and x < left {
         any part in parts { part.has(x, y) }
