@@ -32,6 +32,8 @@ pub fn Nudge.widening(self) -> Int { @after.width - @before.width }
 // Returns the nudges that save the most first. An opening has its best move, and also its best
 // widening if that saves more. Each is worked out as if it were the only one taken.
 pub fn suggest(laid: Layout) -> List<Nudge> {
+  claim every nudge in result { laid.house.openings.get(nudge.index) == nudge.before }
+
   var mason = Mason.new(), nudges = List<Nudge>()
   waste = Waste.of(laid.courses)
   if waste.cuts == 0 { return nudges }
@@ -63,6 +65,8 @@ fn Waste.of(courses: [List<Block>]) -> Waste {
 }
 
 fn helpful_nudges(edit mason: Mason, house: House, index: Size, waste: Waste) -> List<Nudge> {
+  claim every nudge in result { house.openings.get(nudge.index) == nudge.before }
+
   before = house.openings[index]
   var nudges = List<Nudge>()
   for widen in 0..=max_widening by grid {
