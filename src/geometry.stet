@@ -1,4 +1,7 @@
 // Lengths and rectangles on the ground, in centimeters. x grows to the east, and y to the south.
+//
+// The layout's rules and its inspection both use these, so a slip here would fool both alike.
+// That's why even the shortest have claims.
 
 // Far more than any plot. The range only keeps arithmetic from overflowing.
 pub type Cm = Int where -1_000_000 <= it <= 1_000_000
@@ -12,7 +15,12 @@ pub fn Axis.other(self) -> Axis {
 // Includes `start`, and stops just before `end`.
 pub data Span { start: Cm, end: Cm }
 
-pub fn Span.length(self) -> Int { @end - @start }
+pub fn Span.length(self) -> Int {
+  claim @start + result == @end
+
+  @end - @start
+}
+
 pub fn Span.has(self, at: Int) -> Bool { @start <= at < @end }
 pub fn Span.has_edge(self, at: Int) -> Bool { at == @start or at == @end }
 pub fn Span.contains(self, inner: Span) -> Bool { @start <= inner.start and inner.end <= @end }
@@ -51,13 +59,62 @@ pub fn Rect.square(corner: Point, side: Cm) -> Rect {
 }
 
 pub fn Rect.along(self, axis: Axis) -> Span {
+  claim result == match axis {
+    :east_west => @x
+    :north_south => @y
+  }
+
   if axis is :east_west { @x } else { @y }
 }
 
-pub fn Rect.across(self, axis: Axis) -> Span { @along(axis.other()) }
-pub fn Rect.has(self, x: Int, y: Int) -> Bool { @x.has(x) and @y.has(y) }
-pub fn Rect.contains(self, inner: Rect) -> Bool { @x.contains(inner.x) and @y.contains(inner.y) }
-pub fn Rect.overlaps(self, other: Rect) -> Bool { @x.overlaps(other.x) and @y.overlaps(other.y) }
+pub fn Rect.across(self, axis: Axis) -> Span {
+  claim result == match axis {
+    :east_west => @y
+    :north_south => @x
+  }
+
+  @along(axis.other())
+}
+
+pub fn Rect.has(self, x: Int, y: Int) -> Bool {
+  claim result == (@x.start <= x < @x.end and @y.start <= y < @y.end)
+
+  @x.has(x) and @y.has(y)
+}
+
+// Every block, wall and opening has some area.
+pub spec fn has_area(rect: Rect) -> Bool { rect.x.start < rect.x.end and rect.y.start < rect.y.end }
+
+pub fn Rect.contains(self, inner: Rect) -> Bool {
+  claim if has_area(inner) {
+    result == every x: Int, y: Int {
+      if inner.has(x, y) { @has(x, y) }
+    }
+  }
+
+  // Two opposite corners settle it.
+  prove if has_area(inner) {
+    inner.has(inner.x.start, inner.y.start) and inner.has(inner.x.end - 1, inner.y.end - 1)
+  }
+
+  @x.contains(inner.x) and @y.contains(inner.y)
+}
+
+pub fn Rect.overlaps(self, other: Rect) -> Bool {
+  claim if has_area(self) and has_area(other) {
+    result == any x: Int, y: Int { @has(x, y) and other.has(x, y) }
+  }
+
+  // If they share any point, they share this one.
+  spec left = max(@x.start, other.x.start)
+  spec top = max(@y.start, other.y.start)
+  prove if has_area(self) and has_area(other) and @x.overlaps(other.x) and @y.overlaps(other.y) {
+    @has(left, top) and other.has(left, top)
+  }
+
+  @x.overlaps(other.x) and @y.overlaps(other.y)
+}
+
 pub fn Rect.touches(self, other: Rect) -> Bool { @x.touches(other.x) and @y.touches(other.y) }
 
 pub fn Rect.joined(self, other: Rect) -> Rect {

@@ -31,6 +31,11 @@ pub fn Spot.point(self) -> Point { Point { x: @x, y: @y } }
 pub data Wall { axis: Axis, line: GridLine, from: GridLine, to: GridLine } where from < to
 
 pub fn Wall.passes(self, spot: Spot) -> Bool {
+  claim result == match @axis {
+    :east_west => spot.y == @line and @from <= spot.x <= @to
+    :north_south => spot.x == @line and @from <= spot.y <= @to
+  }
+
   spot.point().across(@axis) == @line and @from <= spot.point().along(@axis) <= @to
 }
 
@@ -114,6 +119,13 @@ pub fn House.square(self, spot: Spot) -> Rect {
 }
 
 pub fn House.wall_holds(self, wall: Wall, opening: Opening) -> Bool {
+  // The opening is on the wall's own line, and between its two ends.
+  claim result
+    == (opening.axis == wall.axis
+      and opening.line == wall.line
+      and wall.from <= opening.start
+      and opening.start + opening.width <= wall.to + @thickness)
+
   wall.axis == opening.axis and @wall_area(wall).contains(@opening_area(opening))
 }
 

@@ -19,8 +19,21 @@ pub fn BlockKind.of_length(length: Int) -> BlockKind {
 pub data Block { axis: Axis, area: Rect }
 
 pub fn Block.span(self) -> Span { @area.along(@axis) }
-pub fn Block.length(self) -> Int { @span().length() }
-pub fn Block.kind(self) -> BlockKind { BlockKind.of_length(@length()) }
+
+pub fn Block.length(self) -> Int {
+  claim result == match @axis {
+    :east_west => @area.x.end - @area.x.start
+    :north_south => @area.y.end - @area.y.start
+  }
+
+  @span().length()
+}
+
+pub fn Block.kind(self) -> BlockKind {
+  claim (result is :whole) == (@length() == 40) and (result is :half) == (@length() == 20)
+
+  BlockKind.of_length(@length())
+}
 
 pub type Layout { pub readonly house: House, pub readonly courses: List<List<Block>> }
   claim @courses.size == @house.courses
