@@ -4,7 +4,7 @@
 // one is to pass the inspection here. It looks only at rectangles on the ground, so it shares
 // nothing with the search that proposes them.
 import ./geometry { Axis, Rect, Span }
-import ./house { House, Wall, grid, half_length, whole_length }
+import ./house { House, Spot, Wall, grid, half_length, whole_length }
 
 // Joints in neighboring courses are at least a quarter of a block apart.
 pub const min_lap = 10
@@ -39,12 +39,16 @@ pub type Layout { pub readonly house: House, pub readonly courses: List<List<Blo
   claim @courses.size == @house.courses
   claim every course, blocks in @courses { leaves_no_gap(@house, course, blocks) }
   claim every course, blocks in @courses { stays_in_place(@house, course, blocks) }
+  claim every blocks in @courses { lies_along_walls(@house, blocks) }
   claim every blocks in @courses { shares_no_place(blocks) }
   claim every course, blocks in @courses { frees_doorways(@house, course, blocks) }
   claim every upper in 1..@courses.size {
     is_staggered(@house, upper, @courses[upper - 1], @courses[upper])
   }
   claim every upper in 1..@courses.size { interlocks(@house, @courses[upper - 1], @courses[upper]) }
+  claim every upper in 1..@courses.size {
+    takes_turns(@house, upper, @courses[upper - 1], @courses[upper])
+  }
 
 // Returns the blocks that stand in a wall, including those of other walls that run through it.
 pub fn Layout.blocks_in(self, wall: Wall, course: Size) -> List<Block> {
@@ -81,6 +85,15 @@ spec fn stays_in_place(house: House, course: Int, blocks: [Block]) -> Bool {
           is_in_wall(house, x, y) and not is_kept_clear(house, course, x, y)
         }
       }
+  }
+}
+
+// The sheets tell a wall's own blocks from another wall's by their `axis`.
+spec fn lies_along_walls(house: House, blocks: [Block]) -> Bool {
+  every block in blocks {
+    any wall in house.walls {
+      wall.axis == block.axis and house.wall_area(wall).contains(block.area)
+    }
   }
 }
 
@@ -133,7 +146,7 @@ spec fn is_staggered(house: House, upper: Int, below: [Block], above: [Block]) -
   }
 }
 
-// Where two walls meet without a column, they take turns to run through.
+// Where two walls meet without a column, the blocks there belong to each in turn.
 spec fn interlocks(house: House, below: [Block], above: [Block]) -> Bool {
   every spot in house.bonded_junctions() {
     every low in below {
@@ -143,6 +156,43 @@ spec fn interlocks(house: House, below: [Block], above: [Block]) -> Bool {
         }
       }
     }
+  }
+}
+
+// There's wall here that may be tied to its neighbors, and not a column or any kind of opening.
+spec fn is_solid(house: House, course: Int, x: Int, y: Int) -> Bool {
+  is_in_wall(house, x, y)
+    and not is_kept_clear(house, course, x, y)
+    and not any opening in house.openings {
+      opening.sill <= course < opening.head and house.opening_area(opening).has(x, y)
+    }
+}
+
+// Wherever there's solid wall just outside a side of the junction, one of the blocks `inside` it
+// reaches out there if that's the wall along `axis`, and none does if it's the other wall.
+spec fn runs_through(house: House, course: Int, inside: [Block], spot: Spot, axis: Axis) -> Bool {
+  (every x in [spot.x - 1, spot.x + house.thickness] {
+    if is_solid(house, course, x, spot.y) { is_laid(inside, x, spot.y) == (axis is :east_west) }
+  })
+    and every y in [spot.y - 1, spot.y + house.thickness] {
+      if is_solid(house, course, spot.x, y) { is_laid(inside, spot.x, y) == (axis is :north_south) }
+    }
+}
+
+spec fn is_laid(blocks: [Block], x: Int, y: Int) -> Bool {
+  any block in blocks { block.area.has(x, y) }
+}
+
+// Where two walls meet without a column, they take turns to run through. Unlike `interlocks`, this
+// goes by the blocks' shapes alone, since a half block is square whichever way it's said to lie.
+spec fn takes_turns(house: House, upper: Int, below: [Block], above: [Block]) -> Bool {
+  every spot in house.bonded_junctions() {
+    lows = below.filter(low => low.area.overlaps(house.square(spot)))
+    highs = above.filter(high => high.area.overlaps(house.square(spot)))
+    (runs_through(house, upper - 1, lows, spot, :east_west)
+        and runs_through(house, upper, highs, spot, :north_south))
+      or (runs_through(house, upper - 1, lows, spot, :north_south)
+        and runs_through(house, upper, highs, spot, :east_west))
   }
 }
 
@@ -170,7 +220,7 @@ pub fn Layout.inspected(take house: House, take courses: List<List<Block>>) -> L
   for upper in 1..courses.size {
     (below, above) = (courses[upper - 1][..], courses[upper][..])
     if not has_laps(house, upper, below, above) { fail Defect.joints_line_up }
-    if not has_interlocks(house, below, above) { fail Defect.not_interlocked }
+    if not has_interlocks(house, upper, below, above) { fail Defect.not_interlocked }
   }
 
   Layout { house, courses }
@@ -234,12 +284,15 @@ fn is_covered(area: Rect, parts: [Rect]) -> Bool {
 
 fn has_none_misplaced(house: House, course: Int, blocks: [Block]) -> Bool {
   claim if result { stays_in_place(house, course, blocks) }
+  claim if result { lies_along_walls(house, blocks) }
 
   clear = clear_areas(house, course)
   blocks.all(
     block => grid <= block.length() <= whole_length
       and block.area.across(block.axis).length() == house.thickness
-      and house.walls.any(wall => house.wall_area(wall).contains(block.area))
+      and house.walls.any(
+        wall => wall.axis == block.axis and house.wall_area(wall).contains(block.area)
+      )
       and not clear.any(area => area.overlaps(block.area))
   )
 }
@@ -294,13 +347,43 @@ fn has_laps(house: House, upper: Int, below: [Block], above: [Block]) -> Bool {
   })
 }
 
-fn has_interlocks(house: House, below: [Block], above: [Block]) -> Bool {
+fn has_interlocks(house: House, upper: Int, below: [Block], above: [Block]) -> Bool {
   claim if result { interlocks(house, below, above) }
+  claim if result { takes_turns(house, upper, below, above) }
 
   house.bonded_junctions().all(spot => {
+    lows = below.filter(low => low.area.overlaps(house.square(spot)))
     highs = above.filter(high => high.area.overlaps(house.square(spot)))
-    below.all(
-      low => not low.area.overlaps(house.square(spot)) or highs.all(high => low.axis != high.axis)
-    )
+    lows.all(low => highs.all(high => low.axis != high.axis))
+      and Axis.all.any(
+        axis => is_run_through(house, upper - 1, lows, spot, axis)
+          and is_run_through(house, upper, highs, spot, axis.other())
+      )
   })
+}
+
+// `inside` has the blocks that reach into the junction.
+fn is_run_through(house: House, course: Int, inside: [Block], spot: Spot, axis: Axis) -> Bool {
+  claim result == runs_through(house, course, inside, spot, axis)
+
+  sides: [(Axis, Int, Int); 4] = [
+    (:east_west, spot.x - 1, spot.y),
+    (:east_west, spot.x + house.thickness, spot.y),
+    (:north_south, spot.x, spot.y - 1),
+    (:north_south, spot.x, spot.y + house.thickness),
+  ]
+  sides.all(
+    ((side, x, y)) => inside.any(block => block.area.has(x, y)) == (side == axis)
+      or not can_be_tied(house, course, x, y)
+  )
+}
+
+fn can_be_tied(house: House, course: Int, x: Int, y: Int) -> Bool {
+  claim result == is_solid(house, course, x, y)
+
+  house.walls.any(wall => house.wall_area(wall).has(x, y))
+    and not house.columns.any(column => house.square(column).has(x, y))
+    and not house.openings.any(
+      opening => opening.is_in_course(course) and house.opening_area(opening).has(x, y)
+    )
 }

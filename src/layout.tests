@@ -69,3 +69,43 @@ test "a corner interlocks even where it has no joint to line up" {
   house = House { ..corner, openings: [door] }
   expect defect_of(house, row([0, 40, 80]), row([0, 20, 60, 80])) == :not_interlocked
 }
+
+test "a block can't lie across its wall" {
+  // The sheets would list this half as another wall's.
+  half = Block { ..row([0, 20])[0], axis: :north_south }
+  expect defect_on_wholes([half] + row([20, 60, 100, 120])) == :misplaced
+}
+
+test "a half block in a corner doesn't run through it, whichever way it's said to lie" {
+  // The window leaves the second course no joint that could line up with the first's.
+  house = House { ..corner, openings: [Opening { ..north(:window, 20, 60), sill: 1, head: 2 }] }
+  (upright, second) = (row([20, 60, 80], :north_south), row([0, 40, 80], :north_south))
+  expect defect_of(house, row([0, 40, 80]) + upright, second) is none
+  expect defect_of(house, row([0, 20, 60, 80]) + upright, second) == :not_interlocked
+}
+
+test "a wall runs through a T on both sides" {
+  house = House {
+    courses: 2,
+    walls: [across(0, -40, 60), down(0, 0, 60)],
+    openings: [Opening { ..north(:window, 20, 60), sill: 1, head: 2 }],
+  }
+
+  upright = row([20, 60, 80], :north_south)
+  second = row([-40, 0]) + row([0, 40, 80], :north_south)
+  expect defect_of(house, row([-40, -10, 30, 70, 80]) + upright, second) is none
+  expect defect_of(house, row([-40, -20, 20, 60, 80]) + upright, second) == :not_interlocked
+}
+
+test "a wall needn't run through into a column or an opening that touches the corner" {
+  (house, beyond) = each(
+    (House { ..corner, columns: [spot(20, 0)] }, row([40, 80])),
+    (House { ..corner, openings: [Opening { ..north(:door, 20, 20), head: 2 }] }, row([40, 80])),
+    (
+      House { ..corner, openings: [Opening { ..north(:future_doorway, 20, 20), head: 2 }] },
+      row([20, 40, 80]),
+    ),
+  )
+  first = row([0, 20]) + beyond + row([20, 60, 80], :north_south)
+  expect defect_of(house, first, beyond + row([0, 40, 80], :north_south)) is none
+}
