@@ -76,6 +76,8 @@ fn outcome_of(house: House) -> Outcome {
 pub fn App.new(house: House) -> App { App { house, outcome: outcome_of(house) } }
 
 pub fn App.blocks(self) -> [Block] {
+  claim if @outcome is :laid(laid) { result == laid.courses[@course] } else { result.is_empty() }
+
   if @outcome is :laid(laid) { laid.courses[@course][..] } else { [] }
 }
 

@@ -250,5 +250,15 @@ pub fn House.opening_name(self, index: Size) -> Text { "{@openings[index].kind.l
 
 // Whether a block with this area is one that comes out when a future doorway is opened.
 pub fn House.is_infill(self, area: Rect, course: Int) -> Bool {
-  @openings.any(opening => opening.is_in_course(course) and @opening_area(opening).contains(area))
+  claim result == any opening in @openings {
+    opening.kind is :future_doorway
+      and opening.sill <= course < opening.head
+      and @opening_area(opening).contains(area)
+  }
+
+  @openings.any(
+    opening => opening.kind.is_filled
+      and opening.is_in_course(course)
+      and @opening_area(opening).contains(area)
+  )
 }

@@ -52,7 +52,23 @@ pub type Layout { pub readonly house: House, pub readonly courses: List<List<Blo
 
 // Returns the blocks that stand in a wall, including those of other walls that run through it.
 pub fn Layout.blocks_in(self, wall: Wall, course: Size) -> List<Block> {
+  claim every block: Block {
+    result.has(block)
+      == (@courses[course].has(block) and block.area.overlaps(@house.wall_area(wall)))
+  }
+
   @courses[course].filter(block => block.area.overlaps(@house.wall_area(wall)))
+}
+
+// Taking out the infill opens all of each future doorway, and makes no hole anywhere else.
+pub proof fn infill_is_the_doorway(laid: Layout, course: Size, block: Block, x: Int, y: Int) {
+  require course < laid.courses.size, laid.courses[course].has(block), block.area.has(x, y)
+
+  claim laid.house.is_infill(block.area, course) == any opening in laid.house.openings {
+    opening.kind is :future_doorway
+      and opening.sill <= course < opening.head
+      and laid.house.opening_area(opening).has(x, y)
+  }
 }
 
 spec fn is_in_wall(house: House, x: Int, y: Int) -> Bool {
