@@ -34,6 +34,8 @@ pub fn Tally.of(blocks: [Block]) -> Tally {
 }
 
 pub fn Tally.of_house(layout: Layout) -> Tally {
+  claim result.wholes == layout.courses.sum(blocks => blocks.count(block => block.length() == 40))
+  claim result.halves == layout.courses.sum(blocks => blocks.count(block => block.length() == 20))
   claim result.wholes + result.cut_from_wholes + result.halves + result.cut_from_halves
     == layout.courses.sum(blocks => blocks.size)
   claim result.wholes + result.cut_from_wholes
@@ -75,6 +77,17 @@ pub fn Delivery.of(layout: Layout) -> Delivery {
     order.used * 5 <= order.spare * 100 < order.used * 5 + 100
   }
 
+  // It's the total that the family orders.
+  claim every order in [result.wholes, result.halves] {
+    order.used * 105 <= order.total() * 100 < order.used * 105 + 100
+  }
+
   tally = Tally.of_house(layout)
   Delivery { wholes: Order.of(tally.wholes_used()), halves: Order.of(tally.halves_used()) }
+}
+
+// The numbers that are shown as whole, half and cut leave out no piece, and count none twice.
+pub proof fn counts_add_up(blocks: [Block]) {
+  spec tally = Tally.of(blocks)
+  claim tally.wholes + tally.halves + tally.cuts() == blocks.size
 }
