@@ -3,6 +3,8 @@ import random
 import ./house {
   CourseCount, GridLine, House, Level, Opening, OpeningKind, Spot, Thickness, Wall, Width,
 }
+import ./layout { Layout }
+import ./mason
 
 pub fn across(y: GridLine, from: GridLine, to: GridLine) -> Wall {
   Wall { axis: :east_west, line: y, from, to }
@@ -81,4 +83,71 @@ pub fn random_house(seed: u32, step: Int, reach: Int) -> House {
   }
 
   house
+}
+
+// A house with one of everything, in walls that don't begin at 0. Its openings start and stop at
+// different courses, and most are off the module, so that there are cuts in its future doorway too.
+pub const busy = House {
+  courses: 9,
+  walls: [
+    across(-60, -100, 340),
+    down(340, -60, 200),
+    across(200, -100, 340),
+    down(-100, -60, 200),
+    down(140, -60, 260),
+  ],
+  columns: [spot(340, 200), spot(-100, 40)],
+  openings: [
+    Opening { kind: :door, axis: :east_west, line: -60, start: -40, width: 90, sill: 0, head: 7 },
+    Opening {
+      kind: :window,
+      axis: :north_south,
+      line: 340,
+      start: 30,
+      width: 80,
+      sill: 3,
+      head: 6,
+    },
+    Opening {
+      kind: :future_doorway,
+      axis: :east_west,
+      line: 200,
+      start: -30,
+      width: 90,
+      sill: 0,
+      head: 5,
+    },
+    Opening { kind: :window, axis: :east_west, line: -60, start: 200, width: 60, sill: 4, head: 8 },
+  ],
+}
+
+// Moves a house this far both west and south.
+fn shifted(house: House, by: GridLine) -> House {
+  var moved = house
+  for edit wall in moved.walls {
+    along = if wall.axis is :east_west { -by } else { by }
+    wall = Wall { ..wall, line: wall.line - along, from: wall.from + along, to: wall.to + along }
+  }
+
+  for edit column in moved.columns { column = spot(column.x - by, column.y + by) }
+  for edit opening in moved.openings {
+    along = if opening.axis is :east_west { -by } else { by }
+    opening = Opening { ..opening, line: opening.line - along, start: opening.start + along }
+  }
+
+  moved
+}
+
+// A test's parameter, for a test that should pass on any layout.
+pub type Example = busy(Thickness) | random(seed: u32)
+
+pub fn Example.laid(self) -> Layout {
+  match self {
+    :busy(thickness) => mason.lay_out(House { ..busy, thickness })
+    :random(seed) => {
+      // If a house can't be bonded, another takes its place, so that no run is wasted.
+      house = shifted(random_house(seed, 5, 60), 135)
+      mason.lay_out(house) catch _ { Example.random(seed +% 1).laid() }
+    }
+  }
 }

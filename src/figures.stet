@@ -34,11 +34,9 @@ data Figure { shapes: List<Html> = [], labels: List<Html> = [] }
 
 fn Figure.add_block(edit self, block: Block, area: Rect, is_infill: Bool) {
   @shapes.push(rect(area, block.kind().name))
-  if block.kind() is :cut {
-    @labels.push(label_in(area, 11, "{block.length()}"))
-  } else if is_infill {
-    @labels.push(label_in(area, 11, "F"))
-  }
+  length = if block.kind() is :cut { "{block.length()}" } else { "" }
+  mark = if is_infill { "{length}F" } else { length }
+  if not mark.is_empty() { @labels.push(label_in(area, 11, mark)) }
 }
 
 // Adds the distances between the walls' axes, along the north or the west side.

@@ -1,5 +1,7 @@
-import ./examples { north, room, spot }
+import ./examples { Example, north, room, spot }
+import ./geometry { Cm }
 import ./mason { lay_out }
+import ./paper { Drawing, Shape }
 
 const hut = House {
   ..room(400, 300),
@@ -33,4 +35,101 @@ test "a side view outlines the future doorway, and shows where the other walls r
   drawn = side(lay_out(hut), hut.walls[0])
   expect drawn.text().contains("<rect class='doorway' x='260' y='-220' width='80' height='220'/>")
   expect drawn.text().count("class='crossing'") == 12
+}
+
+// The tests below read the drawings off the whole printed page.
+
+fn in_order(shapes: [Shape]) -> List<Shape> {
+  shapes.sorted_by(shape => (shape.area.x.start, shape.area.y.start, shape.class[..]))
+}
+
+fn class_of(block: Block) -> Str {
+  match block.length() {
+    40 => "whole"
+    20 => "half"
+    else => "cut"
+  }
+}
+
+// A cut piece is marked with its length, and whatever comes out of a future doorway with an F.
+fn mark_of(house: House, block: Block, index: Int) -> Text? {
+  length = if class_of(block) == "cut" { "{block.length()}" } else { "" }
+  mark = if house.is_infill(block.area, index) { "{length}F" } else { length }
+  if mark.is_empty() { none } else { mark }
+}
+
+fn plans(laid: Layout) -> List<Drawing> {
+  paper.course_sheets(laid).map(sheet => {
+    [plan] = sheet.drawings.filter(drawing => drawing.class == "plan") else {
+      panic("a course has one plan")
+    }
+
+    plan
+  })
+}
+
+test "each course's page draws that course, and nothing else" (example: Example) {
+  laid = example.laid()
+  house = laid.house
+  for index, plan in plans(laid) {
+    open = house.openings.filter(
+      opening => opening.kind is :door | :window and opening.sill <= index < opening.head
+    )
+    expected = laid.courses[index].map(block => Shape { class: class_of(block), area: block.area })
+      + house.columns.map(column => Shape { class: "column", area: house.square(column) })
+      + open.map(opening => Shape { class: "opening", area: house.opening_area(opening) })
+    expect in_order(plan.shapes) == in_order(expected) and plan.is_in_view()
+  }
+}
+
+// Returns the ground beside an area that lies along `axis`, as far out as its name can be.
+fn beside(area: Rect, axis: Axis) -> Rect {
+  side = area.across(axis)
+  Rect.on(axis, area.along(axis), Span { start: side.start - 15, end: side.end + 15 })
+}
+
+// Returns where the walls' axes and ends are, along `axis`.
+fn stops(house: House, axis: Axis) -> List<Cm> {
+  ends = house.walls.flat_map(wall => [
+    Point.on(wall.axis, wall.from, wall.line),
+    Point.on(wall.axis, wall.to, wall.line),
+  ])
+  Set.of(ends.map(end => Cm(end.along(axis) + house.thickness / 2))).keys().sorted()
+}
+
+// Each text has to be somewhere in its area, and there may be no others.
+fn expect_labels(drawing: Drawing, expected: [(Text, Rect)]) {
+  expect drawing.labels.map(label => label.text).sorted() == expected.map(label => label.0).sorted()
+  for (text, area) in expected { expect drawing.has_label(text, area) }
+}
+
+test "each label in a plan is on the thing that it tells of" (example: Example) {
+  laid = example.laid()
+  house = laid.house
+  for index, plan in plans(laid) {
+    var expected: List<(Text, Rect)> = [("N ↑", plan.view)]
+    for block in laid.courses[index] {
+      if mark_of(house, block, index) is some(mark) { expected.push((mark, block.area)) }
+    }
+
+    for wall in house.walls {
+      expected.push((house.wall_name(wall), beside(house.wall_area(wall), wall.axis)))
+    }
+
+    for number, opening in house.openings {
+      if not (opening.sill <= index < opening.head) { continue }
+      expected.push((house.opening_name(number), beside(house.opening_area(opening), opening.axis)))
+    }
+
+    for axis in Axis.all {
+      (ticks, first_wall) = (stops(house, axis), stops(house, axis.other())[0])
+      margin = Span { start: plan.view.across(axis).start, end: first_wall }
+      for at in 1..ticks.size {
+        between = Span { start: ticks[at - 1], end: ticks[at] }
+        expected.push((meters(between.length()), Rect.on(axis, between, margin)))
+      }
+    }
+
+    expect_labels(plan, expected)
+  }
 }

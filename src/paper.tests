@@ -1,0 +1,89 @@
+// Reads the printed page back, so that tests can see it as a family would.
+import html { Tag }
+import ./geometry { Cm, Point, Rect, Span }
+import ./layout { Layout }
+import ./sheets
+
+pub data Shape { class: Text, area: Rect }
+pub data Label { place: Point, text: Text }
+
+// Whatever is outside `view` isn't printed.
+pub data Drawing { class: Text, view: Rect, shapes: List<Shape> = [], labels: List<Label> = [] }
+
+// `lines` has the headings, paragraphs and list items. A table is rows of cells. Bold text is put
+// between asterisks.
+pub data Sheet {
+  lines: List<Text> = [],
+  tables: List<List<List<Text>>> = [],
+  drawings: List<Drawing> = [],
+}
+
+fn number(text: Str?) -> Cm { Cm(text?.to_int() else panic("that isn't a number")) }
+
+pub fn rect(x: Cm, y: Cm, width: Cm, height: Cm) -> Rect {
+  Rect { x: Span { start: x, end: x + width }, y: Span { start: y, end: y + height } }
+}
+
+fn class_of(tag: Tag) -> Text { tag.get("class") else panic("it has no class") }
+
+fn drawing_of(tag: Tag) -> Drawing {
+  view = (tag.get("viewbox") else "").words().map(word => number(word))
+  Drawing { class: class_of(tag), view: rect(view[0], view[1], view[2], view[3]) }
+}
+
+fn shape_of(tag: Tag) -> Shape {
+  (x, y) = (number(tag.get("x") else "0"), number(tag.get("y") else "0"))
+  Shape {
+    class: class_of(tag),
+    area: rect(x, y, number(tag.get("width")), number(tag.get("height"))),
+  }
+}
+
+fn last_of<T>(items: [T]) -> edit T { items[items.size - 1] }
+
+// Returns the sheets for a house called "casa", in order.
+pub fn printed(laid: Layout) -> List<Sheet> {
+  var done = List<Sheet>(), sheet = Sheet {}, words = "", place = Point { x: 0, y: 0 }
+  for token in html.tokens(sheets.page(laid, "casa").text()) {
+    match token {
+      :text(text) => words.add(text)
+      :start(tag) => match tag.name {
+        "h1" | "h2" | "h3" | "p" | "li" | "th" | "td" => words.clear()
+        "b" => words.add("*")
+        "table" => sheet.tables.push([])
+        "tr" => last_of(edit sheet.tables).push([])
+        "svg" => sheet.drawings.push(drawing_of(tag))
+        "rect" => last_of(edit sheet.drawings).shapes.push(shape_of(tag))
+        "text" => (words, place) = ("", Point { x: number(tag.get("x")), y: number(tag.get("y")) })
+        else => {}
+      }
+      :end(name) => match name {
+        "h1" | "h2" | "h3" | "p" | "li" => sheet.lines.push(words)
+        "th" | "td" => last_of(edit last_of(edit sheet.tables)).push(words)
+        "b" => words.add("*")
+        "text" => last_of(edit sheet.drawings).labels.push(Label { place, text: words })
+        "section" => done.push(replace(edit sheet, Sheet {}))
+        else => {}
+      }
+      :comment(_) => {}
+    }
+  }
+
+  done
+}
+
+// Returns the sheets that come after the delivery and the openings, and before the side views.
+pub fn course_sheets(laid: Layout) -> List<Sheet> {
+  all = printed(laid)
+  expect all.size == laid.house.courses + 3
+  all[2..all.size - 1]
+}
+
+pub fn Drawing.has_label(self, text: Str, area: Rect) -> Bool {
+  @labels.any(label => label.text == text and area.has(label.place.x, label.place.y))
+}
+
+pub fn Drawing.is_in_view(self) -> Bool {
+  @shapes.all(shape => @view.contains(shape.area))
+    and @labels.all(label => @view.has(label.place.x, label.place.y))
+}
