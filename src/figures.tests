@@ -133,3 +133,83 @@ test "each label in a plan is on the thing that it tells of" (example: Example) 
     expect_labels(plan, expected)
   }
 }
+
+fn side_views(laid: Layout) -> List<Drawing> {
+  last = paper.printed(laid).last() else panic("there are no sheets")
+  expect last.drawings.size == laid.house.walls.size
+  last.drawings
+}
+
+// In a side view, the floor is at 0 and up is negative.
+fn upright(span: Span, from_course: Int, to_course: Int) -> Rect {
+  paper.rect(span.start, -20 * to_course, span.length(), 20 * (to_course - from_course))
+}
+
+test "each side view draws every course of its wall, with its marks and names" (example: Example) {
+  laid = example.laid()
+  house = laid.house
+  for number, view in side_views(laid) {
+    wall = house.walls[number]
+    var shapes = List<Shape>(), labels = List<(Text, Rect)>()
+    for index, blocks in laid.courses {
+      for block in blocks.filter(block => block.area.overlaps(house.wall_area(wall))) {
+        area = upright(block.area.along(wall.axis), index, index + 1)
+        is_ours = block.axis == wall.axis
+        shapes.push(Shape { class: if is_ours { class_of(block) } else { "crossing" }, area })
+        if is_ours and mark_of(house, block, index) is some(mark) { labels.push((mark, area)) }
+      }
+
+      margin = Span { start: view.view.x.start, end: wall.from }
+      labels.push(("{index + 1}", upright(margin, index, index + 1)))
+    }
+
+    for column in house.columns.filter(column => wall.passes(column)) {
+      area = upright(house.square(column).along(wall.axis), 0, house.courses)
+      shapes.push(Shape { class: "column", area })
+    }
+
+    for at, opening in house.openings {
+      if not house.wall_holds(wall, opening) { continue }
+      var area = upright(opening.span(), opening.sill, opening.head)
+      if opening.kind is :future_doorway {
+        shapes.push(Shape { class: "doorway", area })
+        area = upright(opening.span(), house.courses, house.courses + 1)
+      }
+
+      labels.push((house.opening_name(at), area))
+    }
+
+    expect in_order(view.shapes) == in_order(shapes) and view.is_in_view()
+    expect_labels(view, labels)
+  }
+}
+
+// This one goes by what the technician drew, and doesn't look at the layout.
+test "a side view has a hole at each door and window, and no other" (example: Example) {
+  laid = example.laid()
+  house = laid.house
+  for number, view in side_views(laid) {
+    wall = house.walls[number]
+    holes = house.openings
+      .filter(opening => opening.kind is :door | :window and house.wall_holds(wall, opening))
+      .map(opening => upright(opening.span(), opening.sill, opening.head))
+    solids = view.shapes.filter(shape => shape.class != "doorway")
+    for x in wall.from..wall.to + house.thickness by 5 {
+      for y in -20 * house.courses..0 by 20 {
+        expect solids.any(shape => shape.area.has(x, y)) != holes.any(hole => hole.has(x, y))
+      }
+    }
+  }
+}
+
+test "each side view is headed by its wall's name and length, and where it's seen from" {
+  last = paper.printed(Example.busy(20).laid()).last() else panic("there are no sheets")
+  expect last.lines == [
+    "Muros Walls",
+    "A: 4.60 m, visto desde el sur seen from the south",
+    "B: 2.80 m, visto desde el oeste seen from the west",
+    "C: 4.60 m, visto desde el sur seen from the south",
+    "D: 2.80 m, visto desde el oeste seen from the west",
+    "E: 3.40 m, visto desde el oeste seen from the west",
+  ]
+}
