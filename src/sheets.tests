@@ -1,6 +1,7 @@
-import ./examples { north, random_house, room, spot }
-import ./house { House }
+import ./examples { Example, north, random_house, room, spot }
+import ./house { GridLine, House, Spot }
 import ./mason { lay_out }
+import ./paper
 
 const hut = House { ..room(400, 300), openings: [north(:door, 100, 90)] }
 
@@ -60,5 +61,74 @@ test "the steps listed for a wall add up to its length" (seed: u32) {
 
       expect total == wall.to - wall.from + laid.house.thickness
     }
+  }
+}
+
+// The tests below read the whole printed page.
+
+// Returns the items of a list such as "2 de 40, *30*", with each repeat written out.
+fn items_of(list: Str) -> List<Text> {
+  list.split_text(", ").list().flat_map(item => {
+    (count, repeated) = item.cut_text(" de ")
+    if repeated is some(text) {
+      List.filled(count.to_int() else panic("that isn't a count"), Text(text))
+    } else {
+      [Text(item)]
+    }
+  })
+}
+
+// Follows a wall's list from its west or north end, as a mason would, and returns the blocks that
+// it has them lay. Whatever else it names has to be at the place that they've reached.
+fn follow(laid: Layout, wall: Wall, index: Size, list: Str) -> List<Block> {
+  house = laid.house
+  var blocks = List<Block>(), at = Int(wall.from)
+  for item in items_of(list) {
+    if item == "castillo column" {
+      expect house.columns.has(Spot.on(wall.axis, GridLine(at), wall.line))
+      at += house.thickness
+    } else if item == "otro muro other wall" {
+      expect house.bonded_junctions().has(Spot.on(wall.axis, GridLine(at), wall.line))
+      at += house.thickness
+    } else if item.contains("(") {
+      number = house.openings.find_where(
+        opening => house.wall_holds(wall, opening) and opening.start == at
+      ) else panic("no opening starts here")
+      width = house.openings[number].width
+      expect item == "{house.opening_name(number)} ({meters(width)} m)"
+      at += width
+    } else {
+      length = item.trim_chars(ascii_set("* F")).to_int() else panic("that isn't a length")
+      area = house.strip(wall.axis, wall.line, Span { start: at, end: at + length })
+      expect item.contains("F") == house.is_infill(area, index)
+      expect item.starts_with("*") == (length != 20 and length != 40)
+      blocks.push(Block { axis: wall.axis, area })
+      at += length
+    }
+  }
+
+  expect at == wall.to + house.thickness
+  blocks
+}
+
+test "following the lists on a course's page lays that course, each block once" (example: Example) {
+  laid = example.laid()
+  for index, sheet in paper.course_sheets(laid) {
+    [rows] = sheet.tables else panic("a course has one table")
+    expect rows.size == laid.house.walls.size
+
+    var built = List<Block>()
+    for number, wall in laid.house.walls {
+      [name, start, list] = rows[number] else panic("a wall has three cells")
+      expect name == laid.house.wall_name(wall)
+      expect start == match wall.axis {
+        :east_west => "desde el oeste from the west"
+        :north_south => "desde el norte from the north"
+      }
+
+      built.append(follow(laid, wall, index, list))
+    }
+
+    expect built.size == laid.courses[index].size and Set.of(built) == Set.of(laid.courses[index])
   }
 }
