@@ -132,3 +132,126 @@ test "following the lists on a course's page lays that course, each block once" 
     expect built.size == laid.courses[index].size and Set.of(built) == Set.of(laid.courses[index])
   }
 }
+
+// Returns how many whole blocks, halves and cut pieces there are.
+fn counted(blocks: [Block]) -> [Int; 3] {
+  lengths = blocks.map(block => block.length())
+  [
+    lengths.count(length => length == 40),
+    lengths.count(length => length == 20),
+    lengths.count(length => length != 40 and length != 20),
+  ]
+}
+
+test "a course's page gives its own number, height and counts" (example: Example) {
+  laid = example.laid()
+  for index, sheet in paper.course_sheets(laid) {
+    [wholes, halves, cuts] = counted(laid.courses[index])
+    expect sheet.lines == [
+      "Hilada {index + 1} de {laid.house.courses} Course {index + 1}",
+      "casa · {meters(20 * index)} – {meters(20 * index + 20)} m",
+      "{wholes} enteros whole{halves} medios half{cuts} cortes cutcastillo column",
+    ]
+
+    // The key beside each count is drawn as those blocks are.
+    keys = sheet.drawings.filter(drawing => drawing.class == "key")
+    expect keys.map(key => key.shapes[0].class) == ["whole", "half", "cut", "column"]
+  }
+}
+
+// Returns the lengths of the pieces that each course's plan draws.
+fn drawn_lengths(laid: Layout) -> List<List<Int>> {
+  paper.course_sheets(laid).map(
+    sheet => sheet.drawings
+      .filter(drawing => drawing.class == "plan")
+      .flat_map(plan => plan.shapes.filter(shape => shape.class is "whole" | "half" | "cut"))
+      .map(shape => shape.area.x.length() * shape.area.y.length() / laid.house.thickness)
+  )
+}
+
+fn cells(numbers: [Int]) -> List<Text> { numbers.map(number => "{number}") }
+
+fn order_cells(used: Int) -> List<Text> {
+  spare = (used + 19) / 20
+  cells([used, spare, used + spare])
+}
+
+test "the first sheet orders a block for every piece in the drawings" (example: Example) {
+  laid = example.laid()
+  [order, by_course, ..] = paper.printed(laid)[0].tables else panic("a table is missing")
+  var rows = List<List<Text>>(), long = 0, short = 0
+  for index, lengths in drawn_lengths(laid) {
+    long += lengths.count(length => length > 20)
+    short += lengths.count(length => length <= 20)
+    [wholes, halves, cuts] = counted(laid.courses[index])
+    rows.push(cells([index + 1, wholes, halves, cuts, long, short]))
+  }
+
+  expect by_course[1..] == rows
+  expect order[1..] == [
+    ["Entero, {laid.house.thickness} × 20 × 40 cm Whole"] + order_cells(long),
+    ["Medio, {laid.house.thickness} × 20 × 20 cm Half"] + order_cells(short),
+  ]
+}
+
+test "the cut list has every cut piece in the drawings, and no other" (example: Example) {
+  laid = example.laid()
+  drawn = drawn_lengths(laid).join([])
+  var rows = List<List<Text>>()
+  for length in [5, 10, 15, 25, 30, 35] {
+    count = drawn.count(other => other == length)
+    source = if length < 20 { "medio / half" } else { "entero / whole" }
+    if count > 0 {
+      rows.push(["{length}", "{length - 1} cm", source, "{count}"])
+    }
+  }
+
+  first = paper.printed(laid)[0]
+  expect first.tables[2..].flat_map(table => copy table[1..]) == rows
+  expect first.lines.any(line => line.contains("No block has to be cut")) == rows.is_empty()
+}
+
+test "each column of numbers is under its own heading" {
+  sheets = paper.printed(Example.busy(20).laid())
+  expect (sheets[0].tables + sheets[1].tables).map(table => table[0].join(" | ")) == [
+    "Block Block | Se usan Used | Reserva Spare | Pedir Order",
+    "Hilada Course | Enteros Whole | Medios Half | Cortes Cut | Enteros usados hasta aquí Wholes used so far | Medios usados hasta aquí Halves used so far",
+    "Pieza Piece | Cortar a Cut to | De un block From a | Cantidad Count",
+    "Vano Opening | Muro Wall | Desde el extremo oeste o norte From its west or north end | Ancho Width | Desde la altura From height | Hasta la altura To height",
+  ]
+}
+
+test "an opening is measured from the end of its own wall" {
+  expect paper.printed(Example.busy(20).laid())[1].tables[0][1..] == [
+    ["D1 puerta door", "A", "0.60", "0.90", "0.00", "1.40"],
+    ["W2 ventana window", "B", "0.90", "0.80", "0.60", "1.20"],
+    ["F3 puerta futura future doorway", "C", "0.70", "0.90", "0.00", "1.00"],
+    ["W4 ventana window", "A", "3.00", "0.60", "0.80", "1.60"],
+  ]
+}
+
+fn centimeters(meters: Str) -> Int {
+  meters.replace(".", "").to_int() else panic("that isn't a length")
+}
+
+test "measuring from the table of openings puts each where it was drawn" (example: Example) {
+  laid = example.laid()
+  house = laid.house
+  rows = paper.printed(laid)[1].tables.flat_map(table => copy table[1..])
+  expect rows.size == house.openings.size
+  for number, opening in house.openings {
+    [title, name, distance, width, sill, head] = rows[number] else panic("an opening has six cells")
+    wall = house.walls.first_where(wall => house.wall_name(wall) == name) else panic("no such wall")
+    start = house.wall_area(wall).along(wall.axis).start + centimeters(distance)
+    span = Span { start, end: start + centimeters(width) }
+    expect house.strip(wall.axis, wall.line, span) == house.opening_area(opening)
+    expect centimeters(sill) == 20 * opening.sill and centimeters(head) == 20 * opening.head
+    expect title.starts_with("{house.opening_name(number)} ")
+  }
+}
+
+test "the sheets explain the F if there's a future doorway" (example: Example) {
+  laid = example.laid()
+  expect paper.printed(laid)[1].lines.any(line => line.contains("Don't tie the blocks marked F"))
+    == laid.house.openings.any(opening => opening.kind is :future_doorway)
+}
