@@ -1,7 +1,9 @@
 // A Session runs the view with no terminal.
-import ./examples { across, down, north, room, spot }
-import ./house { House, Opening }
+import ./examples { Example, across, down, north, room, spot }
+import ./geometry { Axis }
+import ./house { House, Opening, Spot }
 import ./keys
+import ./layout { Block }
 import ./sample { two_rooms }
 
 // In `typed`, an arrow stands for its key, ⇉ for Shift and the right arrow, and ⎋ for Esc.
@@ -196,4 +198,115 @@ test "whatever is typed, the house stays buildable, and undoing it all gives the
 
   _ = type_into(edit app, "u".repeat(min(choices.size, 30)))
   expect app.house == with_window
+}
+
+// The tests below read the pictures back, at the nearest zoom, where a column is 5 cm. The screen
+// is large enough for any Example.
+
+data Cell { char: Char, style: Style }
+
+// `origin` is the cursor's first column and row, which gives the picture its place.
+data Screen { rows: List<List<Cell>>, origin: (Int, Int) }
+
+fn Screen.of(app: App) -> Screen {
+  var session = ui.Session.new((170, 66))
+  frame = session.render((edit provider) => with ui.View = edit provider { show(app) })
+  rows = frame.runs().map(runs => runs.flat_map(run => run.text.char_list()
+    .map(char => Cell { char, style: run.style })))
+  for row, line in rows {
+    if line.find_where(cell => cell.char == '+' and cell.style.reverse) is some(column) {
+      return Screen { rows, origin: (column, row) }
+    }
+  }
+
+  panic("there's no cursor")
+}
+
+fn Screen.at(self, right: Int, down: Int) -> Cell { @rows[@origin.1 + down][@origin.0 + right] }
+
+fn app_at(laid: Layout, course: Int, cursor: Spot, heading: Axis) -> App {
+  var app = App.new(laid.house)
+  for axis in [heading.other(), heading] {
+    distance = cursor.point().along(axis)
+    app.move(axis, i8(distance.sign()), :exactly(distance.abs()))
+  }
+
+  app.climb(i32(course))
+  app.zoom = :nearest
+  app
+}
+
+// Each kind of block has its own color, and a cut's is the same in a future doorway.
+fn color_of(house: House, block: Block, course: Int) -> tui.Color {
+  if block.kind() is :cut { return :numbered(203) }
+  if house.is_infill(block.area, course) { return :numbered(114) }
+  :numbered(if block.kind() is :whole { 180 } else { 110 })
+}
+
+test "the plan on the screen shows the blocks of the chosen course" (example: Example, pick: u8) {
+  laid = example.laid()
+  (house, course) = (laid.house, pick % laid.house.courses)
+  screen = Screen.of(app_at(laid, course, spot(-180, -100), :east_west))
+  for y in -70..460 by 10 {
+    // A row is 10 cm, and shows its southern half, unless there's a sliver in the other.
+    blocks = laid.courses[course].filter(block => block.area.y.has(y + 5))
+    slivers =
+      laid.courses[course].filter(block => block.area.y.start == y and block.area.y.end == y + 5)
+    for x in -140..370 by 5 {
+      cell = screen.at((x + 180) / 5, (y + 100) / 10)
+      is_column = house.columns.any(column => house.square(column).has(x, y + 5))
+      expect (cell.char == '█') == is_column
+      if is_column { continue }
+
+      shown = (slivers + blocks)
+        .first_where(block => block.area.x.has(x))
+        .map(block => color_of(house, block, course))
+      expect cell.style.background == (shown else :usual)
+    }
+  }
+}
+
+test "the side view on the screen shows the blocks of every course" (example: Example, pick: u8) {
+  laid = example.laid()
+  (house, wall) = (laid.house, laid.house.walls[pick % laid.house.walls.size])
+  var app = app_at(laid, 0, Spot.on(wall.axis, wall.from, wall.line), wall.axis)
+  app.switch_view()
+  screen = Screen.of(app)
+  for course, blocks in laid.courses {
+    // The cursor is in the row under the floor.
+    expect screen.rows[screen.origin.1 - 1 - course][2].char == Char(u8('1' + course))
+    for at in wall.from..wall.to + house.thickness by 5 {
+      (cell, point) =
+        (screen.at((at - wall.from) / 5, -1 - course), geometry.Point.on(wall.axis, at, wall.line))
+      expect (cell.char == '█')
+        == house.columns.any(column => house.square(column).has(point.x, point.y))
+      match blocks.first_where(block => block.area.has(point.x, point.y)) {
+        none => expect cell.style.background == :usual
+        some(block) if block.axis != wall.axis => expect cell.char == '▒'
+        some(block) => expect cell.style.background == color_of(house, block, course)
+      }
+    }
+  }
+}
+
+test "the screen counts the chosen course, all courses and the order" (example: Example, pick: u8) {
+  laid = example.laid()
+  course = pick % laid.house.courses
+  var shown = List<Text>()
+  for line in screen_after(laid.house, "{course}]").lines() {
+    // The counts are in the panel on the right.
+    words = (line.split_text("│").list().filter(part => not part.is_blank()).last() else "").words()
+      .list()
+    if words is [_, "whole" | "half" | "cut", _] { shown.push(words[1..].join(" ")) }
+  }
+
+  var expected = List<Text>()
+  for blocks in [laid.courses[course], laid.courses.join([])] {
+    for kind in layout.BlockKind.all {
+      expected.push("{kind.name} {blocks.count(block => block.kind() == kind)}")
+    }
+  }
+
+  order = Delivery.of(laid)
+  expect shown == expected + ["whole {order.wholes.total()}", "half {order.halves.total()}"]
 }
