@@ -267,6 +267,12 @@ pub fn App.choose_nudge(edit self, offer: Offer, step: i8) {
 }
 
 pub fn App.take_nudge(edit self, nudge: Nudge) {
+  // Nothing changes but that one opening.
+  claim if succeeds {
+    @house == House { ..old @house, openings: @house.openings }
+      and @house.openings == (old @house.openings).with_item_at(nudge.index, nudge.after)
+  }
+
   @change(drawing.with_opening(@house, nudge.index, nudge.after))
   @point_at(nudge.after)
 }

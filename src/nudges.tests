@@ -1,5 +1,6 @@
 import ./delivery { Tally }
-import ./examples { across, north, random_house, room, spot }
+import ./examples { Example, across, down, north, random_house, room, spot }
+import ./geometry { Point }
 import ./house { Spot }
 import ./mason { lay_out }
 
@@ -48,5 +49,61 @@ test "each nudge saves what it promises when the house is laid afresh" (seed: u3
     expect nudge.before == laid.house.openings[nudge.index]
     after = lay_out(drawing.with_opening(laid.house, nudge.index, nudge.after))
     expect Tally.of_house(laid).cuts() - Tally.of_house(after).cuts() == nudge.saves
+  }
+}
+
+// The wall beside one side of an opening, which is measured up to half a block.
+data Pier { length: Int, ends_at_column: Bool }
+
+// Walks away from the opening, 5 cm at a time, until the plain wall stops.
+fn pier(house: House, index: Size, sign: Int) -> Pier {
+  opening = house.openings[index]
+  first = if sign > 0 { opening.start + opening.width } else { opening.start - 5 }
+  for length in 0..20 by 5 {
+    at = Point.on(opening.axis, first + sign * length, opening.line)
+    if house.columns.any(column => house.square(column).has(at.x, at.y)) {
+      return Pier { length, ends_at_column: true }
+    }
+
+    if house.walls.count(wall => house.wall_area(wall).has(at.x, at.y)) != 1
+        or house.openings.any(other => house.opening_area(other).has(at.x, at.y)) {
+      return Pier { length, ends_at_column: false }
+    }
+  }
+
+  Pier { length: 20, ends_at_column: false }
+}
+
+fn expect_no_harm(laid: Layout) {
+  for nudge in suggest(laid) {
+    after = lay_out(drawing.with_opening(laid.house, nudge.index, nudge.after))
+    expect slivers(after) <= slivers(laid)
+    for sign in [-1, 1] {
+      (was, now) = (pier(laid.house, nudge.index, sign), pier(after.house, nudge.index, sign))
+      if was == Pier { length: 0, ends_at_column: true } { expect now == was }
+      expect now.ends_at_column or now.length >= was.length
+    }
+  }
+}
+
+fn slivers(laid: Layout) -> Int { laid.courses.join([]).count(block => block.length() < 10) }
+
+test "no nudge adds a sliver, pares a pier or leaves a column" (example: Example) {
+  expect_no_harm(example.laid())
+}
+
+// Random houses seldom put an opening just where a nudge would be tempted.
+test "no nudge does that in a short wall, whatever is at its ends" {
+  house = House {
+    courses: 3,
+    walls: [across(0, 0, each(150, 160))] + each<List<Wall>>([], [down(0, 0, 100)]),
+    columns: each<List<Spot>>([], [spot(0, 0)], [spot(130, 0)]),
+  }
+
+  for start in 0..=100 by 5 {
+    for width in [60, 70, 85] {
+      door = Opening { ..north(:door, start, width), head: 2 }
+      expect_no_harm(lay_out(House { ..house, openings: [door] }) catch _ { continue })
+    }
   }
 }

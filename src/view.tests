@@ -179,6 +179,35 @@ test "the sample's nudges save all of its cuts" {
   expect screen_after(two_rooms, "n\rn\rn\rn").contains("No block has to be cut")
 }
 
+test "taking a nudge does just what the screen offered" (example: Example, pick: u8) {
+  laid = example.laid()
+  var app = App.new(laid.house)
+  screen = type_into(edit app, "n" + "↓".repeat(pick % 8))
+  offer = screen.cut_text("▸ ").1 else return
+  _ = type_into(edit app, "\r")
+
+  [index] = List
+      .filled_by(laid.house.openings.size, at => at)
+      .filter(at => app.house.openings[at] != laid.house.openings[at])
+    else panic("one opening changes")
+  (before, after) = (laid.house.openings[index], app.house.openings[index])
+  directions = if before.axis is :east_west { ["west", "east"] } else { ["north", "south"] }
+  var steps = List<Text>()
+  if after.start < before.start {
+    steps.push("move {before.start - after.start} cm {directions[0]}")
+  }
+
+  if after.start > before.start {
+    steps.push("move {after.start - before.start} cm {directions[1]}")
+  }
+
+  if after.width != before.width { steps.push("widen to {meters(after.width)} m") }
+
+  saved = Tally.of_house(laid).cuts() - Tally.of_house(app.laid_walls()).cuts()
+  name = "{laid.house.opening_name(index)}, {before.kind.title}"
+  expect offer.starts_with("{name}: {steps.join(" and ")}. Saves {saved} cut")
+}
+
 test "it says so if no nudge would help" {
   expect screen_after(room(410, 300), "n").contains("No small move")
 }
