@@ -7,7 +7,7 @@ import ./sheets
 
 pub type Folder {
   path: Path,
-  // What the drawing's file holds, or none if there's no file yet.
+  // What the drawing's file holds, or none if there's no file yet or the last save failed.
   pub readonly saved: House?,
 }
 
@@ -23,9 +23,13 @@ pub fn Folder.open(path: Path) -> Folder {
 pub fn Folder.save(edit self, house: House) {
   claim if succeeds { @saved == house }
   claim if succeeds and old @saved != house { io.save returned _ }
-  claim if fails { @saved == old @saved }
+  claim if fails { @saved is none }
 
   if @saved == house { return }
+
+  // A save can fail after it has replaced the file, and then the old drawing has to be saved again
+  // if the change is undone.
+  @saved = none
   io.save("{@path}/house.json", json.pretty(json.encode(house)) + "\n")
   @saved = house
 }

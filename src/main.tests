@@ -140,6 +140,23 @@ test "a full disk is reported, and the drawing is saved once there's room" with 
   })
 }
 
+test "an undo is saved, even if the save before it failed after replacing the file" with scenarios {
+  scenarios.run(main, autostart: false, () => {
+    write_file("casa/house.json", json.encode(one_wall))
+    program = open("casa")
+
+    // The new file is synced and renamed, but its folder can't be synced.
+    main_host().edit_disk(disk => disk.syncs_before_failure = 1)
+    press(program, "H", "Not saved")
+    expect saved_house() == House { ..one_wall, courses: 13 }
+
+    press(program, "u", "Course 1 of 12")
+    main_host().edit_disk(disk => disk.syncs_before_failure = none)
+    program.type_text("q")
+    expect program.wait_for_exit(1s) == 0 and saved_house() == one_wall
+  })
+}
+
 test "a drawing that can't be saved is printed at the end" with scenarios {
   scenarios.run(main, autostart: false, () => {
     program = open("casa")
