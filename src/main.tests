@@ -3,7 +3,9 @@ import extra/tui
 import server/scenarios {
   HostProcess, becomes_true, main_host, read_file, start_command, write_file,
 }
-import ./examples { across }
+import ./examples { Example, across }
+import ./mason
+import ./sheets
 
 fn screen(program: HostProcess) -> Text {
   var pane = tui.Pane.new(80, 24, 0)
@@ -54,6 +56,20 @@ test "a change survives however the program ends" with scenarios {
   })
 }
 
+test "every part of a drawing is saved, and opens again" (example: Example) with scenarios {
+  house = example.laid().house
+  scenarios.run(main, autostart: false, () => {
+    write_file("casa/house.json", json.encode(house))
+    program = open("casa")
+    press(program, "H", "of {house.courses + 1},")
+    expect becomes_true(200ms, () => saved_house() == House { ..house, courses: house.courses + 1 })
+
+    program.type_text("uq")
+    expect program.wait_for_exit(1s) == 0 and saved_house() == house
+    press(open("casa"), "", "of {house.courses},")
+  })
+}
+
 test "the terminal is put back, even after a signal" with scenarios {
   scenarios.run(main, autostart: false, () => {
     program = open("casa")
@@ -95,6 +111,7 @@ test "p writes the sheets for the house as it is now" with scenarios {
     press(program, "{draw_wall}Hp", "open casa/sheets.html in a browser")
     page = read_file("casa/sheets.html") else panic("there are no sheets")
     expect page.contains("<h1>casa</h1>") and page.contains("Hilada 13 de 13")
+    expect page == sheets.page(mason.lay_out(House { ..one_wall, courses: 13 }), "casa").text()
 
     main_host().edit_disk(disk => disk.free_bytes = 0)
     press(program, "p", "Not printed")
@@ -126,6 +143,18 @@ test "a file that isn't a good house is left alone" with scenarios {
     result = scenarios.run_command("casa")
     expect result.exit_code == 1 and result.stderr.contains("can't read house.json")
     expect read_file("casa/house.json") == contents
+  })
+}
+
+test "a good house that can't be read just now isn't saved over" with scenarios {
+  scenarios.run(main, autostart: false, () => {
+    write_file("casa/house.json", json.encode(one_wall))
+    main_host().edit_disk(disk => disk.denied = ["casa/house.json"])
+    result = scenarios.run_command("casa --sample")
+    expect result.exit_code == 1 and result.stderr.contains("can't read house.json")
+
+    main_host().edit_disk(disk => disk.denied = [])
+    expect saved_house() == one_wall
   })
 }
 
