@@ -74,15 +74,19 @@ fn pier(house: House, index: Size, sign: Int) -> Pier {
   Pier { length: 20, ends_at_column: false }
 }
 
+fn spares_piers(before: House, after: House, index: Size) -> Bool {
+  [-1, 1].all(sign => {
+    (was, now) = (pier(before, index, sign), pier(after, index, sign))
+    if was == Pier { length: 0, ends_at_column: true } { return now == was }
+    now.ends_at_column or now.length >= was.length
+  })
+}
+
 fn expect_no_harm(laid: Layout) {
   for nudge in suggest(laid) {
     after = lay_out(drawing.with_opening(laid.house, nudge.index, nudge.after))
     expect slivers(after) <= slivers(laid)
-    for sign in [-1, 1] {
-      (was, now) = (pier(laid.house, nudge.index, sign), pier(after.house, nudge.index, sign))
-      if was == Pier { length: 0, ends_at_column: true } { expect now == was }
-      expect now.ends_at_column or now.length >= was.length
-    }
+    expect spares_piers(laid.house, after.house, nudge.index)
   }
 }
 
@@ -104,6 +108,29 @@ test "no nudge does that in a short wall, whatever is at its ends" {
     for width in [60, 70, 85] {
       door = Opening { ..north(:door, start, width), head: 2 }
       expect_no_harm(lay_out(House { ..house, openings: [door] }) catch _ { continue })
+    }
+  }
+}
+
+// Leaving a column hardly ever saves a cut, so the tests above would pass without that rule.
+test "a change is allowed just if it spares the piers, whether or not it would save cuts" {
+  house = House {
+    walls: [across(0, 0, 300), down(0, 0, 100)],
+    columns: each<List<Spot>>([spot(130, 0)], [spot(0, 0), spot(300, 0)]),
+    openings: [north(:door, 20, 60), north(:window, 220, 20)],
+  }
+
+  for start in 20..=260 by 5 {
+    before = north(:door, start, 60)
+    drawn = drawing.with_opening(house, 0, before)
+    drawn.check() catch _ { continue }
+    for slide in -15..=15 by 5 {
+      for width in [60, 65, 70] {
+        after = north(:door, start + slide, width)
+        changed = drawing.with_opening(house, 0, after)
+        changed.check() catch _ { continue }
+        expect respects_design(drawn, before, after) == spares_piers(drawn, changed, 0)
+      }
     }
   }
 }
