@@ -43,6 +43,7 @@ fn last_of<T>(items: [T]) -> edit T { items[items.size - 1] }
 
 // Returns the sheets for a house called "casa", in order.
 pub fn printed(laid: Layout) -> List<Sheet> {
+  var pivot: Text? = none
   var done = List<Sheet>(), sheet = Sheet {}, words = "", place = Point { x: 0, y: 0 }
   for token in html.tokens(sheets.page(laid, "casa").text()) {
     match token {
@@ -54,6 +55,7 @@ pub fn printed(laid: Layout) -> List<Sheet> {
         "tr" => last_of(edit sheet.tables).push([])
         "svg" => sheet.drawings.push(drawing_of(tag))
         "rect" => last_of(edit sheet.drawings).shapes.push(shape_of(tag))
+        "g" => pivot = tag.get("transform")
         "text" => (words, place) = ("", Point { x: number(tag.get("x")), y: number(tag.get("y")) })
         else => {}
       }
@@ -62,6 +64,8 @@ pub fn printed(laid: Layout) -> List<Sheet> {
         "th" | "td" => last_of(edit last_of(edit sheet.tables)).push(words)
         "b" => words.add("*")
         "text" => last_of(edit sheet.drawings).labels.push(Label { place, text: words })
+        // A label that's turned about any other point would be printed away from its place.
+        "g" => expect pivot == "rotate(-90 {place.x} {place.y})"
         "section" => done.push(replace(edit sheet, Sheet {}))
         else => {}
       }

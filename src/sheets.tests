@@ -255,3 +255,13 @@ test "the sheets explain the F if there's a future doorway" (example: Example) {
   expect paper.printed(laid)[1].lines.any(line => line.contains("Don't tie the blocks marked F"))
     == laid.house.openings.any(opening => opening.kind is :future_doorway)
 }
+
+test "each kind of block, a column and an opening are filled differently" {
+  printed = page(lay_out(hut), "casa")
+  fills = ["whole", "half", "cut", "column", "crossing", "opening"].map(class => {
+    rule = printed.text().cut_text("rect.{class} \{ fill: ").1 else panic("it has no fill")
+    Text(rule.split_in(ascii_set("; ")).first() else "")
+  })
+
+  expect Set.of(fills).size == fills.size
+}
