@@ -213,3 +213,17 @@ test "each side view is headed by its wall's name and length, and where it's see
     "E: 3.40 m, visto desde el oeste seen from the west",
   ]
 }
+
+test "the blocks marked F fill the future doorway, and stop at its top" {
+  // F3 is 90 cm wide and five courses tall.
+  widths = plans(Example.busy(20).laid()).map(
+    plan => plan.shapes
+      .filter(
+        shape => plan.labels.any(
+          label => label.text.ends_with("F") and shape.area.has(label.place.x, label.place.y)
+        )
+      )
+      .sum(shape => shape.area.x.length())
+  )
+  expect widths == [90, 90, 90, 90, 90, 0, 0, 0, 0]
+}
