@@ -26,6 +26,8 @@
 - Walls that touch have to meet on their center lines, and walls in a line become one. An edit that breaks that,
   or makes columns, openings or corners overlap, is refused with the reason.
 - A column is a square as thick as the wall, and runs its whole height. Blocks stop at its sides.
+- Where a column or an opening touches a corner or a T, that wall can't run through on that side, so it isn't tied
+  there. Its turn may then be just a half block in the corner.
 - Erasing a wall also erases the openings and columns that it leaves without one.
 - Between two columns, a wall has one pattern of joints for odd courses and one for even courses. Openings
   interrupt the pattern, and don't change it above or below.
@@ -36,10 +38,13 @@
   counted or printed until it's mended.
 - Each cut piece uses up one block: a half if the piece is under 20 cm, and otherwise a whole. Offcuts aren't
   reused. A future doorway's blocks are delivered with the rest.
+- On the sheets, every piece of a future doorway is marked F, and a cut one has its length too, as in 30F. On the
+  screen, a cut piece looks the same there as anywhere else.
 - A nudge widens an opening by at most 10 cm. It never adds a sliver, pulls an opening away from a column that it
   touches, or shortens the pier to a corner, a wall's end or another opening to under 20 cm.
 - Each nudge's saving is for taking it alone. Press n again after taking one.
 - sheets.html changes only when p is pressed.
 - A change is saved within about 0.1 s. A failed save is shown and retried, and if it still fails at the end, the
-  drawing is printed on the terminal. Undo lasts until the program ends.
+  drawing is printed on the terminal. That holds even if the change was undone meanwhile.
+- Undo lasts until the program ends.
 - A house can be open in only one copy of the program at a time.
