@@ -121,6 +121,12 @@ pub const busy = House {
   ],
 }
 
+// Its fifth wall ends a quarter of the way along its sixth.
+pub const three_rooms = House {
+  courses: 2,
+  walls: room(800, 600).walls + [down(200, 0, 300), across(300, 0, 800)],
+}
+
 // Moves a house this far both west and south.
 fn shifted(house: House, by: GridLine) -> House {
   var moved = house

@@ -1,4 +1,4 @@
-import ./examples { Example, north, room, spot }
+import ./examples { Example, north, room, spot, three_rooms }
 import ./geometry { Cm }
 import ./mason { lay_out }
 import ./paper { Drawing, Shape }
@@ -226,4 +226,8 @@ test "the blocks marked F fill the future doorway, and stop at its top" {
       .sum(shape => shape.area.x.length())
   )
   expect widths == [90, 90, 90, 90, 90, 0, 0, 0, 0]
+}
+
+test "nothing is marked F in a house of six walls with no future doorway" {
+  for plan in plans(lay_out(three_rooms)) { expect not plan.has_label("F", plan.view) }
 }
