@@ -231,3 +231,15 @@ test "the blocks marked F fill the future doorway, and stop at its top" {
 test "nothing is marked F in a house of six walls with no future doorway" {
   for plan in plans(lay_out(three_rooms)) { expect not plan.has_label("F", plan.view) }
 }
+
+test "whatever reads as an F mark is in a future doorway" (example: Example) {
+  laid = example.laid()
+  doorways = laid.house.openings.filter(opening => opening.kind is :future_doorway)
+  for plan in plans(laid) {
+    for mark in plan.labels.filter(label => label.text.ends_with("F")) {
+      expect doorways.any(
+        doorway => laid.house.opening_area(doorway).has(mark.place.x, mark.place.y)
+      )
+    }
+  }
+}

@@ -48,3 +48,10 @@ test "walls are named by letters" {
   house = House { walls: List.filled_by(28, at => across(GridLine(at * 40), 0, 100)) }
   expect [0, 25, 26, 27].map(at => house.wall_name(house.walls[at])) == ["A", "Z", "AA", "AB"]
 }
+
+test "however many walls there are, each has its own name, and none has a future doorway's F" {
+  house = House { walls: List.filled_by(800, at => across(GridLine(at * 5), 0, 100)) }
+  names = house.walls.map(wall => house.wall_name(wall))
+  expect Set.of(names).size == names.size
+  expect not names.any(name => name.contains("F"))
+}
