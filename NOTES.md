@@ -28,6 +28,8 @@
 - A column is a square as thick as the wall, and runs its whole height. Blocks stop at its sides.
 - Where a column or an opening touches a corner or a T, that wall can't run through on that side, so it isn't tied
   there. Its turn may then be just a half block in the corner.
+- Walls are lettered in the order they were drawn, with no F, and openings are numbered. Erasing one renames
+  those after it, so print all of the sheets again.
 - Erasing a wall also erases the openings and columns that it leaves without one.
 - Between two columns, a wall has one pattern of joints for odd courses and one for even courses. Openings
   interrupt the pattern, and don't change it above or below.

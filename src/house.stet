@@ -235,12 +235,15 @@ fn House.check_openings(self, junctions: [Rect]) {
   }
 }
 
+// There's no F, since on the sheets that marks the blocks that mustn't be tied in.
+const wall_letters = "ABCDEGHIJKLMNOPQRSTUVWXYZ"
+
 // Walls are called A to Z, then AA, and so on, in the order they were drawn.
 pub fn House.wall_name(self, wall: Wall) -> Text {
   var number = (@walls.find(wall) else panic("the wall is one of this house's")) + 1, name = ""
   while number > 0 {
-    name = "{Char(u8('A' + (number - 1) % 26))}{name}"
-    number = (number - 1) / 26
+    name = "{Char(wall_letters[(number - 1) % wall_letters.size])}{name}"
+    number = (number - 1) / wall_letters.size
   }
 
   name

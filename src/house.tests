@@ -46,7 +46,8 @@ test "an opening may touch a corner, a column or another opening, but not reach 
 
 test "walls are named by letters" {
   house = House { walls: List.filled_by(28, at => across(GridLine(at * 40), 0, 100)) }
-  expect [0, 25, 26, 27].map(at => house.wall_name(house.walls[at])) == ["A", "Z", "AA", "AB"]
+  expect [0, 4, 5, 24, 25, 26].map(at => house.wall_name(house.walls[at]))
+    == ["A", "E", "G", "Z", "AA", "AB"]
 }
 
 test "however many walls there are, each has its own name, and none has a future doorway's F" {
