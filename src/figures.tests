@@ -243,3 +243,9 @@ test "whatever reads as an F mark is in a future doorway" (example: Example) {
     }
   }
 }
+
+test "the mark 10F doesn't blot out its piece" {
+  plan = plans(lay_out(House { ..room(400, 300), openings: [north(:future_doorway, 120, 90)] }))[0]
+  mark = plan.labels.first_where(label => label.text == "10F") else panic("there's no such piece")
+  expect plan.shapes.any(shape => shape.class == "cut" and shape.area.contains(mark.ink))
+}

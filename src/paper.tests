@@ -5,7 +5,9 @@ import ./layout { Layout }
 import ./sheets
 
 pub data Shape { class: Text, area: Rect }
-pub data Label { place: Point, text: Text }
+
+// `ink` is the paper that its letters take up.
+pub data Label { place: Point, text: Text, ink: Rect }
 
 // Whatever is outside `view` isn't printed.
 pub data Drawing { class: Text, view: Rect, shapes: List<Shape> = [], labels: List<Label> = [] }
@@ -39,11 +41,27 @@ fn shape_of(tag: Tag) -> Shape {
   }
 }
 
+// In hundredths of the font's size. These are from DejaVu Sans, which is wider than Arial.
+table letter_width(letter: Char) -> Int {
+  ' ' or '.' => 32
+  'F'        => 58
+  '0'..='9'  => 64
+  'M' or 'W' => 99
+  else       => 84
+}
+
+// The ink is measured to the whole centimeter.
+fn label_of(place: Point, text: Str, size: Int, is_turned: Bool) -> Label {
+  length = text.char_list().sum(letter => letter_width(letter)) * size / 100
+  (right, down) = if is_turned { (size / 2, length / 2) } else { (length / 2, size / 2) }
+  Label { place, text, ink: rect(place.x - right, place.y - down, 2 * right, 2 * down) }
+}
+
 fn last_of<T>(items: [T]) -> edit T { items[items.size - 1] }
 
 // Returns the sheets for a house called "casa", in order.
 pub fn printed(laid: Layout) -> List<Sheet> {
-  var pivot: Text? = none
+  var pivot: Text? = none, size = 0
   var done = List<Sheet>(), sheet = Sheet {}, words = "", place = Point { x: 0, y: 0 }
   for token in html.tokens(sheets.page(laid, "casa").text()) {
     match token {
@@ -56,16 +74,21 @@ pub fn printed(laid: Layout) -> List<Sheet> {
         "svg" => sheet.drawings.push(drawing_of(tag))
         "rect" => last_of(edit sheet.drawings).shapes.push(shape_of(tag))
         "g" => pivot = tag.get("transform")
-        "text" => (words, place) = ("", Point { x: number(tag.get("x")), y: number(tag.get("y")) })
+        "text" => {
+          place = Point { x: number(tag.get("x")), y: number(tag.get("y")) }
+          (words, size) = ("", number(tag.get("font-size")))
+        }
         else => {}
       }
       :end(name) => match name {
         "h1" | "h2" | "h3" | "p" | "li" => sheet.lines.push(words)
         "th" | "td" => last_of(edit last_of(edit sheet.tables)).push(words)
         "b" => words.add("*")
-        "text" => last_of(edit sheet.drawings).labels.push(Label { place, text: words })
+        "text" => {
+          last_of(edit sheet.drawings).labels.push(label_of(place, words, size, pivot is not none))
+        }
         // A label that's turned about any other point would be printed away from its place.
-        "g" => expect pivot == "rotate(-90 {place.x} {place.y})"
+        "g" => expect pivot.take() == "rotate(-90 {place.x} {place.y})"
         "section" => done.push(replace(edit sheet, Sheet {}))
         else => {}
       }
