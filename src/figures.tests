@@ -1,7 +1,7 @@
-import ./examples { Example, north, room, spot, three_rooms }
+import ./examples { Example, across, north, room, spot, three_rooms }
 import ./geometry { Cm }
 import ./mason { lay_out }
-import ./paper { Drawing, Shape }
+import ./paper { Drawing, Label, Shape }
 
 const hut = House {
   ..room(400, 300),
@@ -248,4 +248,38 @@ test "the mark 10F doesn't blot out its piece" {
   plan = plans(lay_out(House { ..room(400, 300), openings: [north(:future_doorway, 120, 90)] }))[0]
   mark = plan.labels.first_where(label => label.text == "10F") else panic("there's no such piece")
   expect plan.shapes.any(shape => shape.class == "cut" and shape.area.contains(mark.ink))
+}
+
+// Each label is whole, and covers no other label and no joint.
+fn expect_legible(drawing: Drawing, labels: [Label]) {
+  for at, label in labels {
+    expect drawing.view.contains(label.ink)
+    expect min(label.ink.x.length(), label.ink.y.length()) >= 4
+    expect not labels[..at].any(other => other.ink.overlaps(label.ink))
+    for shape in drawing.shapes {
+      expect shape.area.contains(label.ink) or not shape.area.overlaps(label.ink)
+    }
+  }
+}
+
+fn is_mark(label: Label) -> Bool {
+  label.text.trim_suffix("F").bytes.all(byte => byte.is_digit())
+}
+
+test "each mark stays on its own piece, and a side view can all be read" (example: Example) {
+  laid = example.laid()
+  for plan in plans(laid) {
+    expect_legible(plan, plan.labels.filter(label => is_mark(label)))
+  }
+
+  for view in side_views(laid) { expect_legible(view, view.labels) }
+}
+
+test "a long wall's side view can be read, though its text is larger" {
+  house = House {
+    walls: [across(0, 0, each(800, 2000, 5000))],
+    openings: [north(:future_doorway, 100, 100), north(:window, 300, 40), north(:window, 360, 40)],
+  }
+
+  for view in side_views(lay_out(house)) { expect_legible(view, view.labels) }
 }
