@@ -1,7 +1,7 @@
 import ./examples { Example, across, north, room, spot, three_rooms }
 import ./geometry { Cm }
 import ./mason { lay_out }
-import ./paper { Drawing, Label, Shape }
+import ./paper { Drawing, Shape }
 
 const hut = House {
   ..room(400, 300),
@@ -251,7 +251,7 @@ test "the mark 10F doesn't blot out its piece" {
 }
 
 // Each label is whole, and covers no other label and no joint.
-fn expect_legible(drawing: Drawing, labels: [Label]) {
+fn expect_legible(drawing: Drawing, labels: [paper.Label]) {
   for at, label in labels {
     expect drawing.view.contains(label.ink)
     expect min(label.ink.x.length(), label.ink.y.length()) >= 4
@@ -262,7 +262,7 @@ fn expect_legible(drawing: Drawing, labels: [Label]) {
   }
 }
 
-fn is_mark(label: Label) -> Bool {
+fn is_mark(label: paper.Label) -> Bool {
   label.text.trim_suffix("F").bytes.all(byte => byte.is_digit())
 }
 

@@ -16,7 +16,7 @@
   svg.plan { max-height: 160mm }
   svg.side { max-height: 100mm }
   svg.key { width: 2.2em; height: 1.1em; vertical-align: middle; margin: 0 .3em 0 .8em }
-  text { text-anchor: middle; dominant-baseline: central; paint-order: stroke; stroke: #fff; stroke-width: 3 }
+  text { text-anchor: middle; dominant-baseline: central; paint-order: stroke; stroke: #fff; stroke-width: .2em }
   rect, line { stroke: #000; stroke-width: 1 }
   rect.whole { fill: #fff }
   rect.half { fill: #ccc }
