@@ -1,4 +1,4 @@
-import ./examples { Example, across, north, room, spot, three_rooms }
+import ./examples { Example, across, down, north, room, spot, three_rooms }
 import ./geometry { Cm }
 import ./mason { lay_out }
 import ./paper { Drawing, Shape }
@@ -282,4 +282,14 @@ test "a long wall's side view can be read, though its text is larger" {
   }
 
   for view in side_views(lay_out(house)) { expect_legible(view, view.labels) }
+}
+
+test "a wall's name isn't printed on another wall, or one distance on another" {
+  house = each(three_rooms, House {
+    ..room(800, 600),
+    walls: room(800, 600).walls + [down(300, 0, 100), down(315, 200, 300), down(330, 400, 600)],
+  })
+
+  plan = plans(lay_out(house))[0]
+  expect_legible(plan, plan.labels)
 }

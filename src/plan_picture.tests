@@ -1,4 +1,4 @@
-import ./examples { across, north, room, spot }
+import ./examples { across, north, room, spot, three_rooms }
 import ./mason
 
 fn picture(house: House, course: Int, cursor: Spot, zoom: Zoom = :fit) -> List<Text> {
@@ -50,4 +50,11 @@ test "15 cm blocks keep their shape when they're drawn small, even off the modul
 
 test "the cursor is in view, wherever it is" (cursor: Spot, zoom: Zoom) {
   expect picture(House { ..hut, courses: 11 }, 0, cursor, zoom).any(line => line.contains("+"))
+}
+
+test "a wall's name isn't hidden by a wall that meets it" {
+  var frame = Frame.new((100, 40))
+  blocks = mason.lay_out(three_rooms).courses[0]
+  draw(edit frame, Scene { house: three_rooms, course: 0, blocks, cursor: spot(0, 0) })
+  expect frame.text().contains("G")
 }
