@@ -1,4 +1,4 @@
-import ./examples { Example, across, down, north, room, spot, three_rooms }
+import ./examples { Example, across, down, north, random_house, room, spot, three_rooms }
 import ./geometry { Cm }
 import ./mason { lay_out }
 import ./paper { Drawing, Shape }
@@ -273,6 +273,15 @@ test "each mark stays on its own piece, and a side view can all be read" (exampl
   }
 
   for view in side_views(laid) { expect_legible(view, view.labels) }
+}
+
+test "every distance can be read, however close together the walls are" (example: Example) {
+  plan = plans(example.laid())[0]
+  expect_legible(plan, plan.labels.filter(label => label.text.contains(".")))
+}
+
+test "a whole plan can be read, if its walls are far enough apart for their names" (seed: u32) {
+  for plan in plans(lay_out(random_house(seed, 80, 12))) { expect_legible(plan, plan.labels) }
 }
 
 test "a long wall's side view can be read, though its text is larger" {

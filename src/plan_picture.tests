@@ -1,4 +1,4 @@
-import ./examples { across, north, room, spot, three_rooms }
+import ./examples { across, north, random_house, room, spot, three_rooms }
 import ./mason
 
 fn picture(house: House, course: Int, cursor: Spot, zoom: Zoom = :fit) -> List<Text> {
@@ -52,9 +52,15 @@ test "the cursor is in view, wherever it is" (cursor: Spot, zoom: Zoom) {
   expect picture(House { ..hut, courses: 11 }, 0, cursor, zoom).any(line => line.contains("+"))
 }
 
-test "a wall's name isn't hidden by a wall that meets it" {
-  var frame = Frame.new((100, 40))
-  blocks = mason.lay_out(three_rooms).courses[0]
-  draw(edit frame, Scene { house: three_rooms, course: 0, blocks, cursor: spot(0, 0) })
-  expect frame.text().contains("G")
+fn expect_walls_named(house: House) {
+  var frame = Frame.new((100, 50))
+  blocks = mason.lay_out(house).courses[0]
+  draw(edit frame, Scene { house, course: 0, blocks, cursor: spot(0, 0) })
+  for wall in house.walls { expect frame.text().words().has(house.wall_name(wall)) }
+}
+
+test "a wall's name isn't hidden by a wall that meets it" { expect_walls_named(three_rooms) }
+
+test "every wall's name shows, if the walls are far enough apart" (seed: u32) {
+  expect_walls_named(random_house(seed, 100, 9))
 }
