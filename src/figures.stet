@@ -7,6 +7,12 @@ import ./layout { Block, Layout }
 
 fn middle(span: Span) -> Int { (span.start + span.end) / 2 }
 
+fn centered(at: Int, length: Int) -> Span {
+  Span { start: at - length.ceil_div(2), end: at + length.ceil_div(2) }
+}
+
+fn widened(span: Span, by: Int) -> Span { Span { start: span.start - by, end: span.end + by } }
+
 fn rect(area: Rect, class: Str) -> Html {
   (x, y) = (area.x, area.y)
   "<rect class='{class}' x='{x.start}' y='{y.start}' width='{x.length()}' height='{y.length()}'/>"
@@ -25,13 +31,19 @@ fn Label.html(self) -> Html {
 }
 
 // In tenths of the font's size. The browser chooses the font, so these allow for a wide one.
-table letter_width(letter: u8) -> Int {
+table letter_width(letter: Char) -> Int {
   '.'              => 4
   '0'..='9' or 'F' => 7
   else             => 10
 }
 
-fn text_width(text: Str) -> Int { text.bytes.sum(letter => letter_width(letter)) }
+fn text_width(text: Str) -> Int { text.char_list().sum(letter => letter_width(letter)) }
+
+fn Label.area(self) -> Rect {
+  axis: Axis = if @is_turned { :north_south } else { :east_west }
+  length = (text_width(@text) * @size).ceil_div(10)
+  Rect.on(axis, centered(@place.along(axis), length), centered(@place.across(axis), @size))
+}
 
 // Returns a label that stays inside the area. It's turned if that lets it be clearly larger.
 fn Label.inside(area: Rect, max_size: Int, text: Str) -> Label {
@@ -50,8 +62,10 @@ data Figure { shapes: List<Html> = [], labels: List<Label> = [] }
 
 // The labels come last, so that no block hides one.
 fn Figure.svg(self, class: Str, area: Rect, margin: Int) -> Html {
-  (left, top) = (area.x.start - margin, area.y.start - margin)
-  (width, height) = (area.x.length() + 2 * margin, area.y.length() + 2 * margin)
+  var view = Rect { x: widened(area.x, margin), y: widened(area.y, margin) }
+  for label in @labels { view = view.joined(label.area()) }
+
+  (left, top, width, height) = (view.x.start, view.y.start, view.x.length(), view.y.length())
   labels = @labels.map(label => label.html())
   "<svg class='{class}' viewBox='{left} {top} {width} {height}'>{@shapes}{labels}</svg>"
 }
@@ -61,6 +75,56 @@ fn Figure.add_block(edit self, block: Block, area: Rect, is_infill: Bool) {
   length = if block.kind() is :cut { "{block.length()}" } else { "" }
   mark = if is_infill { "{length}F" } else { length }
   if not mark.is_empty() { @labels.push(Label.inside(area, 11, mark)) }
+}
+
+fn Figure.has_label_in(self, area: Rect) -> Bool {
+  @labels.any(label => label.area().overlaps(area))
+}
+
+// Returns a name for an area that lies along `axis`, as large as it can be while it's clear of
+// `taken`. `side` is the one to try first: -1 for north or west, and 1 for south or east.
+fn Label.beside(
+  area: Rect,
+  axis: Axis,
+  side: Int,
+  max_size: Int,
+  text: Str,
+  taken: [Rect],
+) -> Label {
+  (along, across) = (area.along(axis), area.across(axis))
+  var choices = List<Label>()
+  for size in [max_size, max_size * 3 / 4, max_size / 2] {
+    on_top = Label { place: Point.on(axis, middle(along), middle(across)), size, text }
+    distance = (across.length() + on_top.area().across(axis).length()) / 2 + size / 4
+    for shift in [0, -along.length() / 5, along.length() / 5] {
+      for sign in [side, -side] {
+        place = Point.on(axis, middle(along) + shift, middle(across) + sign * distance)
+        choices.push(Label { ..on_top, place })
+      }
+    }
+  }
+
+  // Walls can be too close together to leave a clear place.
+  choices.min_by(label => taken.count(other => other.overlaps(label.area())))
+    else panic("there are choices")
+}
+
+// Each name has the same place in every course, so an opening takes one even where it isn't shown.
+fn Figure.add_names(edit self, house: House, index: Size, size: Int) {
+  var taken = house.walls.map(wall => house.wall_area(wall)) + @labels.map(label => label.area())
+  for number, opening in house.openings {
+    area = house.opening_area(opening)
+    label = Label.beside(area, opening.axis, 1, size, house.opening_name(number), taken)
+    taken.push(label.area())
+    if opening.is_in_course(index) { @labels.push(label) }
+  }
+
+  for wall in house.walls {
+    bay = house.wall_area(house.longest_bay(wall))
+    label = Label.beside(bay, wall.axis, -1, size * 5 / 4, house.wall_name(wall), taken)
+    taken.push(label.area())
+    @labels.push(label)
+  }
 }
 
 // Adds the distances between the walls' axes, along the north or the west side.
@@ -84,7 +148,14 @@ fn Figure.add_dimensions(edit self, house: House, axis: Axis, offset: Int, size:
     length = stop - stops[at - 1]
     @shapes.push(line(Point.on(axis, along - length, offset), Point.on(axis, along, offset)))
     place = Point.on(axis, along - length / 2, offset - size)
-    @labels.push(Label { place, size, text: meters(length), is_turned: axis is :north_south })
+    var label = Label { place, size, text: meters(length), is_turned: axis is :north_south }
+
+    // A short distance's label is wider than the distance, and may have to move out a row.
+    while @has_label_in(label.area()) {
+      label.place = Point.on(axis, place.along(axis), label.place.across(axis) - size - 1)
+    }
+
+    @labels.push(label)
   }
 }
 
@@ -100,12 +171,10 @@ pub fn course(laid: Layout, index: Size) -> Html {
 
   var figure = Figure {}
   size = text_size(whole)
-  for number, opening in house.openings {
-    if not opening.is_in_course(index) { continue }
-    area = house.opening_area(opening)
-    if not opening.kind.is_filled { figure.shapes.push(rect(area, "opening")) }
-    place = Point.on(opening.axis, middle(opening.span()), area.across(opening.axis).end + size + 2)
-    figure.labels.push(Label { place, size, text: house.opening_name(number) })
+  for opening in house.openings {
+    if opening.is_in_course(index) and not opening.kind.is_filled {
+      figure.shapes.push(rect(house.opening_area(opening), "opening"))
+    }
   }
 
   for block in laid.courses[index] {
@@ -113,17 +182,12 @@ pub fn course(laid: Layout, index: Size) -> Html {
   }
 
   for column in house.columns { figure.shapes.push(rect(house.square(column), "column")) }
-  for wall in house.walls {
-    // A quarter of the way along, since another wall often meets this one in its middle.
-    span = house.wall_area(wall).along(wall.axis)
-    place = Point.on(wall.axis, span.start + span.length() / 4, wall.line - size)
-    figure.labels.push(Label { place, size: size * 5 / 4, text: house.wall_name(wall) })
-  }
 
-  figure.add_dimensions(house, :east_west, whole.y.start - 5 * size / 2, size)
-  figure.add_dimensions(house, :north_south, whole.x.start - 5 * size / 2, size)
   corner = Point { x: whole.x.end + 2 * size, y: whole.y.start - 3 * size }
   figure.labels.push(Label { place: corner, size, text: "N ↑" })
+  figure.add_dimensions(house, :east_west, whole.y.start - 5 * size / 2, size)
+  figure.add_dimensions(house, :north_south, whole.x.start - 5 * size / 2, size)
+  figure.add_names(house, index, size)
   figure.svg("plan", whole, 9 * size / 2)
 }
 

@@ -284,6 +284,10 @@ test "a whole plan can be read, if its walls are far enough apart for their name
   for plan in plans(lay_out(random_house(seed, 80, 12))) { expect_legible(plan, plan.labels) }
 }
 
+test "a name is made smaller where other names leave it no room" {
+  for plan in plans(lay_out(random_house(2936187840, 80, 12))) { expect_legible(plan, plan.labels) }
+}
+
 test "a long wall's side view can be read, though its text is larger" {
   house = House {
     walls: [across(0, 0, each(800, 2000, 5000))],

@@ -158,6 +158,16 @@ fn Wall.meetings(self, walls: [Wall]) -> List<Spot> {
   spots
 }
 
+// Returns the longest stretch of a wall that no other wall interrupts. Its name goes beside that.
+pub fn House.longest_bay(self, wall: Wall) -> Wall {
+  meetings = wall.meetings(@walls).map(spot => GridLine(spot.point().along(wall.axis)))
+  var stops = meetings + [wall.from, wall.to]
+  stops.sort()
+  stops.dedup()
+  bays = List.filled_by(stops.size - 1, at => Wall { ..wall, from: stops[at], to: stops[at + 1] })
+  bays.max_by(bay => bay.to - bay.from) else panic("a wall has two ends")
+}
+
 spec fn crosses(row: Wall, upright: Wall) -> Bool {
   row.axis is :east_west
     and upright.axis is :north_south

@@ -57,15 +57,6 @@ fn ends_wall(house: House, block: Block) -> Bool {
   )
 }
 
-// Labels go a quarter of the way along a wall, since another wall often meets it in the middle.
-fn first_half(area: Cells, axis: Axis) -> Cells {
-  if axis is :east_west {
-    Cells { ..area, width: area.width / 2 }
-  } else {
-    Cells { ..area, height: area.height / 2 }
-  }
-}
-
 // Returns where a label starts, so that it's beside the middle of the area. `is_before` puts it to
 // the north or the west.
 fn label_place(area: Cells, axis: Axis, size: Int, is_before: Bool) -> (Int, Int) {
@@ -85,12 +76,8 @@ fn label_place(area: Cells, axis: Axis, size: Int, is_before: Bool) -> (Int, Int
 fn draw_labels(edit frame: Frame, viewport: Viewport, house: House) {
   for wall in house.walls {
     name = house.wall_name(wall)
-    (column, row) = label_place(
-      first_half(viewport.wall_cells(house, wall), wall.axis),
-      wall.axis,
-      name.size,
-      true,
-    )
+    bay = viewport.wall_cells(house, house.longest_bay(wall))
+    (column, row) = label_place(bay, wall.axis, name.size, true)
     frame.put(column, row, name, Style { bold: true })
   }
 

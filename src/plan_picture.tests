@@ -18,13 +18,13 @@ const hut = House { ..room(280, 120), columns: [spot(280, 120)], openings: [nort
 
 test "a course shows whole, half and cut blocks, a door and a column" {
   expect picture(hut, 0, spot(100, 60)) == [
-    "           A",
+    "                  A",
     "    [__]///··········///[__][__]┌┐",
-    "  D ┌┐         D1             B └┘",
+    "    ┌┐         D1               └┘",
     "    └┘                          ┌┐",
-    "    ┌┐        ++                └┘",
+    "  D ┌┐        ++              B └┘",
     "    └┘                          ┌┐",
-    "    ┌┐     C                    └┘",
+    "    ┌┐            C             └┘",
     "    └┘[__][__][__][__][__][__][]██",
   ]
 }
