@@ -339,3 +339,8 @@ test "the screen counts the chosen course, all courses and the order" (example: 
   order = Delivery.of(laid)
   expect shown == expected + ["whole {order.wholes.total()}", "half {order.halves.total()}"]
 }
+
+test "a 6 m room of whole blocks isn't drawn with the key's sign for a half" {
+  screen = screen_after(room(600, 300), "")
+  expect screen.contains("[]   half        0") and not screen.contains("[][]")
+}
