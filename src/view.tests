@@ -344,3 +344,25 @@ test "a 6 m room of whole blocks isn't drawn with the key's sign for a half" {
   screen = screen_after(room(600, 300), "")
   expect screen.contains("[]   half        0") and not screen.contains("[][]")
 }
+
+test "at any scale, the key's signs mean what it says" (
+  example: Example,
+  zoom: cells.Zoom,
+  pick: u8,
+) {
+  // The picture shrinks to take in a cursor that's far from the house.
+  var app = app_at(example.laid(), pick % 2, spot(-200 - 500 * Int(pick % 7), 0), :east_west)
+  app.zoom = zoom
+  for row in Screen.of(app).rows {
+    for run in row.chunks_by(cell => cell.style.background) {
+      text = run.map(cell => "{cell.char}").join("")
+      if run[0].style == cells.block_style(:whole) {
+        expect not text.contains("[]") and not text.contains("/")
+      }
+
+      if run[0].style == cells.block_style(:half) {
+        expect not text.contains("_") and not text.contains("/")
+      }
+    }
+  }
+}
