@@ -77,10 +77,15 @@ pub fn Cells.draw_block(self, edit frame: Frame, kind: BlockKind, is_infill: Boo
     return @fill(edit frame, if kind is :whole { "□" } else { "▫" }, style)
   }
 
+  // At any scale, it's the underscore that tells a whole from a half.
+  if @height == 1 {
+    middle = if kind is :whole { "_" } else { " " }
+    sign = if kind is :whole and @width == 2 { "[_" } else { "[{middle.repeat(@width - 2)}]" }
+    return frame.put(@column, @row, sign, style)
+  }
+
   for row in 0..@height {
-    (left, middle, right) = if @height == 1 {
-      ("[", "_", "]")
-    } else if row == 0 {
+    (left, middle, right) = if row == 0 {
       ("┌", "─", "┐")
     } else if row == @height - 1 {
       ("└", "─", "┘")

@@ -33,7 +33,7 @@ test "blocks pass over a door" { expect not picture(hut, 11, spot(100, 60))[1].c
 
 test "a larger house is drawn smaller, so that all of it shows" {
   lines = picture(room(600, 300), 0, spot(100, 60))
-  expect lines[1] == "    [][][][][][][][][][][][][][][]□" and lines.size == 9
+  expect lines[1] == "    [_[_[_[_[_[_[_[_[_[_[_[_[_[_[_□" and lines.size == 9
 }
 
 test "15 cm blocks leave no holes in the picture" {
@@ -44,7 +44,7 @@ test "15 cm blocks leave no holes in the picture" {
 test "15 cm blocks keep their shape when they're drawn small, even off the module" {
   house = House { thickness: 15, walls: [across(0, 15, 560)] }
   expect [0, 1].any(
-    course => picture(house, course, spot(15, 40))[1].trim().starts_with("[]".repeat(13))
+    course => picture(house, course, spot(15, 40))[1].trim().starts_with("[_".repeat(13))
   )
 }
 

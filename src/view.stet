@@ -97,6 +97,8 @@ fn block_counts(laid: Layout, course: Size) {
   ui.label("Order, {delivery.spare_percent}% spare", style: heading_style)
   count_line(Run { text: "[__]", style: cells.block_style(:whole) }, "whole", order.wholes.total())
   count_line(Run { text: "[]", style: cells.block_style(:half) }, "half", order.halves.total())
+  ui.label("")
+  ui.label("□ whole  ▫ half")
 }
 
 fn tally_lines(tally: Tally) {
