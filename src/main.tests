@@ -56,6 +56,20 @@ test "a change survives however the program ends" with scenarios {
   })
 }
 
+test "a change is saved before the search for nudges, which can take seconds" with scenarios {
+  scenarios.run(main, autostart: false, () => {
+    write_file("casa/house.json", json.encode(sample.two_rooms))
+    program = open("casa")
+
+    // No time passes during the search here, so this is as if it were killed in the middle.
+    program.type_text("Hn")
+    scenarios.wait(20ms)
+    expect screen(program).contains("Nudge 1")
+    program.signal(:kill)
+    expect saved_house() == House { ..sample.two_rooms, courses: 13 }
+  })
+}
+
 test "every part of a drawing is saved, and opens again" (example: Example) with scenarios {
   house = example.laid().house
   scenarios.run(main, autostart: false, () => {
