@@ -67,6 +67,9 @@ fn print(folder: Folder, laid: Layout) -> Notice {
 }
 
 fn show(edit state: State) {
+  // However long a key takes, it doesn't hold up the save of what was drawn before it.
+  claim before keys.press(editor, _, _) { Folder.save(house: editor.house) called }
+
   view.on_key((key, has_shift) => {
     match keys.press(edit state.app, key, has_shift) {
       some(:print(laid)) => state.app.notice = print(state.folder, laid)
