@@ -46,7 +46,8 @@
   touches, or shortens the pier to a corner, a wall's end or another opening to under 20 cm.
 - Each nudge's saving is for taking it alone. Press n again after taking one.
 - sheets.html changes only when p is pressed.
-- A change is saved within about 0.1 s. A failed save is shown and retried, and if it still fails at the end, the
-  drawing is printed on the terminal. That holds even if the change was undone meanwhile.
+- A change is saved within about 0.1 s, and before the next key is handled. A failed save is shown and retried,
+  and if it still fails at the end, the drawing is printed on the terminal. That holds even if the change was
+  undone meanwhile.
 - Undo lasts until the program ends.
 - A house can be open in only one copy of the program at a time.

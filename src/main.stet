@@ -49,15 +49,16 @@ fn load(path: Path, first_house: House) -> State {
   }
 }
 
-// This waits for a timer of its own, since a panic undoes the whole event that it's in, and a
-// save that goes wrong mustn't take the change with it. The timer also retries a save that failed.
+fn save(edit state: State) {
+  state.save_failure = none
+  state.folder.save(state.app.house) catch e { state.save_failure = "Not saved: {e}" }
+}
+
+// A change waits for a timer or the next key, since a panic undoes the whole event that it's in,
+// and a save that goes wrong mustn't take the change with it. Either also retries a failed save.
 fn autosave(edit state: State) {
   if state.folder.saved == state.app.house { return }
-  if ui.every("save", save_interval) {
-    state.save_failure = none
-    state.folder.save(state.app.house) catch e { state.save_failure = "Not saved: {e}" }
-  }
-
+  if ui.every("save", save_interval) { save(edit state) }
   if state.save_failure is some(message) { view.warning_line(message) }
 }
 
@@ -71,6 +72,7 @@ fn show(edit state: State) {
   claim before keys.press(editor, _, _) { Folder.save(house: editor.house) called }
 
   view.on_key((key, has_shift) => {
+    save(edit state)
     match keys.press(edit state.app, key, has_shift) {
       some(:print(laid)) => state.app.notice = print(state.folder, laid)
       some(:quit) => ui.quit()
