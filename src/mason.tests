@@ -93,3 +93,29 @@ test "junctions in a close row are bonded" {
   )
   expect lay_out(random_house(seed, 5, if seed % 2 == 0 { 30 } else { 100 })) succeeds
 }
+
+// These 15 cm walls can be bonded, but only after several junctions are flipped at once.
+fn knot(x: GridLine) -> List<Wall> {
+  [
+    down(x + 100, 0, 130),
+    across(0, x + 85, x + 100),
+    across(70, x + 45, x + 100),
+    down(x + 45, 0, 70),
+    across(35, x + 45, x + 100),
+    across(105, x + 45, x + 130),
+    across(130, x + 45, x + 100),
+    down(x + 70, 35, 70),
+  ]
+}
+
+test "walls that can be bonded alone can be bonded three times over" {
+  house = House { thickness: 15, courses: 6, walls: knot(0) }
+  expect lay_out(house) succeeds
+  expect lay_out(House { ..house, walls: knot(0) + knot(300) + knot(600) }) succeeds
+}
+
+test "the wall that's named is the one that can't be bonded" {
+  step = [across(500, 0, 100), down(100, 500, 540), across(520, 100, 200), across(540, 0, 100)]
+  house = House { thickness: 15, courses: 6, walls: each<List<Wall>>([], knot(0)) + step }
+  expect lay_out(house) fails Stuck { wall: down(100, 500, 540), .. }
+}
