@@ -128,7 +128,7 @@ pub const three_rooms = House {
 }
 
 // Moves a house this far both west and south.
-fn shifted(house: House, by: GridLine) -> House {
+pub fn shifted(house: House, by: GridLine) -> House {
   var moved = house
   for edit wall in moved.walls {
     along = if wall.axis is :east_west { -by } else { by }

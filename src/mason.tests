@@ -1,5 +1,5 @@
 // `lay_out` panics if the inspection finds anything, so each call of it here tests every rule.
-import ./examples { across, down, north, random_house, room, spot }
+import ./examples { across, down, north, random_house, room, shifted, spot }
 import ./house { Flaw, GridLine }
 import ./layout { BlockKind }
 
@@ -118,4 +118,27 @@ test "the wall that's named is the one that can't be bonded" {
   step = [across(500, 0, 100), down(100, 500, 540), across(520, 100, 200), across(540, 0, 100)]
   house = House { thickness: 15, courses: 6, walls: each<List<Wall>>([], knot(0)) + step }
   expect lay_out(house) fails Stuck { wall: down(100, 500, 540), .. }
+}
+
+type Part = knot | random(seed: u32)
+
+fn stuck_wall(walls: [Wall]) -> Wall? {
+  _ = lay_out(House { thickness: 15, courses: 6, walls }) catch Stuck(stuck) { return stuck.wall }
+  none
+}
+
+test "parts of a house that don't touch are bonded just as they are alone" (parts: [Part; 5]) {
+  var walls = List<Wall>(), first_stuck: Wall? = none
+  for at, part in parts {
+    drawn = match part {
+      :knot => House { walls: knot(0) }
+      :random(seed) => random_house(seed, 5, 30)
+    }
+
+    added = shifted(drawn, GridLine(300 * at)).walls
+    first_stuck = first_stuck else stuck_wall(added)
+    walls.extend(added)
+  }
+
+  expect stuck_wall(walls) == first_stuck
 }
