@@ -33,13 +33,18 @@ pub fn Mason.propose(edit self, house: House) -> List<List<Block>> {
   sites = house.walls.flat_map(wall => sites_of(house, wall, junctions))
   var turns = @rough_turns(sites, junctions.size)
   @polish_turns(sites, edit turns)
-  turns = @workable_turns(sites, turns) else turns
+
+  // Each panel with no bond gets a search of its own, so that separate troubles don't multiply.
+  for at, site in sites {
+    if @bond_of(site.panel_with(turns)) is not none { continue }
+    start = Point.on(site.wall.axis, site.panel.span.start, site.wall.line)
+    turns = @workable_turns(sites[..at + 1], turns) else fail Stuck { wall: site.wall, start }
+  }
 
   var courses = List.filled(house.courses, List<Block>())
   for site in sites {
     (wall, panel) = (site.wall, site.panel_with(turns))
-    bond = @bond_of(panel)
-      else fail Stuck { wall, start: Point.on(wall.axis, panel.span.start, wall.line) }
+    bond = @bond_of(panel) else panic("the turns give every panel a bond")
     for course in 0..house.courses {
       for piece in panel.pieces(bond, course) {
         courses[course].push(Block {
