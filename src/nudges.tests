@@ -134,3 +134,23 @@ test "a change is allowed just if it spares the piers, whether or not it would s
     }
   }
 }
+
+// The claims on nudges would all hold if none were ever offered.
+test "no harmless move saves more than the one that's offered" (example: Example, pick: u8) {
+  laid = example.laid()
+  if laid.house.openings.is_empty() { return }
+
+  index = pick % laid.house.openings.size
+  moves = suggest(laid).filter(nudge => nudge.index == index and nudge.widening() == 0)
+  var best = 0
+  for slide in -15..=15 by 5 {
+    var house = copy laid.house
+    house.openings[index].start += slide
+    after = lay_out(house) catch _ { continue }
+    if slivers(after) <= slivers(laid) and spares_piers(laid.house, house, index) {
+      best = max(best, Tally.of_house(laid).cuts() - Tally.of_house(after).cuts())
+    }
+  }
+
+  expect (moves.first()?.saves else 0) == best
+}
