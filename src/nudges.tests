@@ -154,3 +154,14 @@ test "no harmless move saves more than the one that's offered" (example: Example
 
   expect (moves.first()?.saves else 0) == best
 }
+
+test "a door may move up to a 15 cm column that has a window on its other side" {
+  house = House {
+    thickness: 15,
+    walls: [across(0, 0, 400)],
+    columns: [spot(200, 0)],
+    openings: [north(:door, 220, 100), north(:window, 80, 120)],
+  }
+
+  expect suggest(lay_out(house)).map(nudge => (nudge.slide(), nudge.saves)) == [(-5, 22)]
+}
