@@ -115,8 +115,14 @@ test "no nudge does that in a short wall, whatever is at its ends" {
 // Leaving a column hardly ever saves a cut, so the tests above would pass without that rule.
 test "a change is allowed just if it spares the piers, whether or not it would save cuts" {
   house = House {
+    thickness: each(15, 20),
     walls: [across(0, 0, 300), down(0, 0, 100)],
-    columns: each<List<Spot>>([spot(130, 0)], [spot(0, 0), spot(300, 0)]),
+    // In a 15 cm wall, the last two columns touch the corner and the window.
+    columns: each<List<Spot>>(
+      [spot(130, 0)],
+      [spot(0, 0), spot(300, 0)],
+      [spot(15, 0), spot(205, 0)],
+    ),
     openings: [north(:door, 20, 60), north(:window, 220, 20)],
   }
 
