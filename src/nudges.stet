@@ -103,13 +103,14 @@ fn respects_design(house: House, before: Opening, after: Opening) -> Bool {
       .all(end => gap(end, after.span()) >= min(gap(end, before.span()), half_length))
 }
 
-// Returns what a pier beside this opening could end at, apart from a column.
+// Returns what a pier beside this opening could end at, apart from a column or what lies beyond
+// one.
 fn pier_ends(house: House, wall: Wall, opening: Opening, columns: [Span]) -> List<Span> {
   whole = house.wall_area(wall).along(wall.axis)
-  wall_ends = [whole.start, whole.end].filter(at => not columns.any(column => column.has_edge(at)))
   junctions = house.bonded_junctions().filter(spot => wall.passes(spot))
   others = house.openings.filter(other => other != opening and house.wall_holds(wall, other))
-  wall_ends.map(at => Span { start: at, end: at })
+  ends = [whole.start, whole.end].map(at => Span { start: at, end: at })
     + junctions.map(spot => house.square(spot).along(wall.axis))
     + others.map(other => other.span())
+  ends.filter(end => not columns.any(column => end.joined(opening.span()).contains(column)))
 }
