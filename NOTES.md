@@ -4,9 +4,17 @@
 - **Which block?** The spec doesn't say. We use the common 40 × 20 cm block, 20 or 15 cm thick, joints
   included. The 12 cm block isn't offered, since everything is drawn on a 5 cm grid.
 - **Who draws the lintels?** The spec has blocks fill every course, so blocks are laid over each opening. Lintels,
-  ring beams, steel, concrete and mortar are the engineer's, and are neither drawn nor counted.
+  ring beams, steel, concrete and mortar are the engineer's, and are neither drawn nor counted. A joint just above an
+  opening may be in line with its side, as the spec allows, so the blocks there rely on the lintel.
 - **May a nudge change an opening's size?** The spec speaks only of moves, but no move saves a 90 cm door from
   cuts. So a slightly wider opening is offered as a separate choice. A narrower one never is.
+- **Where is an opening measured from?** From the outer face at its wall's west or north end, as a tape is on site.
+  An engineer's distance from the axis needs half a wall added. Using the axis would take 15 cm walls off the grid.
+- **May an opening or a column touch a corner?** It's accepted with no warning, though that wall isn't tied there.
+  It could be refused, or flagged on the sheets.
+- **May a window go over a door?** It's refused as an overlap, whatever their heights.
+- **Should lengths be typed in meters, as they're shown?** Only centimeters are read, and `.` and `,` slide an opening
+  as `>` and `<` do. So `1.20v` makes a 20 cm window, and `5.20→` inside an opening slides it 5 cm.
 
 ## Rules that must always hold
 1. Blocks and joints fill each course exactly: no gap in a wall, no block in another's place, and none outside.
@@ -30,7 +38,10 @@
   there. Its turn may then be just a half block in the corner.
 - Walls are lettered in the order they were drawn, with no F, and openings are numbered. Erasing one renames
   those after it, so print all of the sheets again.
-- Erasing a wall also erases the openings and columns that it leaves without one.
+- Erasing a wall also erases the openings and columns that it leaves without one. Erasing a stretch keeps the
+  square at each end of it, and is refused if those would touch.
+- Switching the thickness keeps each wall's west or north face, and each opening, where it is. So an opening that
+  touched a column may be left 5 cm from it.
 - Between two columns, a wall has one pattern of joints for odd courses and one for even courses. Openings
   interrupt the pattern, and don't change it above or below.
 - Fewer cuts come first, then half-block laps, then fewer pieces. A 5 cm sliver counts as three cuts.
@@ -42,6 +53,9 @@
   reused. A future doorway's blocks are delivered with the rest.
 - On the sheets, every piece of a future doorway is marked F, and a cut one has its length too, as in 30F. On the
   screen, a cut piece looks the same there as anywhere else.
+- On the sheets, a short piece's mark is made small enough to fit it, and the list under the plan repeats it. A name
+  may still cover a wall where walls are too close together to leave it room.
+- On the screen, a piece that's shorter than a cell may be hidden. Zoom in, or look from the side.
 - A nudge widens an opening by at most 10 cm. It never adds a sliver, pulls an opening away from a column that it
   touches, or shortens the pier to a corner, a wall's end or another opening to under 20 cm.
 - Each nudge's saving is for taking it alone. Press n again after taking one.
