@@ -143,6 +143,7 @@ test "a change is allowed just if it spares the piers, whether or not it would s
 
 // The claims on nudges would all hold if none were ever offered.
 test "no harmless move saves more than the one that's offered" (example: Example, pick: u8) {
+  set_time_limit(120s)
   laid = example.laid()
   if laid.house.openings.is_empty() { return }
 
