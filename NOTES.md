@@ -1,18 +1,6 @@
 # Notes
 
 ## Open questions about the spec
-- **Which block?** The spec doesn't say. We use the common 40 × 20 cm block, 20 or 15 cm thick, joints
-  included. The 12 cm block isn't offered, since everything is drawn on a 5 cm grid.
-- **Who draws the lintels?** The spec has blocks fill every course, so blocks are laid over each opening. Lintels,
-  ring beams, steel, concrete and mortar are the engineer's, and are neither drawn nor counted. A joint just above an
-  opening may be in line with its side, as the spec allows, so the blocks there rely on the lintel.
-- **May a nudge change an opening's size?** The spec speaks only of moves, but no move saves a 90 cm door from
-  cuts. So a slightly wider opening is offered as a separate choice. A narrower one never is.
-- **Where is an opening measured from?** From the outer face at its wall's west or north end, as a tape is on site.
-  An engineer's distance from the axis needs half a wall added. Using the axis would take 15 cm walls off the grid.
-- **May an opening or a column touch a corner?** It's accepted with no warning, though that wall isn't tied there.
-  It could be refused, or flagged on the sheets.
-- **May a window go over a door?** It's refused as an overlap, whatever their heights.
 - **Should lengths be typed in meters, as they're shown?** Only centimeters are read, and `.` and `,` slide an opening
   as `>` and `<` do. So `1.20v` makes a 20 cm window, and `5.20→` inside an opening slides it 5 cm.
 
@@ -25,8 +13,15 @@
 5. The delivery has a block for every piece in the drawings, and a block at a corner is counted only once.
 6. A nudge is small, changes only its own opening, and saves the cuts that it promises.
 7. A drawing is never lost: each change is saved, and a file that can't be read is left alone.
+8. Wherever walls meet without a column, each side is either tied in or listed on the sheets as untied. No tied side
+   is listed.
 
 ## Other rules
+- Blocks are 40 × 20 cm, and 15 or 20 cm thick.
+- Lintels and ring beams are left to the engineer, so blocks are laid over each opening. A joint just above an opening
+  may be in line with its side, and the blocks there rely on the lintel.
+- An opening is measured from the outer face at its wall's west or north end, as a tape is on site.
+- A window over a door is refused as an overlap, whatever their heights.
 - Sizes include a 1 cm joint, half at each end. So a 40 block is 39 cm long, and an opening is built 1 cm wider
   than it's drawn. The cut list gives the length to saw.
 - Walls run east-west or north-south, on a 5 cm grid, within 50 m of the starting point. They all have the same
@@ -34,8 +29,12 @@
 - Walls that touch have to meet on their center lines, and walls in a line become one. An edit that breaks that,
   or makes columns, openings or corners overlap, is refused with the reason.
 - A column is a square as thick as the wall, and runs its whole height. Blocks stop at its sides.
-- Where a column or an opening touches a corner or a T, that wall can't run through on that side, so it isn't tied
-  there. Its turn may then be just a half block in the corner.
+- An untied place is one side of a corner, T or crossing that has no column of its own, where a door, a window, a
+  future doorway or a column touches it. A gap of 5 cm isn't touching. It lasts for that opening's courses, or for all
+  courses if it's a column. The drawing is accepted, and the wall's turn may then be just a half block in the corner.
+- While a house has untied places, the screen says how many, and says "not tied" with the cursor on such an opening or
+  column. The sheets list them before the first course, to be checked with the engineer, and each course's sheet names
+  its own. A house with none shows nothing of this.
 - Walls are lettered in the order they were drawn, with no F, and openings are numbered. Erasing one renames
   those after it, so print all of the sheets again.
 - Erasing a wall also erases the openings and columns that it leaves without one. Erasing a stretch keeps the
@@ -56,8 +55,8 @@
 - On the sheets, a short piece's mark is made small enough to fit it, and the list under the plan repeats it. A name
   may still cover a wall where walls are too close together to leave it room.
 - On the screen, a piece that's shorter than a cell may be hidden. Zoom in, or look from the side.
-- A nudge widens an opening by at most 10 cm. It never adds a sliver, pulls an opening away from a column that it
-  touches, or shortens the pier to a corner, a wall's end or another opening to under 20 cm.
+- A nudge may offer a wider opening as a separate choice, by at most 10 cm. It never adds a sliver, pulls an opening
+  away from a column that it touches, or shortens the pier to a corner, a wall's end or another opening to under 20 cm.
 - Each nudge's saving is for taking it alone. Press n again after taking one.
 - sheets.html changes only when p is pressed.
 - A change is saved within about 0.1 s, and before the next key is handled. A failed save is shown and retried,
