@@ -65,6 +65,17 @@ test "a typed number can be corrected or dropped" {
   expect app_after(House {}, "125⎋→").cursor.x == 20
 }
 
+test "a length with a decimal mark is in meters" {
+  expect app_after(room(400, 300), "115→1.20v").house.openings == [north(:window, 115, 120)]
+
+  app = app_after(room(400, 300), "100→d5.20→")
+  expect app.cursor == spot(620, 0) and app.house.openings == [north(:door, 100, 100)]
+}
+
+test "a length with a digit too many isn't shortened to one that fits" {
+  expect app_after(House {}, "5000←100000→").cursor == spot(-5000, 0)
+}
+
 test "a refused command says why, and changes nothing" {
   (typed, reason) = each(
     ("33→", "steps of 5 cm"),
