@@ -240,6 +240,74 @@ test "whatever is typed, the house stays buildable, and undoing it all gives the
   expect app.house == with_window
 }
 
+// Returns the centimeters that a person would read in a number, or none if it isn't a length.
+fn centimeters_in(number: Str) -> Int? {
+  match number.replace(",", ".").split('.').list() {
+    [digits] => digits.to_int()
+    [whole, decimals] if decimals.size <= 2 and number.size > 1 => {
+      "{whole}{decimals.pad_end(2, '0')}".to_int()
+    }
+    else => none
+  }
+}
+
+// Returns the cursor's x and y, and each opening's start and width, after a command on
+// `with_window`. The cursor begins at x 100 to adjust the window, and otherwise at x 240.
+fn effect_of(key: Str, length: Int) -> (Int, Int, List<(Int, Int)>) {
+  match key {
+    "→" => (240 + length, 0, [(100, 120)])
+    "←" => (240 - length, 0, [(100, 120)])
+    "↓" => (240, length, [(100, 120)])
+    "↑" => (240, -length, [(100, 120)])
+    ">" => (100 + length, 0, [(100 + length, 120)])
+    "<" => (100 - length, 0, [(100 - length, 120)])
+    "+" | "=" => (100, 0, [(100, 120 + length)])
+    "-" => (100, 0, [(100, 120 - length)])
+    else => (240, 0, [(100, 120), (240, length)])
+  }
+}
+
+// Returns whether the command was carried out.
+fn is_used_exactly(number: Str, key: Str) -> Bool {
+  before = app_after(with_window, if "<>+=-".contains(key) { "100→" } else { "240→" })
+  var app = copy before
+  expect not type_into(edit app, number + key).contains("now press")
+  if app.notice is some(:warning(_)) {
+    expect app.house == before.house and app.cursor == before.cursor
+    return false
+  }
+
+  openings = app.house.openings.map(opening => (Int(opening.start), Int(opening.width)))
+  length = centimeters_in(number) else panic("{number} isn't a length")
+  expect (Int(app.cursor.x), Int(app.cursor.y), openings) == effect_of(key, length)
+  true
+}
+
+const length_keys = ["→", "←", "↓", "↑", ">", "<", "+", "=", "-", "d", "v", "f"]
+
+test "whatever number is typed, it's used exactly as written or nothing changes" (
+  choices: List<u8>,
+  pick: u8,
+) {
+  characters = "005.,0123456789".char_list()
+  number = ([pick] + choices).first_items(1 + choices.size % 8)
+    .map(choice => "{characters[choice % characters.size]}")
+    .join("")
+  key = each(length_keys)
+  in_centimeters = centimeters_in(number).map(length => is_used_exactly("{length}", key))
+  expect is_used_exactly(number, key) == (in_centimeters else false)
+}
+
+test "every way to write a length is taken by every key that takes one" (pick: u8) {
+  // These all fit between the window and the corners.
+  length = 5 + 5 * Int(pick % 16)
+  written = meters(length).replace(".", each(".", ","))
+  key = each(length_keys)
+  for number in ["{length}", written, written.trim_prefix("0"), written.trim_suffix("0")] {
+    expect is_used_exactly(number, key)
+  }
+}
+
 // The tests below read the pictures back, at the nearest zoom, where a column is 5 cm. The screen
 // is large enough for any Example.
 
