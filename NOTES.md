@@ -1,8 +1,11 @@
 # Notes
 
 ## Open questions about the spec
-- **Should lengths be typed in meters, as they're shown?** Only centimeters are read, and `.` and `,` slide an opening
-  as `>` and `<` do. So `1.20v` makes a 20 cm window, and `5.20→` inside an opening slides it 5 cm.
+- **What should a length do before a key that takes none?** `1.20c` is refused, since the column wouldn't go where
+  it was meant to. So is a number with a mark before `w`, Enter, `x`, `b`, `u` or `r`. But `120c` ignores its number and
+  puts the column at the cursor, and keys that don't edit the house ignore any number. Should those be refused too?
+- **Should a digit that closes the help or the nudges also begin a number?** The key that closes them does nothing
+  else, so `1.20v` typed over the help is read, and shown, as `.20v`.
 
 ## Rules that must always hold
 1. Blocks and joints fill each course exactly: no gap in a wall, no block in another's place, and none outside.
@@ -15,6 +18,7 @@
 7. A drawing is never lost: each change is saved, and a file that can't be read is left alone.
 8. Wherever walls meet without a column, each side is either tied in or listed on the sheets as untied. No tied side
    is listed.
+9. A typed length is used exactly as written, or the command is refused and nothing changes.
 
 ## Other rules
 - Blocks are 40 × 20 cm, and 15 or 20 cm thick.
@@ -22,6 +26,11 @@
   may be in line with its side, and the blocks there rely on the lintel.
 - An opening is measured from the outer face at its wall's west or north end, as a tape is on site.
 - A window over a door is refused as an overlap, whatever their heights.
+- A command is refused, with the reason, if its length has a second mark, more than two decimals or no digit, or is
+  off the 5 cm grid. So is a number with a mark before a key that counts courses. None of it is left for the next
+  command. The digits on one side of the mark may be left out, as in `4.` and `.9`.
+- A number is shown as it's typed. Backspace takes off its last character, and Esc drops it. One over 99999 is kept,
+  with a warning, and is refused unless it's corrected.
 - Sizes include a 1 cm joint, half at each end. So a 40 block is 39 cm long, and an opening is built 1 cm wider
   than it's drawn. The cut list gives the length to saw.
 - Walls run east-west or north-south, on a 5 cm grid, within 50 m of the starting point. They all have the same

@@ -4,6 +4,7 @@ import ./app { App, Number, Offer, Refusal, Stride }
 import ./drawing { Adjustment }
 import ./house { Flaw, grid }
 import ./layout { Layout }
+import ./numbers
 
 // What a key can ask of the world outside the editor.
 pub type Request = print(Frozen<Layout>) | quit
@@ -28,20 +29,14 @@ fn respond(edit app: App, key: Key, has_shift: Bool) -> Request? {
     return none
   }
 
-  if key is :char(char) and char.to_digit(10) is some(digit) {
-    longer = Number.of((app.number else 0) * 10 + digit)
-    if longer is none {
-      app.notice = :warning("A number can't have more than 5 digits.")
-    } else {
-      app.number = longer
-    }
-
+  number = app.number.take()
+  if key is :char(char) and char is '0'..='9' | '.' | ',' {
+    app.number = "{number else ""}{char}"
     return none
   }
 
-  number = app.number.take()
   if number is some(typed) and key is :backspace | :escape {
-    if key is :backspace and typed >= 10 { app.number = typed / 10 }
+    if key is :backspace and typed.size > 1 { app.number = typed[..typed.size - 1] }
     return none
   }
 
@@ -57,45 +52,58 @@ fn answer_offer(edit app: App, offer: Offer, key: Key) {
   }
 }
 
-fn command(edit app: App, key: Key, has_shift: Bool, number: Number?) -> Request? {
-  stride: Stride = if number is some(typed) {
+fn typed_length(number: Str?) -> Number? { numbers.length(try number) }
+
+fn stride(number: Str?, has_shift: Bool) -> Stride {
+  if typed_length(number) is some(typed) {
     :exactly(typed)
   } else if has_shift {
     :jump
   } else {
     :step
   }
+}
 
-  (count, length) = (i32(number else 1), i32(number else grid))
+fn length(number: Str?) -> i32 { i32(typed_length(number) else grid) }
+
+fn count(number: Str?) -> i32 { i32(numbers.courses(number else "1")) }
+
+fn command(edit app: App, key: Key, has_shift: Bool, number: Str?) -> Request? {
+  // A number with a mark can only be meant as a length, and these would edit the house without it.
+  is_plain_edit = key is :char('w' | 'c' | 'x' | 'b' | 'u' | 'r') | :enter | :delete
+  if is_plain_edit and number is some(typed) and numbers.has_mark(typed) {
+    fail Refusal.takes_no_length
+  }
+
   side_wall = app.side_wall()
   match key {
-    :left => app.move(side_wall?.axis else :east_west, -1, stride)
-    :right => app.move(side_wall?.axis else :east_west, 1, stride)
-    :up if side_wall is not none => app.climb(count)
-    :down if side_wall is not none => app.climb(-count)
-    :up => app.move(:north_south, -1, stride)
-    :down => app.move(:north_south, 1, stride)
-    :char(']') | :page_up => app.climb(count)
-    :char('[') | :page_down => app.climb(-count)
+    :left => app.move(side_wall?.axis else :east_west, -1, stride(number, has_shift))
+    :right => app.move(side_wall?.axis else :east_west, 1, stride(number, has_shift))
+    :up if side_wall is not none => app.climb(count(number))
+    :down if side_wall is not none => app.climb(-count(number))
+    :up => app.move(:north_south, -1, stride(number, has_shift))
+    :down => app.move(:north_south, 1, stride(number, has_shift))
+    :char(']') | :page_up => app.climb(count(number))
+    :char('[') | :page_down => app.climb(-count(number))
     :char('e') => app.switch_view()
     :char('z') => app.zoom = app.zoom.next
     :char('w') | :enter => app.draw_wall()
     :escape => app.stop_drawing()
     :char('c') => app.add_column()
-    :char('d') => app.add_opening(:door, number)
-    :char('v') => app.add_opening(:window, number)
-    :char('f') => app.add_opening(:future_doorway, number)
-    :char('<' | ',') => app.adjust_opening(Adjustment { slide: -length })
-    :char('>' | '.') => app.adjust_opening(Adjustment { slide: length })
-    :char('-') => app.adjust_opening(Adjustment { widen: -length })
-    :char('+' | '=') => app.adjust_opening(Adjustment { widen: length })
-    :char('s') => app.adjust_opening(Adjustment { sill: -count })
-    :char('S') => app.adjust_opening(Adjustment { sill: count })
-    :char('t') => app.adjust_opening(Adjustment { head: -count })
-    :char('T') => app.adjust_opening(Adjustment { head: count })
+    :char('d') => app.add_opening(:door, typed_length(number))
+    :char('v') => app.add_opening(:window, typed_length(number))
+    :char('f') => app.add_opening(:future_doorway, typed_length(number))
+    :char('<') => app.adjust_opening(Adjustment { slide: -length(number) })
+    :char('>') => app.adjust_opening(Adjustment { slide: length(number) })
+    :char('-') => app.adjust_opening(Adjustment { widen: -length(number) })
+    :char('+' | '=') => app.adjust_opening(Adjustment { widen: length(number) })
+    :char('s') => app.adjust_opening(Adjustment { sill: -count(number) })
+    :char('S') => app.adjust_opening(Adjustment { sill: count(number) })
+    :char('t') => app.adjust_opening(Adjustment { head: -count(number) })
+    :char('T') => app.adjust_opening(Adjustment { head: count(number) })
     :char('x') | :delete => app.erase()
-    :char('H') => app.add_courses(count)
-    :char('h') => app.add_courses(-count)
+    :char('H') => app.add_courses(count(number))
+    :char('h') => app.add_courses(-count(number))
     :char('b') => app.switch_thickness()
     :char('n') => app.offer_nudges()
     :char('u') => app.undo()

@@ -1,7 +1,7 @@
 // What the screen shows.
 import extra/term_ui as ui
 import extra/tui { Key, Run, Style }
-import ./app { App, Offer }
+import ./app { App, Offer, Refusal }
 import ./cells
 import ./delivery { Delivery, Tally }
 import ./drawing
@@ -9,6 +9,7 @@ import ./geometry { meters }
 import ./house { course_height }
 import ./layout { Layout }
 import ./nudges { Nudge }
+import ./numbers
 import ./plan_picture { Scene }
 import ./side_picture
 
@@ -121,6 +122,10 @@ fn status_line(app: App) {
   if app.notice is some(:warning(message)) { return warning_line(message) }
   if app.notice is some(:news(message)) { return ui.label(message, style: Style { color: :green }) }
 
+  if app.number is some(number) and numbers.has_too_many_digits(number) {
+    return warning_line("{number}_  {Refusal.too_many_digits.message}")
+  }
+
   subject = if app.number is some(number) {
     "{number}_  now press an arrow or a command"
   } else {
@@ -224,6 +229,7 @@ fn nudge_text(app: App, nudge: Nudge) -> Text {
 const help = [
   ("arrows", "move 20 cm, or with Shift to the next wall or opening"),
   ("320 →", "move exactly 320 cm. A number works with most keys"),
+  ("3.20 →", "the same. A length with a . or a , is in meters"),
   ("w, Enter", "start a wall, or end it and start the next. Esc stops"),
   ("c", "put a reinforced column here"),
   ("d, v, f", "door, window, future doorway. 90 d is 90 cm wide"),

@@ -72,6 +72,70 @@ test "a length with a decimal mark is in meters" {
   expect app.cursor == spot(620, 0) and app.house.openings == [north(:door, 100, 100)]
 }
 
+test "the room is the same in meters as in centimeters" {
+  expect app_after(House {}, "w4.→\r3.0↓\r4,00←\r3.00↑\r\r").house == room(400, 300)
+}
+
+test "a length in meters can leave out a side of its mark, or be corrected" {
+  (typed, opening) = each(
+    ("1.15→1.20v", north(:window, 115, 120)),
+    ("1.15→1.25\x7fv", north(:window, 115, 120)),
+    ("1.15→1.2.\x7fv", north(:window, 115, 120)),
+    ("1.15→.9d", north(:door, 115, 90)),
+    ("100→d0.1>", north(:door, 110, 100)),
+    ("100→d.⎋", north(:door, 100, 100)),
+    ("100→d,⎋", north(:door, 100, 100)),
+    ("100→.\x7fd", north(:door, 100, 100)),
+  )
+  expect app_after(room(400, 300), typed).house.openings == [opening]
+}
+
+test "a number is shown as it was typed" {
+  typed = each("1.20", "4,", ".", "007", "1.2.0", "1,200", "999995")
+  expect screen_after(House {}, typed).contains("{typed}_")
+  expect screen_after(House {}, "{typed}5\x7f").contains("{typed}_")
+}
+
+test "a bad number refuses its whole command, and none of it is left for the next" {
+  (typed, reason) = each(
+    ("1.22v", "steps of 5 cm"),
+    ("1,200→", "only two decimals"),
+    ("1.2.0v", "only one decimal mark"),
+    ("1.2,0v", "only one decimal mark"),
+    (".v", "needs a digit"),
+    ("2.40H", "counts courses"),
+    ("1000.→", "beyond the plot"),
+    ("100000000000000000005→", "beyond the plot"),
+    ("100000]", "more than 5 digits"),
+  )
+  var app = app_after(room(400, 300), "100→")
+  expect type_into(edit app, typed).contains(reason)
+  expect app.house == room(400, 300) and app.cursor == spot(100, 0)
+
+  _ = type_into(edit app, "d")
+  expect app.house.openings == [north(:door, 100, 100)]
+}
+
+test "a key that takes no length refuses one in meters, if it counts courses or edits the house" {
+  (keys, reason) = each(
+    (["s", "S", "t", "T", "h", "H", "[", "]", "\x1b[5~", "\x1b[6~", "↑", "↓"], "counts courses"),
+    (["w", "\r", "c", "x", "\x1b[3~", "b", "u", "r"][..], "doesn't take a length"),
+  )
+  before = app_after(room(400, 300), "100→v]eHHu")
+  for key in keys {
+    var app = copy before
+    expect type_into(edit app, "1.{key}").contains(reason)
+    expect app.house == before.house and app.course == before.course and app.anchor is none
+  }
+}
+
+test "the help tells of both ways to type a length, and still fits" {
+  screen = screen_after(House {}, "?")
+  expect ["exactly 320 cm", "with a . or a , is in meters", "quit   "].all(
+    text => screen.contains(text)
+  )
+}
+
 test "a length with a digit too many isn't shortened to one that fits" {
   expect app_after(House {}, "5000←100000→").cursor == spot(-5000, 0)
 }

@@ -1,0 +1,33 @@
+// Reads the number that was typed before a command, which is made of digits and decimal marks.
+import ./app { Number, Refusal }
+
+pub fn is_mark(byte: u8) -> Bool { byte is '.' | ',' }
+pub fn has_mark(typed: Str) -> Bool { typed.bytes.any(byte => is_mark(byte)) }
+
+// Returns centimeters. A number with a mark is in meters.
+pub fn length(typed: Str) -> Number {
+  if typed.bytes.count(byte => is_mark(byte)) > 1 { fail Refusal.second_mark }
+
+  var digits = copy typed.bytes
+  if digits.find_where(byte => is_mark(byte)) is some(at) {
+    _ = digits.remove(at)
+    decimals = digits.size - at
+    if digits.is_empty() { fail Refusal.no_digit }
+    if decimals > 2 { fail Refusal.too_many_decimals }
+    digits.grow_by(2 - decimals, '0')
+  }
+
+  value_of(digits) else fail Refusal.off_plot
+}
+
+pub fn courses(typed: Str) -> Number {
+  if has_mark(typed) { fail Refusal.mark_in_courses }
+  value_of(typed.bytes) else fail Refusal.too_many_digits
+}
+
+pub fn has_too_many_digits(typed: Str) -> Bool {
+  not has_mark(typed) and value_of(typed.bytes) is none
+}
+
+// Returns none if it's too large.
+fn value_of(digits: [u8]) -> Number? { Number.of(try digits.parse_digits(10)) }
