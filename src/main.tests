@@ -3,7 +3,7 @@ import extra/tui
 import server/scenarios {
   HostProcess, becomes_true, main_host, read_file, start_command, write_file,
 }
-import ./examples { Example, across }
+import ./examples { Example, across, room }
 import ./mason
 import ./sheets
 
@@ -140,6 +140,16 @@ test "a house can't be open twice at once" with scenarios {
     press(first, draw_wall, "Wall A")
     expect second.wait_for_exit(1s) == 1
     expect becomes_true(1s, () => saved_house() == one_wall)
+  })
+}
+
+test "a folder can be written with a dot at its end" with scenarios {
+  scenarios.run(main, autostart: false, () => {
+    write_file("casa/house.json", json.encode(room(400, 300)))
+    program = open("casa/.")
+    press(program, "", "Wall A, 4.00 m")
+    press(program, "H", "of 13,")
+    expect becomes_true(1s, () => saved_house() == House { ..room(400, 300), courses: 13 })
   })
 }
 
