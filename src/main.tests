@@ -153,6 +153,25 @@ test "a folder can be written with a dot at its end" with scenarios {
   })
 }
 
+test "however a folder is written, it's the same house, with the same lock and sheets"
+    with scenarios {
+  written = each("", "./", "././") + "casa" + each("", "/", "/.", "/./", "/./.", "//.")
+  scenarios.run(main, autostart: false, () => {
+    if each(true, false) {
+      first = open("casa")
+      second = scenarios.run_command(written)
+      expect second.exit_code == 1 and second.stderr.contains("already open")
+      first.type_text("q")
+      expect first.wait_for_exit(1s) == 0
+    }
+
+    program = open(written)
+    press(program, "{draw_wall}p", "/sheets.html in a browser")
+    expect saved_house() == one_wall
+    expect read_file("casa/sheets.html") == sheets.page(mason.lay_out(one_wall), "casa").text()
+  })
+}
+
 test "a file that isn't a good house is left alone" with scenarios {
   scenarios.run(main, autostart: false, () => {
     contents = each(
