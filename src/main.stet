@@ -6,6 +6,7 @@ import cli
 import io
 import json
 import screen_io { ScreenIo }
+import system { Setting }
 import terminal
 import extra/term_ui as ui
 import ./app { App, Notice }
@@ -34,7 +35,7 @@ const screen_options = ui.Options { uses_mouse: false, uses_alt: false }
 type Failure { message: LogLine }
 type State { app: App, folder: Folder, save_failure: Text? = none }
 
-fn load(path: Path, first_house: House) -> State {
+fn load(path: Setting, first_house: House) -> State {
   {
     opened = Folder.open(path)
     State { app: App.new(opened.saved else first_house), folder: opened }
@@ -97,10 +98,10 @@ fn run_on_screen(edit state: State) -> ui.Ending {
   ending
 }
 
-fn run(path: Path, first_house: House) -> ui.Ending {
+fn run(path: Setting, first_house: House) -> ui.Ending {
   // Two copies of the program would save over each other's work.
   _lock = {
-    io.make_folders(path)
+    io.make_folders("{path}")
     io.lock("{path}/", 0s)
   } catch e {
     if e.reason is :busy {
@@ -126,7 +127,7 @@ fn run(path: Path, first_house: House) -> ui.Ending {
 fn main() -> u8 {
   options = cli.read<Options>("blockplan") catch e { return cli.report(e) }
   first_house = if options.sample { sample.two_rooms } else { House {} }
-  ending = run(options.folder.path(), first_house) catch failure {
+  ending = run(options.folder.setting(), first_house) catch failure {
     return io.report(1, "blockplan: {failure.message}")
   }
 

@@ -148,8 +148,8 @@ test "a folder can be written with a dot at its end" with scenarios {
     write_file("casa/house.json", json.encode(room(400, 300)))
     program = open("casa/.")
     press(program, "", "Wall A, 4.00 m")
-    press(program, "H", "of 13,")
-    expect becomes_true(1s, () => saved_house() == House { ..room(400, 300), courses: 13 })
+    press(program, "Hp", "open casa/sheets.html in a browser")
+    expect saved_house() == House { ..room(400, 300), courses: 13 }
   })
 }
 
