@@ -157,3 +157,10 @@ pub fn Example.laid(self) -> Layout {
     }
   }
 }
+
+// Returns a layout that's drawn in steps of about a wall's thickness, so that its openings and
+// columns often touch its junctions.
+pub fn crowded(seed: u32) -> Layout {
+  house = shifted(random_house(seed, 15 + 5 * Int(seed % 2), 8), 65)
+  mason.lay_out(house) catch _ { crowded(seed +% 1) }
+}
