@@ -12,6 +12,7 @@ import ./nudges { Nudge }
 import ./numbers
 import ./plan_picture { Scene }
 import ./side_picture
+import ./ties
 
 const heading_style = Style { bold: true }
 const key_style = Style { color: :cyan, bold: true }
@@ -31,7 +32,10 @@ pub fn on_key(handle: fn(Key, Bool)) {
 pub fn show(app: App) {
   ui.row(height: :fill, () => {
     ui.panel(title(app), width: :fill, height: :fill, () => picture(app))
-    ui.panel("Blocks", width: :fixed(22), height: :fill, padding: (1, 0), () => counts(app))
+    ui.panel("Blocks", width: :fixed(22), height: :fill, padding: (1, 0), () => {
+      untied_lines(app)
+      counts(app)
+    })
   })
 
   if app.dialog is some(:offer(offer)) { return offer_panel(app, offer) }
@@ -67,6 +71,24 @@ fn picture(app: App) {
   }
 
   ui.canvas((edit frame) => plan_picture.draw(edit frame, scene))
+}
+
+// These aren't on the status line, which has no room for them and often says something else.
+fn untied_lines(app: App) {
+  places = ties.untied_places(app.house)
+  if places.is_empty() { return }
+
+  warning_line(places.size.with_noun("untied place", "untied places"))
+  here = places.first_where(place => match place.obstacle {
+    :opening(index) => drawing.opening_at(app.house, app.cursor) == index
+    :column(index) => drawing.column_at(app.house, app.cursor) == index
+  })
+
+  warning_line(match here?.obstacle {
+    some(:opening(index)) => "{app.house.opening_name(index)} is not tied"
+    some(:column(_)) => "Column is not tied"
+    none => ""
+  })
 }
 
 fn counts(app: App) {

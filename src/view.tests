@@ -287,6 +287,41 @@ test "it says so if no nudge would help" {
   expect screen_after(room(410, 300), "n").contains("No small move")
 }
 
+test "an untied place is counted, and named with the cursor on it, until it's undone" {
+  (key, name) = each(("d", "D1"), ("v", "W1"), ("f", "F1"), ("c", "Column"))
+  screen = screen_after(room(400, 300), "20→{key}")
+  expect screen.contains(" 1 untied place ") and screen.contains("{name} is not tied")
+
+  elsewhere = screen_after(room(400, 300), "20→{key}200→d")
+  expect elsewhere.contains(" 1 untied place ") and not elsewhere.contains("not tied")
+  expect not screen_after(room(400, 300), "20→{key}u").contains("tied")
+}
+
+test "a door against a corner is still laid and counted" {
+  screen = screen_after(room(400, 300), "20→d")
+  expect screen.contains("whole     407") and screen.contains("half       12")
+}
+
+test "only what touches a corner with no column is flagged" {
+  expect not screen_after(room(400, 300), each("", "40→d", "c20→d", "b20→d")).contains("tied")
+  expect screen_after(room(400, 300), "b15→d").contains(" 1 untied place ")
+}
+
+test "both sides of a T are counted" {
+  screen = screen_after(room(400, 300), "2.00→w3.00↓\r⎋3.00↑1.00←d1.20→v")
+  expect screen.contains(" 2 untied places ") and screen.contains("W2 is not tied")
+}
+
+test "untied places are shown whatever else the screen has to say" {
+  // Another course, the side view, a number, a refusal, a new wall and the nudges.
+  screen = screen_after(room(400, 300), "20→90d{each("11]", "e", "1.2", "d", "w", "n")}")
+  expect screen.contains(" 1 untied place ") and screen.contains("D1 is not tied")
+  expect screen_after(room(400, 300), "20→d?").contains(" 1 untied place ")
+
+  stuck = screen_after(House {}, "w100→\r25↓\r100→\r⎋80←c")
+  expect stuck.contains("can't be") and stuck.contains("Column is not tied")
+}
+
 const some_keys = [
   "→", "←", "↑", "↓", "100→", "100↓", "65←", "35↑", "w", "\r", "⎋", "c", "d", "v", "40f", "x", "<",
   ">", "-", "+", "s", "T", "h", "H", "b", "]", "e", "z", "n\r", "u", "r",
