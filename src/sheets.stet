@@ -1,25 +1,28 @@
 // The sheets that go to the site, as one web page that prints a course to a page. They're in
 // Spanish for the families, with English beside it.
+import arrays
 import markup
 import ./delivery { Delivery, Order, Tally }
 import ./figures
 import ./geometry { Span, meters }
-import ./house { OpeningKind, Wall, course_height, half_length }
+import ./house { House, OpeningKind, Wall, course_height, half_length }
 import ./layout { Block, Layout }
+import ./ties { Side, UntiedPlace }
 
 const style: Html = embed "sheets.html"
 
 fn both(spanish: Str, english: Str) -> Html { "{spanish} <i lang='en'>{english}</i>" }
 
 pub fn page(laid: Layout, name: Str) -> Html {
-  courses = List.filled_by(laid.courses.size, index => course_sheet(laid, index, name))
+  untied = ties.untied_places(laid.house)
+  courses = List.filled_by(laid.courses.size, index => course_sheet(laid, index, name, untied))
   sides = laid.house.walls.map(wall => side_figure(laid, wall))
   """
     <!doctype html>
     <html lang='es'><meta charset='utf-8'><title>{name}</title>
     {style}
     <section><h1>{name}</h1>{delivery_tables(laid)}</section>
-    <section>{opening_table(laid)}{instructions(laid)}</section>
+    <section>{opening_table(laid)}{untied_table(laid.house, untied)}{instructions(laid)}</section>
     {courses}
     <section><h2>{both("Muros", "Walls")}</h2>{sides}</section>
     </html>
@@ -145,6 +148,57 @@ fn opening_table(laid: Layout) -> Html {
   "<h2>{both("Vanos, en metros", "Openings, in meters")}</h2><table>{titles}{rows}</table>"
 }
 
+table spanish_side(side: Side) -> Str {
+  :west  => "oeste"
+  :east  => "este"
+  :north => "norte"
+  :south => "sur"
+}
+
+fn untied_table(house: House, places: [UntiedPlace]) -> Html {
+  if places.is_empty() { return "" }
+
+  rows = places.map(place => untied_row(house, place))
+  titles = heads([
+    ("Muro interrumpido", "Interrupted wall"),
+    ("Llega al muro", "Meets wall"),
+    ("Lo interrumpe", "Interrupted by"),
+    ("Primera hilada", "First course"),
+    ("Última hilada", "Last course"),
+    ("Lado del encuentro", "Side of the junction"),
+  ])
+  advice = both(
+    "Aquí ningún block amarra un muro con el otro. Revise estos lugares con el ingeniero antes de construir.",
+    "No block ties one wall to the other here. Check these places with the engineer before you build.",
+  )
+  "<h2>{both("Lugares sin amarre", "Untied places")}</h2><p>{advice}</p><table>{titles}{rows}</table>"
+}
+
+fn untied_row(house: House, place: UntiedPlace) -> Html {
+  [wall, other] = arrays.map(place.walls(house), wall => house.wall_name(wall))
+  obstacle: Html = match place.obstacle {
+    :opening(index) => "{house.opening_name(index)}"
+    :column(_) => both("castillo", "column")
+  }
+
+  side = both(spanish_side(place.side), place.side.name)
+  "<tr><th>{wall}</th>{cell(other)}<td>{obstacle}</td>{cell("{place.bottom + 1}")}{cell("{place.top}")}<td>{side}</td></tr>\n"
+}
+
+fn untied_line(house: House, place: UntiedPlace) -> Html {
+  [wall, other] = arrays.map(place.walls(house), wall => house.wall_name(wall))
+  (spanish, english): (Text, Text) = match place.obstacle {
+    :opening(index) => (house.opening_name(index), house.opening_name(index))
+    :column(_) => ("un castillo", "a column")
+  }
+
+  line = both(
+    "Sin amarre: muro {wall} con muro {other}, por {spanish} al {spanish_side(place.side)}.",
+    "Not tied: wall {wall} at wall {other}, by {english} to the {place.side.name}.",
+  )
+  "<p>{line}</p>"
+}
+
 fn instruction(spanish: Str, english: Str) -> Html { "<li>{both(spanish, english)}</li>" }
 
 fn instructions(laid: Layout) -> Html {
@@ -178,7 +232,7 @@ fn key(class: Str, width: Int, title: Html) -> Html {
   "<svg class='key' viewBox='-1 -1 42 22'><rect class='{class}' width='{width}' height='20'/></svg>{title}"
 }
 
-fn course_sheet(laid: Layout, index: Size, name: Str) -> Html {
+fn course_sheet(laid: Layout, index: Size, name: Str, untied: [UntiedPlace]) -> Html {
   tally = Tally.of(laid.courses[index])
   keys = [
     key("whole", 40, both("{tally.wholes} enteros", "whole")),
@@ -188,10 +242,12 @@ fn course_sheet(laid: Layout, index: Size, name: Str) -> Html {
   ]
   title = both("Hilada {index + 1} de {laid.courses.size}", "Course {index + 1}")
   rows = laid.house.walls.map(wall => wall_row(laid, wall, index))
+  warnings =
+    untied.filter(place => place.is_in_course(index)).map(place => untied_line(laid.house, place))
   """
     <section><h2>{title}</h2>
     <p>{name} · {meters(index * course_height)} – {meters((index + 1) * course_height)} m</p>
-    <p>{keys}</p>
+    <p>{keys}</p>{warnings}
     {figures.course(laid, index)}
     <table class='words'>{rows}</table></section>
 

@@ -1,4 +1,4 @@
-import ./examples { Example, north, random_house, room, spot }
+import ./examples { Example, crowded, down, north, random_house, room, spot }
 import ./house { GridLine, House, Spot }
 import ./mason { lay_out }
 import ./paper
@@ -147,7 +147,7 @@ test "a course's page gives its own number, height and counts" (example: Example
   laid = example.laid()
   for index, sheet in paper.course_sheets(laid) {
     [wholes, halves, cuts] = counted(laid.courses[index])
-    expect sheet.lines == [
+    expect sheet.lines.filter(line => not line.starts_with("Sin amarre")) == [
       "Hilada {index + 1} de {laid.house.courses} Course {index + 1}",
       "casa · {meters(20 * index)} – {meters(20 * index + 20)} m",
       "{wholes} enteros whole{halves} medios half{cuts} cortes cutcastillo column",
@@ -230,6 +230,11 @@ test "an opening is measured from the end of its own wall" {
   ]
 }
 
+// Returns the rows of the sheet's table that has this first heading, if there is one.
+fn rows_under(sheet: paper.Sheet, heading: Str) -> List<List<Text>> {
+  sheet.tables.filter(table => table[0][0] == heading).flat_map(table => copy table[1..])
+}
+
 fn centimeters(meters: Str) -> Int {
   meters.replace(".", "").to_int() else panic("that isn't a length")
 }
@@ -237,7 +242,7 @@ fn centimeters(meters: Str) -> Int {
 test "measuring from the table of openings puts each where it was drawn" (example: Example) {
   laid = example.laid()
   house = laid.house
-  rows = paper.printed(laid)[1].tables.flat_map(table => copy table[1..])
+  rows = rows_under(paper.printed(laid)[1], "Vano Opening")
   expect rows.size == house.openings.size
   for number, opening in house.openings {
     [title, name, distance, width, sill, head] = rows[number] else panic("an opening has six cells")
@@ -248,6 +253,89 @@ test "measuring from the table of openings puts each where it was drawn" (exampl
     expect centimeters(sill) == 20 * opening.sill and centimeters(head) == 20 * opening.head
     expect title.starts_with("{house.opening_name(number)} ")
   }
+}
+
+fn untied_rows(laid: Layout) -> List<List<Text>> {
+  rows_under(paper.printed(laid)[1], "Muro interrumpido Interrupted wall")
+}
+
+fn untied_lines(sheet: paper.Sheet) -> List<Text> {
+  sheet.lines.filter(line => line.starts_with("Sin amarre"))
+}
+
+test "a door against a corner is listed for the engineer, and named in its courses" {
+  laid = lay_out(House { ..room(400, 300), openings: [north(:door, 20, 100)] })
+  sheet = paper.printed(laid)[1]
+  expect sheet.tables[1].map(row => row.join(" | ")) == [
+    "Muro interrumpido Interrupted wall | Llega al muro Meets wall | Lo interrumpe Interrupted by | Primera hilada First course | Última hilada Last course | Lado del encuentro Side of the junction",
+    "A | D | D1 | 1 | 11 | este east",
+  ]
+  expect sheet.lines.any(
+    line => line.contains("con el ingeniero") and line.contains("with the engineer")
+  )
+
+  courses = paper.course_sheets(laid)
+  expect untied_lines(courses[10]) == [
+    "Sin amarre: muro A con muro D, por D1 al este. Not tied: wall A at wall D, by D1 to the east.",
+  ]
+  expect untied_lines(courses[11]).is_empty()
+}
+
+test "a window, a future doorway and a column are each listed with their own courses" {
+  (house, expected) = each(
+    (House { ..room(400, 300), openings: [north(:window, 20, 120)] }, "A D W1 6 11 este east"),
+    (
+      House { ..room(400, 300), openings: [north(:future_doorway, 20, 100)] },
+      "A D F1 1 11 este east",
+    ),
+    (House { ..room(400, 300), columns: [spot(20, 0)] }, "A D castillo column 1 12 este east"),
+  )
+  expect untied_rows(lay_out(house)).map(row => row.join(" ")) == [expected]
+}
+
+test "both sides of a T are listed" {
+  house = House {
+    walls: room(400, 300).walls + [down(200, 0, 300)],
+    openings: [north(:door, 100, 100), north(:window, 220, 120)],
+  }
+
+  expect untied_rows(lay_out(house)).map(row => row.join(" "))
+    == ["A E D1 1 11 oeste west", "A E W2 6 11 este east"]
+}
+
+test "the sheets list every untied place, name it in just its courses, and say nothing if there's none" (
+  seed: u32,
+) {
+  laid = crowded(seed)
+  (house, places, rows) = (laid.house, ties.untied_places(laid.house), untied_rows(laid))
+  expect rows.size == places.size
+  printed = page(laid, "casa")
+  expect ["amarre:", "sin amarre", "Untied", "Not tied"].all(
+    text => printed.text().contains(text) != places.is_empty()
+  )
+
+  var lines = List.filled(house.courses, List<Text>())
+  for at, place in places {
+    [wall, other] = place.walls(house)
+    (name, other_name) = (house.wall_name(wall), house.wall_name(other))
+    (obstacle, spanish, english): (Text, Text, Text) = match place.obstacle {
+      :opening(index) =>
+        (house.opening_name(index), house.opening_name(index), house.opening_name(index))
+      :column(_) => ("castillo column", "un castillo", "a column")
+    }
+
+    (lado, side) =
+      [("oeste", "west"), ("este", "east"), ("norte", "north"), ("sur", "south")][Int(place.side)]
+    expect rows[at]
+      == [name, other_name, obstacle, "{place.bottom + 1}", "{place.top}", "{lado} {side}"]
+    for course in place.bottom..place.top {
+      lines[course].push(
+        "Sin amarre: muro {name} con muro {other_name}, por {spanish} al {lado}. Not tied: wall {name} at wall {other_name}, by {english} to the {side}."
+      )
+    }
+  }
+
+  expect paper.course_sheets(laid).map(sheet => untied_lines(sheet)) == lines
 }
 
 test "the sheets explain the F if there's a future doorway" (example: Example) {
