@@ -71,7 +71,7 @@ pub proof fn infill_is_the_doorway(laid: Layout, course: Size, block: Block, x: 
   }
 }
 
-spec fn is_in_wall(house: House, x: Int, y: Int) -> Bool {
+pub spec fn is_in_wall(house: House, x: Int, y: Int) -> Bool {
   any wall in house.walls { house.wall_area(wall).has(x, y) }
 }
 
@@ -176,7 +176,7 @@ spec fn interlocks(house: House, below: [Block], above: [Block]) -> Bool {
 }
 
 // There's wall here that may be tied to its neighbors, and not a column or any kind of opening.
-spec fn is_solid(house: House, course: Int, x: Int, y: Int) -> Bool {
+pub spec fn is_solid(house: House, course: Int, x: Int, y: Int) -> Bool {
   is_in_wall(house, x, y)
     and not is_kept_clear(house, course, x, y)
     and not any opening in house.openings {

@@ -6,6 +6,17 @@ pub fn has_mark(typed: Str) -> Bool { typed.bytes.any(byte => is_mark(byte)) }
 
 // Returns centimeters. A number with a mark is in meters.
 pub fn length(typed: Str) -> Number {
+  claim if succeeds and not has_mark(typed) { result == value_of_digits(typed.bytes, 10) }
+  claim every at, byte in typed.bytes {
+    if succeeds and is_mark(byte) {
+      (meters, decimals) = (typed.bytes[..at], typed.bytes[at + 1..])
+      decimals.size <= 2
+        and result
+          == 100 * value_of_digits(meters, 10)
+            + value_of_digits(decimals, 10) * if decimals.size == 1 { 10 } else { 1 }
+    }
+  }
+
   if typed.bytes.count(byte => is_mark(byte)) > 1 { fail Refusal.second_mark }
 
   var digits = copy typed.bytes

@@ -3,6 +3,7 @@ import arrays
 import ./drawing
 import ./geometry { Axis, Point }
 import ./house { House, Level, Spot, Wall }
+import ./layout { Layout, is_in_wall, is_solid }
 
 pub table Side | axis: Axis {
   west         | :east_west
@@ -38,12 +39,71 @@ pub fn UntiedPlace.walls(self, house: House) -> [Wall; 2] {
   )
 }
 
+spec fn is_listed(places: [UntiedPlace], junction: Spot, side: Side, course: Int) -> Bool {
+  any place in places {
+    place.junction == junction and place.side == side and place.is_in_course(course)
+  }
+}
+
+// The wall goes on past this side, but not as solid wall that blocks could be tied into.
+spec fn is_interrupted(house: House, junction: Spot, side: Side, course: Int) -> Bool {
+  point = side.beyond(house, junction)
+  not is_solid(house, course, point.x, point.y)
+}
+
+spec fn has_wall(house: House, junction: Spot, side: Side) -> Bool {
+  point = side.beyond(house, junction)
+  is_in_wall(house, point.x, point.y)
+}
+
+spec fn names_its_obstacle(house: House, place: UntiedPlace) -> Bool {
+  point = place.side.beyond(house, place.junction)
+  match place.obstacle {
+    :opening(index) => house.openings.get(index) is some(opening)
+      and house.opening_area(opening).has(point.x, point.y)
+      and place.bottom == opening.sill
+      and place.top == opening.head
+    :column(index) => house.columns.get(index) is some(column)
+      and house.square(column).has(point.x, point.y)
+      and place.bottom == 0
+      and place.top == house.courses
+  }
+}
+
 pub fn untied_places(house: House) -> List<UntiedPlace> {
-  house.bonded_junctions()
+  claim every place in result { house.bonded_junctions().has(place.junction) }
+  claim every place in result { names_its_obstacle(house, place) }
+  claim every junction in house.bonded_junctions() {
+    every side: Side {
+      every course in 0..house.courses {
+        if has_wall(house, junction, side) {
+          is_listed(result, junction, side, course) == is_interrupted(house, junction, side, course)
+        }
+      }
+    }
+  }
+
+  places = house.bonded_junctions()
     .flat_map(junction => Side.all.flat_map(side => places_on(house, junction, side)))
+  prove every place in places { places_on(house, place.junction, place.side).has(place) }
+  prove every junction in house.bonded_junctions() {
+    every side: Side {
+      every place in places_on(house, junction, side) { places.has(place) }
+    }
+  }
+
+  places
 }
 
 fn places_on(house: House, junction: Spot, side: Side) -> List<UntiedPlace> {
+  claim every place in result { place.junction == junction and place.side == side }
+  claim every place in result { names_its_obstacle(house, place) }
+  claim every course in 0..house.courses {
+    if has_wall(house, junction, side) {
+      is_listed(result, junction, side, course) == is_interrupted(house, junction, side, course)
+    }
+  }
+
   point = side.beyond(house, junction)
   var places = List<UntiedPlace>()
   for index, opening in house.openings {
@@ -71,4 +131,36 @@ fn places_on(house: House, junction: Spot, side: Side) -> List<UntiedPlace> {
   }
 
   places
+}
+
+// One block lies both in the junction and just outside this side of it.
+spec fn is_tied(laid: Layout, junction: Spot, side: Side, course: Int) -> Bool {
+  point = side.beyond(laid.house, junction)
+  any block in laid.courses[course] {
+    block.area.overlaps(laid.house.square(junction)) and block.area.has(point.x, point.y)
+  }
+}
+
+// No wall is left untied in silence. Of any two neighboring courses, one ties it or lists it.
+pub proof fn is_tied_or_listed(laid: Layout, junction: Spot, side: Side, upper: Int) {
+  require laid.house.bonded_junctions().has(junction), has_wall(laid.house, junction, side)
+  require 1 <= upper < laid.courses.size, untied_places(laid.house) returns _
+
+  claim is_tied(laid, junction, side, upper - 1)
+    or is_tied(laid, junction, side, upper)
+    or is_listed(untied_places(laid.house), junction, side, upper - 1)
+    or is_listed(untied_places(laid.house), junction, side, upper)
+
+  is_tied_or_interrupted(laid, junction, side, upper)
+}
+
+proof fn is_tied_or_interrupted(laid: Layout, junction: Spot, side: Side, upper: Int) {
+  require laid.house.bonded_junctions().has(junction), 1 <= upper < laid.courses.size
+
+  claim is_tied(laid, junction, side, upper - 1)
+      or is_tied(laid, junction, side, upper)
+      or is_interrupted(laid.house, junction, side, upper - 1)
+      or is_interrupted(laid.house, junction, side, upper) by {
+    cases side
+  }
 }
