@@ -14,6 +14,15 @@ pub table Side | axis: Axis {
 
 // Returns a point just outside this side of a junction.
 fn Side.beyond(self, house: House, junction: Spot) -> Point {
+  // The claims below go by this point too, so a slip here would fool them.
+  claim not house.square(junction).has(result.x, result.y)
+  claim match self {
+    :west => house.square(junction).has(result.x + 1, result.y)
+    :east => house.square(junction).has(result.x - 1, result.y)
+    :north => house.square(junction).has(result.x, result.y + 1)
+    :south => house.square(junction).has(result.x, result.y - 1)
+  }
+
   match self {
     :west => Point { x: junction.x - 1, y: junction.y }
     :east => Point { x: junction.x + house.thickness, y: junction.y }
