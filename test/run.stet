@@ -37,7 +37,7 @@ fn main() {
     input_permit: exec.any_input(),
   }
 
-  :started(child) = exec.start("{program} casa", options) else panic("it didn't start")
+  :started(child) = exec.start("{program} casa/.", options) else panic("it didn't start")
   terminal = Exec.stream(child, :input) else panic("it has no terminal")
   var screen = tui.Pane.new(80, 24, 0)
   wait_for(terminal, edit screen, "Course 1 of 12")
@@ -48,10 +48,12 @@ fn main() {
   yard = "100←5000←5000↑w10000→\r10000↓\r10000←\r10000↑\r\r"
   press(terminal, edit screen, "{yard}28H", "whole   41367")
   press(terminal, edit screen, "110→vn", "Saves 12 cuts")
-  press(terminal, edit screen, "\rp", "To print")
-  if not io.read_text("casa/sheets.html").contains("Hilada 40 de 40") {
-    panic("the sheets stop short")
-  }
+  press(terminal, edit screen, "\r50.←", "beyond the plot")
+  press(terminal, edit screen, "98,8→c", "Column is not tied")
+  press(terminal, edit screen, "p", "To print")
+  sheets = io.read_text("casa/sheets.html")
+  if not sheets.contains("Hilada 40 de 40") { panic("the sheets stop short") }
+  if sheets.count("Not tied") != 40 { panic("a course doesn't name the untied place") }
 
   terminal.add("q".bytes)
 
