@@ -1,6 +1,5 @@
 // The sheets that go to the site, as one web page that prints a course to a page. They're in
 // Spanish for the families, with English beside it.
-import arrays
 import markup
 import ./delivery { Delivery, Order, Tally }
 import ./figures
@@ -175,7 +174,7 @@ fn untied_table(house: House, places: [UntiedPlace]) -> Html {
 }
 
 fn untied_row(house: House, place: UntiedPlace) -> Html {
-  [wall, other] = arrays.map(place.walls(house), wall => house.wall_name(wall))
+  (wall, other) = place.wall_names(house)
   obstacle: Html = match place.obstacle {
     :opening(index) => "{house.opening_name(index)}"
     :column(_) => both("castillo", "column")
@@ -186,7 +185,7 @@ fn untied_row(house: House, place: UntiedPlace) -> Html {
 }
 
 fn untied_line(house: House, place: UntiedPlace) -> Html {
-  [wall, other] = arrays.map(place.walls(house), wall => house.wall_name(wall))
+  (wall, other) = place.wall_names(house)
   (spanish, english): (Text, Text) = match place.obstacle {
     :opening(index) => (house.opening_name(index), house.opening_name(index))
     :column(_) => ("un castillo", "a column")

@@ -316,8 +316,7 @@ test "the sheets list every untied place, name it in just its courses, and say n
 
   var lines = List.filled(house.courses, List<Text>())
   for at, place in places {
-    [wall, other] = place.walls(house)
-    (name, other_name) = (house.wall_name(wall), house.wall_name(other))
+    (name, other_name) = place.wall_names(house)
     (obstacle, spanish, english): (Text, Text, Text) = match place.obstacle {
       :opening(index) =>
         (house.opening_name(index), house.opening_name(index), house.opening_name(index))

@@ -1,8 +1,7 @@
 // Finds where a wall can't be tied to one that it meets, because something is in the way.
-import arrays
 import ./drawing
 import ./geometry { Axis, Point }
-import ./house { House, Level, Spot, Wall }
+import ./house { House, Level, Spot }
 import ./layout { Layout, is_in_wall, is_solid }
 
 pub table Side | axis: Axis {
@@ -40,12 +39,13 @@ pub data UntiedPlace { junction: Spot, side: Side, obstacle: Obstacle, bottom: L
 
 pub fn UntiedPlace.is_in_course(self, course: Int) -> Bool { @bottom <= course < @top }
 
-// Returns the wall that's interrupted, and the wall that it meets.
-pub fn UntiedPlace.walls(self, house: House) -> [Wall; 2] {
-  arrays.map(
-    [@side.axis, @side.axis.other()],
-    axis => drawing.wall_at(house, @junction, axis) else panic("two walls meet at a junction"),
-  )
+// Returns the names of the wall that's interrupted, and of the wall that it meets.
+pub fn UntiedPlace.wall_names(self, house: House) -> (Text, Text) {
+  (name_of_wall(house, @junction, @side.axis), name_of_wall(house, @junction, @side.axis.other()))
+}
+
+fn name_of_wall(house: House, junction: Spot, axis: Axis) -> Text {
+  house.wall_name(drawing.wall_at(house, junction, axis) else panic("two walls meet at a junction"))
 }
 
 spec fn is_listed(places: [UntiedPlace], junction: Spot, side: Side, course: Int) -> Bool {

@@ -4,8 +4,8 @@ import ./house { Opening }
 fn described(house: House) -> List<Text> {
   house.check()
   untied_places(house).map(place => {
-    [wall, other] = place.walls(house)
-    "{house.wall_name(wall)} at {house.wall_name(other)}, {place.side}, {place.obstacle}, {place.bottom + 1} to {place.top}"
+    (wall, other) = place.wall_names(house)
+    "{wall} at {other}, {place.side}, {place.obstacle}, {place.bottom + 1} to {place.top}"
   })
 }
 
@@ -78,7 +78,10 @@ test "each side of a junction is either tied in or listed, and never both" (
         if house.wall_area(wall).along(wall.axis).has_edge(edge) { continue }
 
         here = places.filter(place => place.junction == junction and place.side == side)
-        expect here.size <= 1 and here.all(place => place.walls(house) == [wall, other])
+        expect here.size <= 1
+          and here.all(
+            place => place.wall_names(house) == (house.wall_name(wall), house.wall_name(other))
+          )
         accounted_for += here.size
 
         is_listed =
