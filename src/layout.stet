@@ -186,7 +186,13 @@ pub spec fn is_solid(house: House, course: Int, x: Int, y: Int) -> Bool {
 
 // Wherever there's solid wall just outside a side of the junction, one of the blocks `inside` it
 // reaches out there if that's the wall along `axis`, and none does if it's the other wall.
-spec fn runs_through(house: House, course: Int, inside: [Block], spot: Spot, axis: Axis) -> Bool {
+pub spec fn runs_through(
+  house: House,
+  course: Int,
+  inside: [Block],
+  spot: Spot,
+  axis: Axis,
+) -> Bool {
   (every x in [spot.x - 1, spot.x + house.thickness] {
     if is_solid(house, course, x, spot.y) { is_laid(inside, x, spot.y) == (axis is :east_west) }
   })

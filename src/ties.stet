@@ -2,7 +2,7 @@
 import ./drawing
 import ./geometry { Axis, Point }
 import ./house { House, Level, Spot }
-import ./layout { Layout, is_in_wall, is_solid }
+import ./layout { Layout, is_in_wall, is_solid, runs_through }
 
 pub table Side | axis: Axis {
   west         | :east_west
@@ -167,9 +167,28 @@ proof fn is_tied_or_interrupted(laid: Layout, junction: Spot, side: Side, upper:
   require laid.house.bonded_junctions().has(junction), 1 <= upper < laid.courses.size
 
   claim is_tied(laid, junction, side, upper - 1)
-      or is_tied(laid, junction, side, upper)
-      or is_interrupted(laid.house, junction, side, upper - 1)
-      or is_interrupted(laid.house, junction, side, upper) by {
+    or is_tied(laid, junction, side, upper)
+    or is_interrupted(laid.house, junction, side, upper - 1)
+    or is_interrupted(laid.house, junction, side, upper)
+
+  // It's this wall's turn to run through in one of the two courses.
+  prove has_turn(laid, junction, side.axis, upper - 1) or has_turn(laid, junction, side.axis, upper)
+
+  ties_in_its_turn(laid, junction, side, upper - 1)
+  ties_in_its_turn(laid, junction, side, upper)
+}
+
+spec fn has_turn(laid: Layout, junction: Spot, axis: Axis, course: Int) -> Bool {
+  inside = laid.courses[course].filter(block => block.area.overlaps(laid.house.square(junction)))
+  runs_through(laid.house, course, inside, junction, axis)
+}
+
+proof fn ties_in_its_turn(laid: Layout, junction: Spot, side: Side, course: Int) {
+  require 0 <= course < laid.courses.size
+
+  claim if has_turn(laid, junction, side.axis, course) {
+    is_tied(laid, junction, side, course) or is_interrupted(laid.house, junction, side, course)
+  } by {
     cases side
   }
 }
