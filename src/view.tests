@@ -397,9 +397,9 @@ test "whatever number is typed, it's used exactly as written or nothing changes"
   expect is_used_exactly(number, key) == (in_centimeters else false)
 }
 
-test "every way to write a length is taken by every key that takes one" (pick: u8) {
+test "every way to write a length is taken by every key that takes one" {
   // These all fit between the window and the corners.
-  length = 5 + 5 * Int(pick % 16)
+  length = 5 * each(1..17)
   written = meters(length).replace(".", each(".", ","))
   key = each(length_keys)
   for number in ["{length}", written, written.trim_prefix("0"), written.trim_suffix("0")] {
