@@ -136,6 +136,12 @@ test "the help tells of both ways to type a length, and still fits" {
   )
 }
 
+test "a length that's typed over the help or the nudges keeps its first character" {
+  (typed, length) = each(("1.20←", 120), ("120←", 120), (".5←", 50))
+  app = app_after(room(400, 300), "240→70d{each("?", "n")}{typed}")
+  expect app.cursor.x == 240 - length
+}
+
 test "a length with a digit too many isn't shortened to one that fits" {
   expect app_after(House {}, "5000←100000→").cursor == spot(-5000, 0)
 }
