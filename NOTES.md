@@ -4,8 +4,6 @@
 - **What should a length do before a key that takes none?** `1.20c` is refused, since the column wouldn't go where
   it was meant to. So is a number with a mark before `w`, Enter, `x`, `b`, `u` or `r`. But `120c` ignores its number and
   puts the column at the cursor, and keys that don't edit the house ignore any number. Should those be refused too?
-- **Should a digit that closes the help or the nudges also begin a number?** The key that closes them does nothing
-  else, so `1.20v` typed over the help is read, and shown, as `.20v`.
 
 ## Rules that must always hold
 1. Blocks and joints fill each course exactly: no gap in a wall, no block in another's place, and none outside.
@@ -31,6 +29,7 @@
   command. The digits on one side of the mark may be left out, as in `4.` and `.9`.
 - A number is shown as it's typed. Backspace takes off its last character, and Esc drops it. One over 99999 is kept,
   with a warning, and is refused unless it's corrected.
+- A digit or a mark that closes the help or the nudges also begins a number.
 - Sizes include a 1 cm joint, half at each end. So a 40 block is 39 cm long, and an opening is built 1 cm wider
   than it's drawn. The cut list gives the length to saw.
 - Walls run east-west or north-south, on a 5 cm grid, within 50 m of the starting point. They all have the same

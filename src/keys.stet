@@ -23,15 +23,15 @@ pub fn press(edit app: App, key: Key, has_shift: Bool) -> Request? {
 }
 
 fn respond(edit app: App, key: Key, has_shift: Bool) -> Request? {
-  // A dialog closes at any key that it has no use for.
-  if app.dialog.take() is some(dialog) {
-    if dialog is :offer(offer) { answer_offer(edit app, offer, key) }
+  // A dialog closes at any key that it has no use for, but mustn't swallow the start of a number.
+  (dialog, number) = (app.dialog.take(), app.number.take())
+  if key is :char(char) and char is '0'..='9' | '.' | ',' {
+    app.number = "{number else ""}{char}"
     return none
   }
 
-  number = app.number.take()
-  if key is :char(char) and char is '0'..='9' | '.' | ',' {
-    app.number = "{number else ""}{char}"
+  if dialog is not none {
+    if dialog is some(:offer(offer)) { answer_offer(edit app, offer, key) }
     return none
   }
 

@@ -222,7 +222,7 @@ test "an opening that can't be built is refused" {
   expect app_after(with_window, typed).house.openings[0] == with_window.openings[0]
 }
 
-test "the help is closed by any key, which does nothing else" {
+test "the help is closed by any key, and a command there does nothing else" {
   expect screen_after(with_window, "?").contains("future doorway. 90 d is 90 cm wide")
   expect not screen_after(with_window, "?x").contains("Keys.")
   expect app_after(with_window, "?x").house == with_window
