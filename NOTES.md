@@ -9,7 +9,7 @@
 1. Blocks and joints fill each course exactly: no gap in a wall, no block in another's place, and none outside.
 2. No block stands in a door, a window or a column.
 3. Vertical joints never line up in neighboring courses, except at columns, openings and the future doorway,
-   and walls that meet without a column interlock.
+   and walls that meet without a column interlock, except at the untied places of rule 8.
 4. The future doorway can be opened without breaking a block.
 5. The delivery has a block for every piece in the drawings, and a block at a corner is counted only once.
 6. A nudge is small, changes only its own opening, and saves the cuts that it promises.
