@@ -174,7 +174,10 @@ proof fn is_tied_or_interrupted(laid: Layout, junction: Spot, side: Side, upper:
   // It's this wall's turn to run through in one of the two courses.
   prove has_turn(laid, junction, side.axis, upper - 1) or has_turn(laid, junction, side.axis, upper)
 
+  // That may be the lower one,
   ties_in_its_turn(laid, junction, side, upper - 1)
+
+  // or the upper one.
   ties_in_its_turn(laid, junction, side, upper)
 }
 
