@@ -1,32 +1,54 @@
 # Notes
 
 ## Open questions about the spec
-- **What should a length do before a key that takes none?** `1.20c` is refused, since the column wouldn't go where
-  it was meant to. So is a number with a mark before `w`, Enter, `x`, `b`, `u` or `r`. But `120c` ignores its number and
-  puts the column at the cursor, and keys that don't edit the house ignore any number. Should those be refused too?
+- **May a lintel's course leave its wall's pattern of joints?** A lintel interrupts the pattern, as an opening does, so
+  a family still has two patterns to learn. Between two lintels whose ends are off the 20 cm module, as with `30L`,
+  laying that stretch on its own could sometimes save two cuts.
 
 ## Rules that must always hold
-1. Blocks and joints fill each course exactly: no gap in a wall, no block in another's place, and none outside.
-2. No block stands in a door, a window or a column.
+1. In every course, each place in a wall is exactly one of block, poured concrete, column or clear opening. No block
+   is in another's place, and no block or concrete is outside the walls.
+2. No block stands in a door, a window or a column. No concrete is in a door, a window or a future doorway.
 3. Vertical joints never line up in neighboring courses, except at columns, openings and the future doorway,
-   and walls that meet without a column interlock, except at the untied places of rule 8.
+   and walls that meet without a column interlock, except at the untied places of rule 8. A lintel's end isn't a
+   joint, and concrete in a junction stands in for that course's interlocking block.
 4. The future doorway can be opened without breaking a block.
 5. The delivery has a block for every piece in the drawings, and a block at a corner is counted only once.
-6. A nudge is small, changes only its own opening, and saves the cuts that it promises.
+   Concrete is counted once too, even where walls meet, and no block is ordered for its place.
+6. A nudge is small, changes only its own opening, and saves the cuts that it promises, counting those beside lintels.
+   It never makes any opening's bearing short, or a short one shorter.
 7. A drawing is never lost: each change is saved, and a file that can't be read is left alone.
 8. Wherever walls meet without a column, each side is either tied in or listed on the sheets as untied. No tied side
    is listed.
 9. A typed length is used exactly as written, or the command is refused and nothing changes.
+10. While lintels are on, each opening has concrete over its whole width, with its full bearing or a column on each
+    side, or is listed for the engineer. No sound one is listed.
 
 ## Other rules
 - Blocks are 40 × 20 cm, and 15 or 20 cm thick.
-- Lintels and ring beams are left to the engineer, so blocks are laid over each opening. A joint just above an opening
-  may be in line with its side, and the blocks there rely on the lintel.
+- While lintels are off, blocks are laid over each opening that has no ring beam just above it. A joint there may be in
+  line with the opening's side, and the blocks rely on the engineer's lintel.
+- A ring beam fills its course in every wall, apart from columns and the openings in that course. A future doorway
+  keeps its blocks there. Raising the walls leaves beams where they are, and lowering them past one is refused.
+- A lintel is as thick as its wall, in the course just above its opening, and reaches the bearing past each side. It
+  stops early at a column, at its wall's outer end, or at another opening in that course. If it touches or enters a
+  corner, T or crossing with no column, it takes that whole square.
+- Lintels of one wall and course that touch or overlap are one. Where that course is a ring beam, the beam serves
+  instead, with the same warnings, and no lintel is listed.
+- While lintels are on, an opening as high as the walls has "no lintel", and a side that's stopped early, except by a
+  column, has a "short bearing". Each short side counts as one warning. The drawing is accepted.
+- A lintel is measured as an opening is. Where the concrete of two walls shares a square, each wall's lengths include
+  it. A wall that only meets another's lintel lists that square as a lintel too, among its pieces.
+- Cubic meters go by the drawn sizes, with nothing to spare. Lintels, ring beams and columns are each rounded up to
+  three decimals, and the sum is of those rounded figures. Columns count for their whole height.
+- With lintels off and no ring beam, the screen and the sheets show no concrete and count none, even for columns.
 - An opening is measured from the outer face at its wall's west or north end, as a tape is on site.
 - A window over a door is refused as an overlap, whatever their heights.
 - A command is refused, with the reason, if its length has a second mark, more than two decimals or no digit, or is
   off the 5 cm grid. So is a number with a mark before a key that counts courses. None of it is left for the next
   command. The digits on one side of the mark may be left out, as in `4.` and `.9`.
+- Any number is refused before a key that edits the house and takes none: `w`, Enter, `c`, `x`, Delete, `b`, `R`, `u`
+  and `r`. A key that doesn't edit the house, and takes no number, ignores one.
 - A number is shown as it's typed. Backspace takes off its last character, and Esc drops it. One over 99999 is kept,
   with a warning, and is refused unless it's corrected.
 - A digit or a mark that closes the help or the nudges also begins a number.
@@ -50,7 +72,7 @@
 - Switching the thickness keeps each wall's west or north face, and each opening, where it is. So an opening that
   touched a column may be left 5 cm from it.
 - Between two columns, a wall has one pattern of joints for odd courses and one for even courses. Openings
-  interrupt the pattern, and don't change it above or below.
+  and concrete interrupt the pattern, and don't change it above or below.
 - Fewer cuts come first, then half-block laps, then fewer pieces. A 5 cm sliver counts as three cuts.
 - Some cuts can't be nudged away: those at a T or a crossing with no column, in a wall whose length is off the
   20 cm module, and between an opening and an interlocked corner of 15 cm blocks.
