@@ -20,7 +20,7 @@ pub table Refusal   | message: Str {
   no_digit          | "A number needs a digit, as in .9 or 4. To slide an opening, press < or >."
   too_many_digits   | "A number can't have more than 5 digits."
   mark_in_courses   | "That key counts courses, so its number can't have a decimal mark."
-  takes_no_length   | "That key doesn't take a length."
+  takes_no_number   | "That key doesn't take a length or a count."
   off_grid          | "Distances go in steps of 5 cm."
   off_plot          | "That's beyond the plot, which reaches 50 m each way."
   crooked           | "A wall has to run straight across or down. Esc cancels it."

@@ -69,11 +69,9 @@ fn length(number: Str?) -> i32 { i32(typed_length(number) else grid) }
 fn count(number: Str?) -> i32 { i32(numbers.courses(number else "1")) }
 
 fn command(edit app: App, key: Key, has_shift: Bool, number: Str?) -> Request? {
-  // A number with a mark can only be meant as a length, and these would edit the house without it.
+  // These would edit the house without the number, and so not as it was meant.
   is_plain_edit = key is :char('w' | 'c' | 'x' | 'b' | 'u' | 'r') | :enter | :delete
-  if is_plain_edit and number is some(typed) and numbers.has_mark(typed) {
-    fail Refusal.takes_no_length
-  }
+  if is_plain_edit and number is not none { fail Refusal.takes_no_number }
 
   side_wall = app.side_wall()
   match key {

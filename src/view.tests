@@ -129,6 +129,18 @@ test "a key that takes no length refuses one in meters, if it counts courses or 
   }
 }
 
+test "any number is refused before a key that edits the house and takes none" {
+  before = app_after(room(400, 300), "100→HHu")
+  var app = copy before
+  typed = each("120", "1", "0", "999995") + each("w", "\r", "c", "x", "\x1b[3~", "b", "u", "r")
+  expect type_into(edit app, typed).contains("doesn't take a length or a count")
+  expect app.house == before.house and app.anchor is none and app.number is none
+}
+
+test "a key that doesn't edit the house ignores a number" {
+  expect screen_after(room(400, 300), "120e").contains("Wall A, seen from the south")
+}
+
 test "the help tells of both ways to type a length, and still fits" {
   screen = screen_after(House {}, "?")
   expect ["exactly 320 cm", "with a . or a , is in meters", "quit   "].all(
