@@ -33,6 +33,18 @@ pub fn Span.joined(self, other: Span) -> Span {
   Span { start: min(@start, other.start), end: max(@end, other.end) }
 }
 
+// Returns the stretches that the holes leave, in order.
+pub fn Span.without(self, holes: [Span]) -> List<Span> {
+  var left = List<Span>(), start = @start
+  for hole in holes.filter(hole => @overlaps(hole)).sorted_by(hole => hole.start) {
+    if start < hole.start { left.push(Span { start, end: hole.start }) }
+    start = max(start, hole.end)
+  }
+
+  if start < @end { left.push(Span { start, end: @end }) }
+  left
+}
+
 pub data Point { x: Cm, y: Cm }
 
 pub fn Point.on(axis: Axis, along: Cm, across: Cm) -> Point {

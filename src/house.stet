@@ -23,6 +23,9 @@ pub type CourseCount = Int where 1 <= it <= max_courses
 // A height, as a number of courses above the floor.
 pub type Level = Int where 0 <= it <= max_courses
 
+// A course's place in the wall, counted from 0 at the floor.
+pub type Course = Int where 0 <= it < max_courses
+
 pub data Spot { x: GridLine, y: GridLine }
 
 pub fn Spot.point(self) -> Point { Point { x: @x, y: @y } }
@@ -76,6 +79,7 @@ pub data House {
   walls: List<Wall> = [],
   columns: List<Spot> = [],
   openings: List<Opening> = [],
+  ring_beams: List<Course> = [],
 }
 
 pub House is Json { is_saved = true }
@@ -127,6 +131,11 @@ pub fn House.wall_holds(self, wall: Wall, opening: Opening) -> Bool {
       and opening.start + opening.width <= wall.to + @thickness)
 
   wall.axis == opening.axis and @wall_area(wall).contains(@opening_area(opening))
+}
+
+// Returns the stretches of a wall that its columns take up.
+pub fn House.column_spans(self, wall: Wall) -> List<Span> {
+  @columns.filter(column => wall.passes(column)).map(column => @square(column).along(wall.axis))
 }
 
 // Returns every corner, T and crossing, once each.
@@ -201,6 +210,7 @@ pub table Flaw        | message: Str {
   opening_on_junction | "An opening can't reach into a place where walls meet."
   opening_on_column   | "An opening and a column would overlap."
   openings_overlap    | "Two openings would overlap."
+  beam_above_walls    | "A ring beam can't be above the walls."
 }
 
 // Fails with a Flaw unless this is a house that blocks could be planned for.
@@ -209,6 +219,7 @@ pub fn House.check(self) {
   @check_walls()
   @check_columns(junctions)
   @check_openings(junctions)
+  if @ring_beams.any(course => course >= @courses) { fail Flaw.beam_above_walls }
 }
 
 fn House.check_walls(self) {

@@ -44,6 +44,11 @@ test "an opening may touch a corner, a column or another opening, but not reach 
   expect flaw_in_room([], [Opening { ..door, head: 13 }]) == :opening_too_tall
 }
 
+test "a ring beam has to be one of the walls' courses" {
+  expect flaw_of(House { ..room(400, 300), ring_beams: [0, 11] }) is none
+  expect flaw_of(House { ..room(400, 300), ring_beams: [12, 0] }) == :beam_above_walls
+}
+
 test "walls are named by letters" {
   house = House { walls: List.filled_by(28, at => across(GridLine(at * 40), 0, 100)) }
   expect [0, 4, 5, 24, 25, 26].map(at => house.wall_name(house.walls[at]))

@@ -84,6 +84,17 @@ test "every part of a drawing is saved, and opens again" (example: Example) with
   })
 }
 
+test "a house that was saved before there was concrete opens with none" with scenarios {
+  scenarios.run(main, autostart: false, () => {
+    walls = `"walls":[{"axis":"east_west","line":0,"from":0,"to":400}]`
+    contents = `{"thickness":20,"courses":12,` + walls + `,"columns":[],"openings":[]}`
+    write_file("casa/house.json", contents)
+    program = open("casa")
+    program.type_text("Hq")
+    expect program.wait_for_exit(1s) == 0 and saved_house() == House { ..one_wall, courses: 13 }
+  })
+}
+
 test "the terminal is put back, even after a signal" with scenarios {
   scenarios.run(main, autostart: false, () => {
     program = open("casa")
@@ -179,6 +190,7 @@ test "a file that isn't a good house is left alone" with scenarios {
       "",
       `{"thickness":12}`,
       `{"roof":"tin"}`,
+      `{"ring_beams":[12]}`,
       `{"columns":[{"x":0,"y":0}]}`,
       `{"walls":[{"axis":"east_west","line":0,"from":0,"to":0}]}`,
     )

@@ -67,24 +67,6 @@ const effort_of_no_bond = 1_000_000_000_000
 
 fn Mason.effort(edit self, panel: Panel) -> Int { @bond_of(panel)?.effort else effort_of_no_bond }
 
-// Returns the stretches of a wall that lie between its columns.
-fn spans_between_columns(house: House, wall: Wall) -> List<Span> {
-  whole = house.wall_area(wall).along(wall.axis)
-  columns = house.columns
-    .filter(column => wall.passes(column))
-    .map(column => house.square(column).along(wall.axis))
-    .sorted_by(span => span.start)
-
-  var spans = List<Span>(), start = whole.start
-  for column in columns {
-    spans.push(Span { start, end: column.start })
-    start = column.end
-  }
-
-  spans.push(Span { start, end: whole.end })
-  spans.filter(span => span.length() > 0)
-}
-
 fn sites_of(house: House, wall: Wall, junctions: [Spot]) -> List<Site> {
   var crossings = List<(Int, Span)>()
   for index, spot in junctions {
@@ -93,7 +75,7 @@ fn sites_of(house: House, wall: Wall, junctions: [Spot]) -> List<Site> {
 
   crossings.sort_by(((_, span)) => span.start)
   openings = house.openings.filter(opening => house.wall_holds(wall, opening))
-  spans_between_columns(house, wall).map(span => {
+  house.wall_area(wall).along(wall.axis).without(house.column_spans(wall)).map(span => {
     inside = crossings.filter(((_, crossing)) => span.contains(crossing))
     panel = Panel {
       span,

@@ -95,9 +95,7 @@ fn gap(a: Span, b: Span) -> Int { max(a.start - b.end, b.start - a.end) }
 fn respects_design(house: House, before: Opening, after: Opening) -> Bool {
   wall = house.walls.first_where(wall => house.wall_holds(wall, before))
     else panic("the house was checked")
-  columns = house.columns
-    .filter(column => wall.passes(column))
-    .map(column => house.square(column).along(wall.axis))
+  columns = house.column_spans(wall)
   columns.all(column => gap(column, before.span()) > 0 or gap(column, after.span()) == 0)
     and pier_ends(house, wall, before, columns)
       .all(end => gap(end, after.span()) >= min(gap(end, before.span()), half_length))
