@@ -1,9 +1,9 @@
-// A house with all of its blocks in place, and the rules that those blocks have to obey.
+// A house with all of its blocks and concrete in place, and the rules that they have to obey.
 //
 // The screen, the counts and the printed sheets all start from a Layout, and the only way to get
 // one is to pass the inspection here. It looks only at rectangles on the ground, so it shares
 // nothing with the search that proposes them.
-import ./geometry { Axis, Rect, Span }
+import ./geometry { Axis, Rect, Span, has_area }
 import ./house { House, Spot, Wall, grid, half_length, whole_length }
 
 // Joints in neighboring courses are at least a quarter of a block apart.
@@ -35,9 +35,20 @@ pub fn Block.kind(self) -> BlockKind {
   BlockKind.of_length(@length())
 }
 
-pub type Layout { pub readonly house: House, pub readonly courses: List<List<Block>> }
+pub type Layout {
+  pub readonly house: House,
+  pub readonly courses: List<List<Block>>,
+  // What's poured in each course, apart from the columns.
+  pub readonly concrete: List<List<Rect>>,
+}
   claim @courses.size == @house.courses
-  claim every course, blocks in @courses { leaves_no_gap(@house, course, blocks) }
+  claim @concrete.size == @house.courses
+  claim every course, blocks in @courses {
+    leaves_no_gap(@house, course, blocks, @concrete[course])
+  }
+  claim every course, blocks in @courses { stops_at_concrete(blocks, @concrete[course]) }
+  claim every course, poured in @concrete { is_poured_in_place(@house, course, poured) }
+  claim every poured in @concrete { is_poured_once(poured) }
   claim every course, blocks in @courses { stays_in_place(@house, course, blocks) }
   claim every blocks in @courses { lies_along_walls(@house, blocks) }
   claim every blocks in @courses { shares_no_place(blocks) }
@@ -47,7 +58,14 @@ pub type Layout { pub readonly house: House, pub readonly courses: List<List<Blo
   }
   claim every upper in 1..@courses.size { interlocks(@house, @courses[upper - 1], @courses[upper]) }
   claim every upper in 1..@courses.size {
-    takes_turns(@house, upper, @courses[upper - 1], @courses[upper])
+    takes_turns(
+      @house,
+      upper,
+      @courses[upper - 1],
+      @courses[upper],
+      @concrete[upper - 1],
+      @concrete[upper],
+    )
   }
 
 // Returns the blocks that stand in a wall, including those of other walls that run through it.
@@ -84,10 +102,38 @@ spec fn is_kept_clear(house: House, course: Int, x: Int, y: Int) -> Bool {
     }
 }
 
-spec fn leaves_no_gap(house: House, course: Int, blocks: [Block]) -> Bool {
+pub spec fn is_poured(poured: [Rect], x: Int, y: Int) -> Bool {
+  any area in poured { area.has(x, y) }
+}
+
+spec fn leaves_no_gap(house: House, course: Int, blocks: [Block], poured: [Rect]) -> Bool {
   every x: Int, y: Int {
     if is_in_wall(house, x, y) and not is_kept_clear(house, course, x, y) {
-      any block in blocks { block.area.has(x, y) }
+      is_poured(poured, x, y) or any block in blocks { block.area.has(x, y) }
+    }
+  }
+}
+
+spec fn stops_at_concrete(blocks: [Block], poured: [Rect]) -> Bool {
+  every block in blocks {
+    every x: Int, y: Int { not (block.area.has(x, y) and is_poured(poured, x, y)) }
+  }
+}
+
+// No concrete is outside the walls, in a column or in any kind of opening.
+spec fn is_poured_in_place(house: House, course: Int, poured: [Rect]) -> Bool {
+  every area in poured {
+    has_area(area) and every x: Int, y: Int {
+      if area.has(x, y) { is_solid(house, course, x, y) }
+    }
+  }
+}
+
+// This is why concrete is counted only once where walls meet.
+spec fn is_poured_once(poured: [Rect]) -> Bool {
+  every i in 0..poured.size {
+    every j in 0..i {
+      every x: Int, y: Int { not (poured[i].has(x, y) and poured[j].has(x, y)) }
     }
   }
 }
@@ -186,13 +232,7 @@ pub spec fn is_solid(house: House, course: Int, x: Int, y: Int) -> Bool {
 
 // Wherever there's solid wall just outside a side of the junction, one of the blocks `inside` it
 // reaches out there if that's the wall along `axis`, and none does if it's the other wall.
-pub spec fn runs_through(
-  house: House,
-  course: Int,
-  inside: [Block],
-  spot: Spot,
-  axis: Axis,
-) -> Bool {
+spec fn runs_through(house: House, course: Int, inside: [Block], spot: Spot, axis: Axis) -> Bool {
   (every x in [spot.x - 1, spot.x + house.thickness] {
     if is_solid(house, course, x, spot.y) { is_laid(inside, x, spot.y) == (axis is :east_west) }
   })
@@ -207,15 +247,34 @@ spec fn is_laid(blocks: [Block], x: Int, y: Int) -> Bool {
 
 // Where two walls meet without a column, they take turns to run through. Unlike `interlocks`, this
 // goes by the blocks' shapes alone, since a half block is square whichever way it's said to lie.
-spec fn takes_turns(house: House, upper: Int, below: [Block], above: [Block]) -> Bool {
+spec fn takes_turns(
+  house: House,
+  upper: Int,
+  below: [Block],
+  above: [Block],
+  poured_below: [Rect],
+  poured_above: [Rect],
+) -> Bool {
   every spot in house.bonded_junctions() {
-    lows = below.filter(low => low.area.overlaps(house.square(spot)))
-    highs = above.filter(high => high.area.overlaps(house.square(spot)))
-    (runs_through(house, upper - 1, lows, spot, :east_west)
-        and runs_through(house, upper, highs, spot, :north_south))
-      or (runs_through(house, upper - 1, lows, spot, :north_south)
-        and runs_through(house, upper, highs, spot, :east_west))
+    (has_turn(house, upper - 1, below, poured_below, spot, :east_west)
+        and has_turn(house, upper, above, poured_above, spot, :north_south))
+      or (has_turn(house, upper - 1, below, poured_below, spot, :north_south)
+        and has_turn(house, upper, above, poured_above, spot, :east_west))
   }
+}
+
+// Concrete that fills a junction stands in for the block of either wall.
+pub spec fn has_turn(
+  house: House,
+  course: Int,
+  blocks: [Block],
+  poured: [Rect],
+  spot: Spot,
+  axis: Axis,
+) -> Bool {
+  inside = blocks.filter(block => block.area.overlaps(house.square(spot)))
+  runs_through(house, course, inside, spot, axis)
+    or any area in poured { area.contains(house.square(spot)) }
 }
 
 pub type Defect =
@@ -223,17 +282,30 @@ pub type Defect =
   | gap
   | misplaced
   | overlap
+  | misplaced_concrete
+  | poured_twice
   | doorway_tied
   | joints_line_up
   | not_interlocked
 
 // Fails with a Defect unless these courses, from the floor up, obey every rule.
-pub fn Layout.inspected(take house: House, take courses: List<List<Block>>) -> Layout {
+pub fn Layout.inspected(
+  take house: House,
+  take courses: List<List<Block>>,
+  take concrete: List<List<Rect>>,
+) -> Layout {
   claim if succeeds { result.house == old house and result.courses == old courses }
+  claim if succeeds { result.concrete == old concrete }
 
-  if courses.size != house.courses { fail Defect.wrong_height }
+  if courses.size != house.courses or concrete.size != house.courses { fail Defect.wrong_height }
+  for course, poured in concrete {
+    if not has_concrete_in_place(house, course, poured) { fail Defect.misplaced_concrete }
+    if not has_none_poured_twice(poured) { fail Defect.poured_twice }
+  }
+
   for course, blocks in courses {
-    if not has_no_gap(house, course, blocks) { fail Defect.gap }
+    if not has_no_gap(house, course, blocks, concrete[course]) { fail Defect.gap }
+    if not has_none_in_concrete(blocks, concrete[course]) { fail Defect.overlap }
     if not has_none_misplaced(house, course, blocks) { fail Defect.misplaced }
     if not has_no_overlap(blocks) { fail Defect.overlap }
     if not has_free_doorways(house, course, blocks) { fail Defect.doorway_tied }
@@ -242,10 +314,12 @@ pub fn Layout.inspected(take house: House, take courses: List<List<Block>>) -> L
   for upper in 1..courses.size {
     (below, above) = (courses[upper - 1][..], courses[upper][..])
     if not has_laps(house, upper, below, above) { fail Defect.joints_line_up }
-    if not has_interlocks(house, upper, below, above) { fail Defect.not_interlocked }
+    if not has_interlocks(house, upper, below, above, concrete[upper - 1], concrete[upper]) {
+      fail Defect.not_interlocked
+    }
   }
 
-  Layout { house, courses }
+  Layout { house, courses, concrete }
 }
 
 fn clear_areas(house: House, course: Int) -> List<Rect> {
@@ -255,10 +329,40 @@ fn clear_areas(house: House, course: Int) -> List<Rect> {
     + open.map(opening => house.opening_area(opening))
 }
 
-fn has_no_gap(house: House, course: Int, blocks: [Block]) -> Bool {
-  claim if result { leaves_no_gap(house, course, blocks) }
+fn has_concrete_in_place(house: House, course: Int, poured: [Rect]) -> Bool {
+  claim if result { is_poured_in_place(house, course, poured) }
 
-  parts = clear_areas(house, course) + blocks.map(block => block.area)
+  poured.all(
+    area => area.x.length() > 0
+      and area.y.length() > 0
+      and house.walls.any(wall => house.wall_area(wall).contains(area))
+      and not house.columns.any(column => house.square(column).overlaps(area))
+      and not house.openings.any(
+        opening => opening.is_in_course(course) and house.opening_area(opening).overlaps(area)
+      )
+  )
+}
+
+fn has_none_poured_twice(poured: [Rect]) -> Bool {
+  claim if result { is_poured_once(poured) }
+
+  for at, area in poured {
+    if poured[..at].any(other => other.overlaps(area)) { return false }
+  }
+
+  true
+}
+
+fn has_none_in_concrete(blocks: [Block], poured: [Rect]) -> Bool {
+  claim if result { stops_at_concrete(blocks, poured) }
+
+  blocks.all(block => not poured.any(area => area.overlaps(block.area)))
+}
+
+fn has_no_gap(house: House, course: Int, blocks: [Block], poured: [Rect]) -> Bool {
+  claim if result { leaves_no_gap(house, course, blocks, poured) }
+
+  parts = clear_areas(house, course) + poured + blocks.map(block => block.area)
   house.walls.all(wall => is_covered(house.wall_area(wall), parts))
 }
 
@@ -369,17 +473,28 @@ fn has_laps(house: House, upper: Int, below: [Block], above: [Block]) -> Bool {
   })
 }
 
-fn has_interlocks(house: House, upper: Int, below: [Block], above: [Block]) -> Bool {
+fn has_interlocks(
+  house: House,
+  upper: Int,
+  below: [Block],
+  above: [Block],
+  poured_below: [Rect],
+  poured_above: [Rect],
+) -> Bool {
   claim if result { interlocks(house, below, above) }
-  claim if result { takes_turns(house, upper, below, above) }
+  claim if result {
+    takes_turns(house, upper, below, above, poured_below, poured_above)
+  }
 
   house.bonded_junctions().all(spot => {
     lows = below.filter(low => low.area.overlaps(house.square(spot)))
     highs = above.filter(high => high.area.overlaps(house.square(spot)))
+    is_low_poured = poured_below.any(area => area.contains(house.square(spot)))
+    is_high_poured = poured_above.any(area => area.contains(house.square(spot)))
     lows.all(low => highs.all(high => low.axis != high.axis))
       and Axis.all.any(
-        axis => is_run_through(house, upper - 1, lows, spot, axis)
-          and is_run_through(house, upper, highs, spot, axis.other())
+        axis => (is_low_poured or is_run_through(house, upper - 1, lows, spot, axis))
+          and (is_high_poured or is_run_through(house, upper, highs, spot, axis.other()))
       )
   })
 }

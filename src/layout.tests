@@ -1,7 +1,7 @@
 // The inspection is tried on courses that were laid by hand, both right and wrong.
 import ./examples { across, down, north, spot }
 import ./geometry { Cm }
-import ./house { Opening }
+import ./house { Opening, OpeningKind }
 
 // Blocks between each edge and the next, in the wall that runs from the starting point.
 fn row(edges: [Cm], axis: Axis = :east_west) -> List<Block> {
@@ -11,8 +11,9 @@ fn row(edges: [Cm], axis: Axis = :east_west) -> List<Block> {
   })
 }
 
-fn defect_of(house: House, first: [Block], second: [Block]) -> Defect? {
-  _ = Layout.inspected(house, [first, second]) catch defect { return defect }
+// `poured` is in the second course.
+fn defect_of(house: House, first: [Block], second: [Block], poured: [Rect] = []) -> Defect? {
+  _ = Layout.inspected(house, [first, second], [[], poured]) catch defect { return defect }
   none
 }
 
@@ -35,7 +36,7 @@ test "a course has to be filled exactly, with pieces that a block can give" {
   expect defect_on_wholes(row([0, 20, 60, 100, 125])) == :misplaced
   expect defect_on_wholes(row([0, 20, 65, 100, 120])) == :misplaced
   expect defect_on_wholes(row([0, 20, 60]) + row([55, 95, 120])) == :overlap
-  expect Layout.inspected(straight, [row([0, 40, 80, 120])]) fails Defect.wrong_height
+  expect Layout.inspected(straight, [row([0, 40, 80, 120])], [[], []]) fails Defect.wrong_height
 }
 
 test "columns and openings stay clear, and joints may line up beside them" {
@@ -108,4 +109,35 @@ test "a wall needn't run through into a column or an opening that touches the co
   )
   first = row([0, 20]) + beyond + row([20, 60, 80], :north_south)
   expect defect_of(house, first, beyond + row([0, 40, 80], :north_south)) is none
+}
+
+fn strip(start: Cm, end: Cm, axis: Axis = :east_west) -> Rect { row([start, end], axis)[0].area }
+
+test "concrete takes the place of blocks, and its end isn't a joint" {
+  (first, second) = (row([0, 40, 80, 120]), row([0, 40]) + row([80, 120]))
+  expect defect_of(straight, first, second, [strip(40, 80)]) is none
+  expect defect_of(straight, first, second, [strip(40, 75)]) == :gap
+  expect defect_of(straight, first, second, [strip(40, 85)]) == :overlap
+  expect defect_of(straight, first, [], [strip(0, 125)]) == :misplaced_concrete
+  expect Layout.inspected(straight, [first, second], [[]]) fails Defect.wrong_height
+}
+
+test "no concrete is poured in a column, or in any kind of opening" {
+  opening = Opening { ..north(:door, 40, 20), kind: each(OpeningKind.all), head: 2 }
+  house =
+    each(House { ..straight, columns: [spot(40, 0)] }, House { ..straight, openings: [opening] })
+  expect defect_of(house, row([0, 40]) + row([60, 100, 120]), [], [strip(0, 120)])
+    == :misplaced_concrete
+}
+
+test "a corner is poured once" {
+  first = row([0, 40, 80]) + row([20, 60, 80], :north_south)
+  expect defect_of(corner, first, [], [strip(0, 80), strip(20, 80, :north_south)]) is none
+  expect defect_of(corner, first, [], [strip(0, 80), strip(0, 80, :north_south)]) == :poured_twice
+}
+
+test "concrete in a corner stands in for its own course's block, and no other" {
+  first = row([0, 20, 60, 80]) + row([20, 60, 80], :north_south)
+  expect defect_of(corner, first, [], [strip(0, 80), strip(20, 80, :north_south)])
+    == :not_interlocked
 }

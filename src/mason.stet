@@ -1,7 +1,7 @@
 // Lays out a whole house: splits its walls into panels, decides which wall runs through each
 // junction first, and has the result inspected.
 import ./bond { Bond, Crossing, Panel, Turn }
-import ./geometry { Point, Span }
+import ./geometry { Point, Rect, Span }
 import ./house { House, Spot, Wall }
 import ./layout { Block, Layout, min_lap }
 
@@ -24,7 +24,9 @@ pub fn lay_out(house: House) -> Layout {
   house.check()
   var mason = Mason.new()
   courses = mason.propose(house)
-  Layout.inspected(house, courses) catch defect { panic("the blocks were laid wrong: {defect}") }
+  Layout.inspected(house, courses, List.filled(house.courses, List<Rect>())) catch defect {
+    panic("the blocks were laid wrong: {defect}")
+  }
 }
 
 // Returns the blocks of each course of a checked house. They haven't been inspected.

@@ -2,7 +2,7 @@
 import ./drawing
 import ./geometry { Axis, Point }
 import ./house { House, Level, Spot }
-import ./layout { Layout, is_in_wall, is_solid, runs_through }
+import ./layout { Layout, is_in_wall, is_solid }
 
 pub table Side | axis: Axis {
   west         | :east_west
@@ -142,12 +142,14 @@ fn places_on(house: House, junction: Spot, side: Side) -> List<UntiedPlace> {
   places
 }
 
-// One block lies both in the junction and just outside this side of it.
+// One block lies both in the junction and just outside this side of it, or else concrete fills the
+// junction and stands in for that block.
 spec fn is_tied(laid: Layout, junction: Spot, side: Side, course: Int) -> Bool {
   point = side.beyond(laid.house, junction)
-  any block in laid.courses[course] {
-    block.area.overlaps(laid.house.square(junction)) and block.area.has(point.x, point.y)
-  }
+  (any area in laid.concrete[course] { area.contains(laid.house.square(junction)) })
+    or any block in laid.courses[course] {
+      block.area.overlaps(laid.house.square(junction)) and block.area.has(point.x, point.y)
+    }
 }
 
 // No wall is left untied in silence. Of any two neighboring courses, one ties it or lists it.
@@ -182,8 +184,7 @@ proof fn is_tied_or_interrupted(laid: Layout, junction: Spot, side: Side, upper:
 }
 
 spec fn has_turn(laid: Layout, junction: Spot, axis: Axis, course: Int) -> Bool {
-  inside = laid.courses[course].filter(block => block.area.overlaps(laid.house.square(junction)))
-  runs_through(laid.house, course, inside, junction, axis)
+  layout.has_turn(laid.house, course, laid.courses[course], laid.concrete[course], junction, axis)
 }
 
 proof fn ties_in_its_turn(laid: Layout, junction: Spot, side: Side, course: Int) {
