@@ -1,7 +1,8 @@
 // Finds the best bond for one panel, which is a stretch of wall with no column in it.
 //
-// A panel has two patterns of joints, which its courses use in turn, and openings just interrupt
-// them. That's how masons work, and it gives a family only two patterns to learn for each wall.
+// A panel has two patterns of joints, which its courses use in turn, and openings and concrete just
+// interrupt them. That's how masons work, and it gives a family only two patterns to learn for each
+// wall.
 import ./geometry { Cm, Span }
 import ./house { CourseCount, Opening, grid, half_length, whole_length }
 import ./layout { BlockKind, min_lap }
@@ -20,11 +21,15 @@ pub fn Turn.other(self) -> Turn {
 // Where another wall meets this one. Our blocks run through it in `our_turn`, and theirs otherwise.
 pub data Crossing { span: Span, our_turn: Turn }
 
+// Concrete in one course, which may have come from another wall. No two of a panel's overlap.
+pub data Pour { span: Span, course: Int }
+
 pub data Panel {
   span: Span,
   courses: CourseCount,
   openings: List<Opening> = [],
   crossings: List<Crossing> = [],
+  pours: List<Pour> = [],
 }
 
 // Each pattern runs from one end of the panel to the other, through openings and crossings too.
@@ -48,19 +53,25 @@ fn effort_of_piece(length: Int) -> Int {
 const effort_of_short_lap = 200
 
 // Returns the pieces that a part of a pattern becomes in this course. A future doorway splits it,
-// and any other opening takes a bite out of it.
+// and concrete or any other opening takes a bite out of it.
 fn Panel.pieces_of(self, part: Span, course: Int) -> List<Span> {
   var pieces = List<Span>(), start = part.start
   while start < part.end {
-    var end = part.end, is_open = false
+    var end = part.end, is_left_out = false
     for opening in @openings {
       span = opening.span()
       if not opening.is_in_course(course) or span.end <= start { continue }
       end = min(end, if span.has(start) { span.end } else { span.start })
-      if span.has(start) and not opening.kind.is_filled { is_open = true }
+      if span.has(start) and not opening.kind.is_filled { is_left_out = true }
     }
 
-    if not is_open { pieces.push(Span { start, end }) }
+    for pour in @pours {
+      if pour.course != course or pour.span.end <= start { continue }
+      end = min(end, if pour.span.has(start) { pour.span.end } else { pour.span.start })
+      if pour.span.has(start) { is_left_out = true }
+    }
+
+    if not is_left_out { pieces.push(Span { start, end }) }
     start = end
   }
 
@@ -99,8 +110,10 @@ fn Panel.course_count(self, turn: Turn) -> Int { (@courses + 1 - Int(turn)) / 2 
 fn Panel.effort_of_part(self, part: Span, turn: Turn) -> Int? {
   if not @allows(part, turn) { return none }
   if @is_theirs(part, turn) { return 0 }
-  if not @openings.any(opening => opening.span().overlaps(part)) {
-    return effort_of_piece(part.length()) * @course_count(turn)
+  if not @openings.any(opening => opening.span().overlaps(part))
+      and @pours.all(pour => pour.span.contains(part) or not pour.span.overlaps(part)) {
+    poured = @pours.count(pour => Turn.of_course(pour.course) == turn and pour.span.contains(part))
+    return effort_of_piece(part.length()) * (@course_count(turn) - poured)
   }
 
   var effort = 0

@@ -50,6 +50,19 @@ test "a door interrupts the pattern, and a future doorway splits it" {
   expect lengths(doorway, 0) == [40, 20, 20, 40, 20, 20, 40]
 }
 
+test "concrete interrupts the pattern in its own course" {
+  ends = [crossing(0, :first), crossing(180, :first)]
+  pours = [Pour { span: Span { start: 60, end: 130 }, course: 2 }]
+  panel = Panel { ..plain(200), crossings: ends, pours }
+  expect lengths(panel, 2) == [40, 20, 30, 40] and lengths(panel, 4) == [40, 40, 40, 40, 40]
+}
+
+test "the pattern is chosen so that concrete leaves no sliver" {
+  course = each(10, 11)
+  panel = Panel { ..plain(240), pours: [Pour { span: Span { start: 45, end: 155 }, course }] }
+  expect lengths(panel, course) == [20, 25, 25, 40, 20]
+}
+
 test "two corners 5 cm apart can't be bonded" {
   panel = Panel { ..plain(45), crossings: [crossing(0, :first), crossing(25, each(Turn.all))] }
   expect panel.best_bond() is none

@@ -23,3 +23,8 @@ test "a cut piece comes from the smallest block that's long enough" {
   house = House { courses: 1, walls: [across(0, 0, 45)], columns: [spot(15, 0)] }
   expect Tally.of_house(lay_out(house)) == Tally { cut_from_wholes: 1, cut_from_halves: 1 }
 }
+
+test "no block is ordered for a ring beam's course" {
+  expect Delivery.of(lay_out(House { ..room(400, 300), ring_beams: [11] }))
+    == Delivery { wholes: Order { used: 385, spare: 20 }, halves: Order { used: 0, spare: 0 } }
+}

@@ -1,6 +1,7 @@
 // Lays out a whole house: splits its walls into panels, decides which wall runs through each
 // junction first, and has the result inspected.
-import ./bond { Bond, Crossing, Panel, Turn }
+import ./bond { Bond, Crossing, Panel, Pour, Turn }
+import ./concrete
 import ./geometry { Point, Rect, Span }
 import ./house { House, Spot, Wall }
 import ./layout { Block, Layout, min_lap }
@@ -24,15 +25,15 @@ pub fn lay_out(house: House) -> Layout {
   house.check()
   var mason = Mason.new()
   courses = mason.propose(house)
-  Layout.inspected(house, courses, List.filled(house.courses, List<Rect>())) catch defect {
+  Layout.inspected(house, courses, concrete.propose(house)) catch defect {
     panic("the blocks were laid wrong: {defect}")
   }
 }
 
 // Returns the blocks of each course of a checked house. They haven't been inspected.
 pub fn Mason.propose(edit self, house: House) -> List<List<Block>> {
-  junctions = house.bonded_junctions()
-  sites = house.walls.flat_map(wall => sites_of(house, wall, junctions))
+  (junctions, poured) = (house.bonded_junctions(), concrete.propose(house))
+  sites = house.walls.flat_map(wall => sites_of(house, wall, junctions, poured))
   var turns = @rough_turns(sites, junctions.size)
   @polish_turns(sites, edit turns)
 
@@ -69,7 +70,20 @@ const effort_of_no_bond = 1_000_000_000_000
 
 fn Mason.effort(edit self, panel: Panel) -> Int { @bond_of(panel)?.effort else effort_of_no_bond }
 
-fn sites_of(house: House, wall: Wall, junctions: [Spot]) -> List<Site> {
+fn pours_in(house: House, wall: Wall, poured: [List<Rect>]) -> List<Pour> {
+  var pours = List<Pour>()
+  for course, areas in poured {
+    for area in areas {
+      if area.overlaps(house.wall_area(wall)) {
+        pours.push(Pour { span: area.along(wall.axis), course })
+      }
+    }
+  }
+
+  pours
+}
+
+fn sites_of(house: House, wall: Wall, junctions: [Spot], poured: [List<Rect>]) -> List<Site> {
   var crossings = List<(Int, Span)>()
   for index, spot in junctions {
     if wall.passes(spot) { crossings.push((index, house.square(spot).along(wall.axis))) }
@@ -77,6 +91,7 @@ fn sites_of(house: House, wall: Wall, junctions: [Spot]) -> List<Site> {
 
   crossings.sort_by(((_, span)) => span.start)
   openings = house.openings.filter(opening => house.wall_holds(wall, opening))
+  pours = pours_in(house, wall, poured)
   house.wall_area(wall).along(wall.axis).without(house.column_spans(wall)).map(span => {
     inside = crossings.filter(((_, crossing)) => span.contains(crossing))
     panel = Panel {
@@ -84,6 +99,7 @@ fn sites_of(house: House, wall: Wall, junctions: [Spot]) -> List<Site> {
       courses: house.courses,
       openings: openings.filter(opening => span.contains(opening.span())),
       crossings: inside.map(((_, crossing)) => Crossing { span: crossing, our_turn: :first }),
+      pours: pours.filter(pour => span.overlaps(pour.span)),
     }
 
     Site { wall, panel, junctions: inside.map(((index, _)) => index) }
@@ -119,7 +135,8 @@ fn Mason.effort_of_bay(edit self, panel: Panel, at: Int, second_turn: Turn) -> I
   if @bond_of(Panel { span: wider, courses: 2, crossings }) is none { return effort_of_no_bond }
 
   openings = panel.openings.filter(opening => span.contains(opening.span()))
-  @effort(Panel { span, courses: panel.courses, openings, crossings })
+  pours = panel.pours.filter(pour => span.overlaps(pour.span))
+  @effort(Panel { span, courses: panel.courses, openings, crossings, pours })
 }
 
 // Two neighboring junctions, and the effort that's saved if they have the same turn. It's negative

@@ -30,6 +30,12 @@ test "a T takes a cut for each course, unless it has a column" {
   expect count(House { ..house, columns: [spot(200, 0)] }, :cut) == 0
 }
 
+test "a ring beam has no blocks, and the walls go on taking turns above it" {
+  laid = lay_out(House { ..room(400, 300), ring_beams: [4] })
+  expect laid.courses[4].is_empty() and laid.courses[5] == laid.courses[3]
+  expect laid.courses[6] == laid.courses[2] and laid.courses[6].size == 35
+}
+
 test "an empty plot has empty courses" { expect lay_out(House { courses: 2 }).courses == [[], []] }
 
 test "a house that's drawn wrong isn't laid" {
