@@ -1,5 +1,7 @@
-import ./examples { across, down, north, room, spot }
+import ./examples { across, down, north, packed, random_house, room, spot, with_concrete }
+import ./geometry { Point }
 import ./house { Opening }
+import ./model
 
 // Returns how much wall is concrete in each course.
 fn lengths(house: House) -> List<Int> {
@@ -32,4 +34,19 @@ test "a ring beam leaves out columns, and the openings in its course" {
   }
 
   expect lengths(house).filter(length => length > 0) == [1280, 1160, 1380]
+}
+
+test "the concrete is the model's, and no place is poured twice" (seed: u32) {
+  house = each(packed(seed), with_concrete(random_house(seed, 5, 40), seed))
+  for course, areas in propose(house) {
+    var squares = List<Point>()
+    for area in areas {
+      for x in area.x.start..area.x.end by 5 {
+        for y in area.y.start..area.y.end by 5 { squares.push(Point { x, y }) }
+      }
+    }
+
+    expected = model.poured_squares(house, course)
+    expect squares.size == expected.size and Set.of(squares) == expected
+  }
 }

@@ -1,7 +1,8 @@
 // Short ways to write houses in tests.
 import random
 import ./house {
-  CourseCount, GridLine, House, Level, Opening, OpeningKind, Spot, Thickness, Wall, Width,
+  Bearing, Course, CourseCount, GridLine, House, Level, Opening, OpeningKind, Spot, Thickness, Wall,
+  Width,
 }
 import ./layout { Layout }
 import ./mason
@@ -83,6 +84,53 @@ pub fn random_house(seed: u32, step: Int, reach: Int) -> House {
   }
 
   house
+}
+
+// Gives a house ring beams in random courses, and usually lintels too.
+pub fn with_concrete(house: House, seed: u32) -> House {
+  var rng = random.new(seed), poured = house
+  for course in 0..house.courses {
+    if rng.chance(0.2) { poured.ring_beams.push(Course(course)) }
+  }
+
+  if rng.chance(0.9) { poured.bearing = Bearing(5 * rng.between(2, 12)) }
+  poured
+}
+
+// Returns a house with concrete, whose walls have corners, Ts, a crossing and a free end. They're
+// packed with openings and columns, so that lintels often meet those, and each other.
+pub fn packed(seed: u32) -> House {
+  var rng = random.new(seed)
+  var house = House {
+    thickness: Thickness(15 + 5 * rng.below(2)),
+    courses: 5,
+    walls: room(240, 180).walls + [down(120, 0, 270), across(90, 0, 240)],
+  }
+
+  for attempt in 0..rng.between(5, 60) {
+    var next = house
+    wall = house.walls[rng.below(house.walls.size)]
+    start = GridLine(5 * rng.below(wall.to / 5))
+    if attempt % 10 == 9 {
+      next.columns.push(Spot.on(wall.axis, GridLine(start.round_up(30)), wall.line))
+    } else {
+      head = Level(rng.between(2, 5))
+      next.openings.push(Opening {
+        kind: OpeningKind.all[rng.below(3)],
+        axis: wall.axis,
+        line: wall.line,
+        start,
+        width: Width(5 * rng.between(1, 10)),
+        sill: Level(rng.below(head)),
+        head,
+      })
+    }
+
+    next.check() catch _ { continue }
+    house = next
+  }
+
+  with_concrete(shifted(house, 65), seed +% 1)
 }
 
 // A house with one of everything, in walls that don't begin at 0. Its openings start and stop at

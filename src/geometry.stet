@@ -45,6 +45,20 @@ pub fn Span.without(self, holes: [Span]) -> List<Span> {
   left
 }
 
+// Joins the spans that touch or overlap, and returns them all in order.
+pub fn merged(spans: [Span]) -> List<Span> {
+  var runs = List<Span>()
+  for span in spans.sorted_by(span => span.start) {
+    if runs.last() is some(last) and last.touches(span) {
+      runs[runs.size - 1] = last.joined(span)
+    } else {
+      runs.push(span)
+    }
+  }
+
+  runs
+}
+
 pub data Point { x: Cm, y: Cm }
 
 pub fn Point.on(axis: Axis, along: Cm, across: Cm) -> Point {

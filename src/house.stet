@@ -1,4 +1,4 @@
-// What the technician draws: walls, columns and openings.
+// What the technician draws: walls, columns, openings, ring beams and lintels.
 //
 // Every size is nominal, so it includes half of a 1 cm joint at each end. A point stands for the
 // square, one wall thick, that has it as its north-west corner. The distance between two points is
@@ -25,6 +25,9 @@ pub type Level = Int where 0 <= it <= max_courses
 
 // A course's place in the wall, counted from 0 at the floor.
 pub type Course = Int where 0 <= it < max_courses
+
+// How far a lintel reaches past each side of its opening.
+pub type Bearing = Int where 10 <= it <= 60 and it % grid == 0
 
 pub data Spot { x: GridLine, y: GridLine }
 
@@ -80,9 +83,13 @@ pub data House {
   columns: List<Spot> = [],
   openings: List<Opening> = [],
   ring_beams: List<Course> = [],
+  // It's none while lintels are off.
+  bearing: Bearing? = none,
 }
 
 pub House is Json { is_saved = true }
+
+pub fn House.is_ring_beam(self, course: Int) -> Bool { @ring_beams.any(beam => beam == course) }
 
 pub fn House.strip(self, axis: Axis, line: GridLine, span: Span) -> Rect {
   Rect.on(axis, span, Span { start: line, end: line + @thickness })

@@ -515,7 +515,7 @@ fn is_run_through(house: House, course: Int, inside: [Block], spot: Spot, axis: 
   )
 }
 
-fn can_be_tied(house: House, course: Int, x: Int, y: Int) -> Bool {
+pub fn can_be_tied(house: House, course: Int, x: Int, y: Int) -> Bool {
   claim result == is_solid(house, course, x, y)
 
   house.walls.any(wall => house.wall_area(wall).has(x, y))

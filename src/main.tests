@@ -191,6 +191,7 @@ test "a file that isn't a good house is left alone" with scenarios {
       `{"thickness":12}`,
       `{"roof":"tin"}`,
       `{"ring_beams":[12]}`,
+      `{"bearing":22}`,
       `{"columns":[{"x":0,"y":0}]}`,
       `{"walls":[{"axis":"east_west","line":0,"from":0,"to":0}]}`,
     )

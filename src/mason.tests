@@ -1,5 +1,5 @@
 // `lay_out` panics if the inspection finds anything, so each call of it here tests every rule.
-import ./examples { across, down, north, random_house, room, shifted, spot }
+import ./examples { across, down, north, packed, random_house, room, shifted, spot, with_concrete }
 import ./house { Flaw, GridLine }
 import ./layout { BlockKind }
 
@@ -78,6 +78,20 @@ test "any house is laid, unless its junctions are cramped" (seed: u32) {
     expect is_cramped(house)
     return
   }
+}
+
+test "a house that can be laid can be laid with any concrete" (seed: u32) {
+  expect lay_out(packed(seed)) succeeds
+
+  house = random_house(seed, 5, each(30, 60))
+  _ = lay_out(house) catch _ { return }
+  expect lay_out(with_concrete(house, seed)) succeeds
+}
+
+test "a lintel on the module takes no cuts, and one off it takes one at each end" {
+  house = House { ..room(400, 300), openings: [north(:door, 100, 100)], bearing: 20 }
+  expect lay_out(house).courses[11].sum(block => block.length()) == 1260
+  expect count(house, :cut) == 0 and count(House { ..house, bearing: 30 }, :cut) == 2
 }
 
 test "junctions in a close row are bonded" {

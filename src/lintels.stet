@@ -1,0 +1,81 @@
+// Works out the lintels over the openings.
+import ./geometry { Point, Span }
+import ./house { Bearing, House, Level, Opening, Wall, grid }
+import ./layout
+import ./ties { Side }
+
+// Returns an opening's west and east sides, or its north and south ones.
+fn sides_of(opening: Opening) -> [Side; 2] {
+  if opening.axis is :east_west { [:west, :east] } else { [:north, :south] }
+}
+
+// Returns the point that's this far beyond a side of an opening. At 0, it's just outside it.
+fn beside(opening: Opening, side: Side, distance: Distance) -> Point {
+  along = match side {
+    :west | :north => opening.start - 1 - distance
+    :east | :south => opening.start + opening.width + distance
+  }
+
+  Point.on(opening.axis, along, opening.line)
+}
+
+type Distance = Int where 0 <= it <= 60
+
+// Returns how much of the bearing there's room for, in the course above an opening.
+fn reach(house: House, opening: Opening, side: Side, bearing: Bearing) -> Distance {
+  for distance in 0..bearing by grid {
+    point = beside(opening, side, distance)
+    if not layout.can_be_tied(house, opening.head, point.x, point.y) { return distance }
+  }
+
+  bearing
+}
+
+// `openings` has an index into the house's list for each opening that it spans.
+pub data Lintel { wall: Wall, course: Level, span: Span, openings: List<Size> }
+
+// Returns the lintels of a checked house, by wall, course and start. A ring beam's course has none.
+pub fn lintels_of(house: House) -> List<Lintel> {
+  bearing = house.bearing else return []
+  junctions = house.bonded_junctions()
+  house.walls.flat_map(wall => {
+    squares =
+      junctions.filter(spot => wall.passes(spot)).map(spot => house.square(spot).along(wall.axis))
+    lintels_in(house, wall, squares, bearing)
+  })
+}
+
+fn lintels_in(house: House, wall: Wall, junctions: [Span], bearing: Bearing) -> List<Lintel> {
+  var by_head = Map<Level, List<Size>>()
+  for index, opening in house.openings {
+    if house.wall_holds(wall, opening) { by_head.get_or_insert(opening.head, []).push(index) }
+  }
+
+  var lintels = List<Lintel>()
+  for course, indexes in by_head {
+    if course == house.courses or house.is_ring_beam(course) { continue }
+    spans = indexes.map(index => span_over(house, house.openings[index], junctions, bearing))
+    for span in geometry.merged(spans) {
+      openings = indexes.filter(index => span.contains(house.openings[index].span()))
+      lintels.push(Lintel { wall, course, span, openings })
+    }
+  }
+
+  lintels.sorted_by(lintel => lintel.course)
+}
+
+// A lintel takes the whole of each junction that it touches or enters. Junctions never touch each
+// other, so that doesn't bring it to another.
+fn span_over(house: House, opening: Opening, junctions: [Span], bearing: Bearing) -> Span {
+  [before, after] = sides_of(opening)
+  var span = Span {
+    start: opening.span().start - reach(house, opening, before, bearing),
+    end: opening.span().end + reach(house, opening, after, bearing),
+  }
+
+  for junction in junctions {
+    if span.touches(junction) { span = span.joined(junction) }
+  }
+
+  span
+}
