@@ -1,4 +1,4 @@
-// Works out the lintels over the openings.
+// Works out the lintels over the openings, and which of those the engineer has to look at.
 import ./geometry { Point, Span }
 import ./house { Bearing, House, Level, Opening, Wall, grid }
 import ./layout
@@ -78,4 +78,46 @@ fn span_over(house: House, opening: Opening, junctions: [Span], bearing: Bearing
   }
 
   span
+}
+
+pub type Shortfall = no_lintel | short_bearing(side: Side, length: Int)
+
+// `opening` is an index into the house's list.
+pub data Warning { opening: Size, shortfall: Shortfall }
+
+// These are the same whether it's a lintel or a ring beam that's over an opening.
+pub fn warnings(house: House) -> List<Warning> {
+  bearing = house.bearing else return []
+  var found = List<Warning>()
+  for index, opening in house.openings {
+    for shortfall in shortfalls(house, opening, bearing) {
+      found.push(Warning { opening: index, shortfall })
+    }
+  }
+
+  found
+}
+
+fn shortfalls(house: House, opening: Opening, bearing: Bearing) -> List<Shortfall> {
+  if opening.head >= house.courses { return [:no_lintel] }
+
+  var found = List<Shortfall>()
+  for side in sides_of(opening) {
+    if short_bearing(house, opening, side, bearing) is some(length) {
+      found.push(:short_bearing(side, length))
+    }
+  }
+
+  found
+}
+
+// Returns the bearing on one side, or none if it's full or ends at a column.
+fn short_bearing(house: House, opening: Opening, side: Side, bearing: Bearing) -> Distance? {
+  length = reach(house, opening, side, bearing)
+  end = beside(opening, side, length)
+  if length == bearing or house.columns.any(column => house.square(column).has(end.x, end.y)) {
+    none
+  } else {
+    length
+  }
 }

@@ -1,4 +1,5 @@
 import ./examples { down, north, packed, room, spot }
+import ./house { Course, CourseCount }
 import ./model
 
 const plain = House { ..room(400, 300), bearing: 20 }
@@ -86,4 +87,84 @@ test "the lintels are the model's" (seed: u32) {
       expect lintel.span.contains(opening.span())
     }
   }
+}
+
+fn shortfalls_in(house: House) -> List<(Int, Shortfall)> {
+  house.check()
+  warnings(house).map(warning => (Int(warning.opening), warning.shortfall))
+}
+
+test "a bearing is short if the wall ends too soon, under a lintel or a ring beam" {
+  house = House {
+    ..plain,
+    openings: [north(:door, 20, 100)],
+    ring_beams: each<List<Course>>([], [11]),
+  }
+
+  expect shortfalls_in(house).is_empty()
+  expect shortfalls_in(House { ..house, bearing: 30 }) == [(0, :short_bearing(:west, 20))]
+  expect shortfalls_in(House { ..house, bearing: 30, columns: [spot(0, 0)] }).is_empty()
+}
+
+test "an opening as high as the walls has no lintel, and no other warning" {
+  courses = CourseCount(each(11, 40))
+  house = House {
+    ..plain,
+    courses,
+    openings: [Opening { ..north(:door, 20, 100), head: courses }],
+    bearing: 30,
+  }
+
+  expect shortfalls_in(house) == [(0, :no_lintel)] and lintels_of(house).is_empty()
+  expect shortfalls_in(House { ..house, bearing: none }).is_empty()
+}
+
+test "an opening that fills a free-standing wall has no bearing on either side" {
+  door = Opening { ..north(:door, 0, 120), axis: :north_south }
+  expect shortfalls_in(House { walls: [down(0, 0, 100)], openings: [door], bearing: 10 })
+    == [(0, :short_bearing(:north, 0)), (0, :short_bearing(:south, 0))]
+}
+
+test "the warnings are the model's" (seed: u32) {
+  house = packed(seed)
+  var expected = List<(Int, Shortfall)>()
+  for index, opening in house.openings {
+    bearing = house.bearing else break
+    if opening.head == house.courses {
+      expected.push((index, :no_lintel))
+      continue
+    }
+
+    wall =
+      house.walls.first_where(wall => house.wall_holds(wall, opening)) else panic("it has no wall")
+    for at, side in Side.all.filter(side => side.axis == wall.axis) {
+      (length, end) = model.end_of_lintel(house, wall, opening, 2 * at - 1)
+      if length < bearing and end is not :column {
+        expected.push((index, :short_bearing(side, length)))
+      }
+    }
+  }
+
+  expect shortfalls_in(house) == expected
+}
+
+test "many of the packed houses have each thing that can happen to a lintel" {
+  houses = List.filled_by(100, seed => packed(u32(seed)))
+  (found, warned) =
+    (houses.flat_map(house => lintels_of(house)), houses.flat_map(house => warnings(house)))
+  expect found.count(lintel => lintel.openings.size > 1) >= 10
+  expect warned.count(warning => warning.shortfall is :no_lintel) >= 10
+  expect warned.count(warning => warning.shortfall is not :no_lintel) >= 10
+
+  var at_columns = 0, at_lintels = 0
+  for house in houses {
+    areas = lintels_of(house)
+      .map(lintel => (lintel.course, house.strip(lintel.wall.axis, lintel.wall.line, lintel.span)))
+    for at, (course, area) in areas {
+      at_columns += house.columns.count(column => house.square(column).touches(area))
+      at_lintels += areas[..at].count(other => other.0 == course and other.1.overlaps(area))
+    }
+  }
+
+  expect at_columns >= 10 and at_lintels >= 10
 }
