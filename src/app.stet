@@ -5,7 +5,8 @@ import ./delivery { Tally }
 import ./drawing { Adjustment }
 import ./geometry { Axis }
 import ./house {
-  CourseCount, Flaw, GridLine, House, Opening, OpeningKind, Spot, Wall, Width, half_length,
+  Bearing, Course, CourseCount, Flaw, GridLine, House, Opening, OpeningKind, Spot, Wall, Width,
+  half_length,
 }
 import ./layout { Block, Layout }
 import ./mason { Stuck }
@@ -30,6 +31,7 @@ pub table Refusal   | message: Str {
   no_sill           | "Only a window has a sill."
   no_such_opening   | "An opening can't be that size, or go that far."
   no_such_height    | "Walls can be 1 to 40 courses tall."
+  no_such_bearing   | "A lintel's bearing can be 10 to 60 cm."
   not_laid          | "Mend the wall that can't be bonded first."
   no_walls          | "Draw a wall first."
   no_cuts           | "No block has to be cut."
@@ -247,6 +249,26 @@ pub fn App.add_courses(edit self, count: i32) {
 
 pub fn App.switch_thickness(edit self) {
   @change(House { ..@house, thickness: if @house.thickness == 20 { 15 } else { 20 } })
+}
+
+// Makes the course that's shown a ring beam, or blocks again.
+pub fn App.switch_ring_beam(edit self) {
+  var ring_beams = @house.ring_beams.filter(course => course != @course)
+  if not @house.is_ring_beam(@course) { ring_beams.push(Course(@course)) }
+  @change(House { ..@house, ring_beams: ring_beams.sorted() })
+}
+
+const usual_bearing = 20
+
+pub fn App.switch_lintels(edit self) {
+  @change(House { ..@house, bearing: if @house.bearing is none { usual_bearing } else { none } })
+}
+
+// This turns lintels on, if they're off.
+pub fn App.set_bearing(edit self, length: Number) {
+  if length % house.grid != 0 { fail Refusal.off_grid }
+  bearing = Bearing.of(length) else fail Refusal.no_such_bearing
+  @change(House { ..@house, bearing })
 }
 
 // Returns the layout, for a command that has nothing to do without blocks.

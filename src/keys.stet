@@ -70,7 +70,7 @@ fn count(number: Str?) -> i32 { i32(numbers.courses(number else "1")) }
 
 fn command(edit app: App, key: Key, has_shift: Bool, number: Str?) -> Request? {
   // These would edit the house without the number, and so not as it was meant.
-  is_plain_edit = key is :char('w' | 'c' | 'x' | 'b' | 'u' | 'r') | :enter | :delete
+  is_plain_edit = key is :char('w' | 'c' | 'x' | 'b' | 'R' | 'u' | 'r') | :enter | :delete
   if is_plain_edit and number is not none { fail Refusal.takes_no_number }
 
   side_wall = app.side_wall()
@@ -103,6 +103,9 @@ fn command(edit app: App, key: Key, has_shift: Bool, number: Str?) -> Request? {
     :char('H') => app.add_courses(count(number))
     :char('h') => app.add_courses(-count(number))
     :char('b') => app.switch_thickness()
+    :char('R') => app.switch_ring_beam()
+    :char('L') if number is some(typed) => app.set_bearing(numbers.length(typed))
+    :char('L') => app.switch_lintels()
     :char('n') => app.offer_nudges()
     :char('u') => app.undo()
     :char('r') => app.redo()

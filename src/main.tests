@@ -95,6 +95,22 @@ test "a house that was saved before there was concrete opens with none" with sce
   })
 }
 
+test "lintels and ring beams are the same after quitting and opening again" with scenarios {
+  scenarios.run(main, autostart: false, () => {
+    write_file("casa/house.json", json.encode(room(400, 300)))
+    program = open("casa")
+    press(program, "100\x1b[CdL.3L4]Rp", "To print")
+    before = read_file("casa/sheets.html")
+    program.type_text("q")
+    expect program.wait_for_exit(1s) == 0
+    expect saved_house()?.bearing == 30 and saved_house()?.ring_beams == [4]
+
+    write_file("casa/sheets.html", "")
+    press(open("casa"), "p", "To print")
+    expect read_file("casa/sheets.html") == before
+  })
+}
+
 test "the terminal is put back, even after a signal" with scenarios {
   scenarios.run(main, autostart: false, () => {
     program = open("casa")

@@ -261,12 +261,12 @@ const help = [
   ("n", "suggest nudges to openings that would save cuts"),
   ("h H", "make the walls a course lower or higher"),
   ("b", "switch between blocks 20 and 15 cm thick"),
-  ("[ ]", "show the course below or above"),
+  ("R", "make this course a ring beam, or blocks again"),
+  ("L", "lintels on or off. 30 L gives them a 30 cm bearing"),
+  ("[ ], z", "show the course below or above. Zoom in, and back out"),
   ("e", "see this wall from the side, or go back to the plan"),
-  ("z", "zoom in, and then back out"),
   ("p", "write sheets.html, to open in a browser and print"),
-  ("u, r", "undo, redo"),
-  ("q", "quit"),
+  ("u, r, q", "undo, redo, quit"),
 ]
 
 fn help_dialog() {

@@ -1,7 +1,7 @@
 // A Session runs the view with no terminal.
 import ./examples { Example, across, down, north, room, spot }
 import ./geometry { Axis }
-import ./house { House, Opening, Spot }
+import ./house { Bearing, House, Opening, Spot }
 import ./keys
 import ./layout { Block }
 import ./sample { two_rooms }
@@ -132,7 +132,7 @@ test "a key that takes no length refuses one in meters, if it counts courses or 
 test "any number is refused before a key that edits the house and takes none" {
   before = app_after(room(400, 300), "100→HHu")
   var app = copy before
-  typed = each("120", "1", "0", "999995") + each("w", "\r", "c", "x", "\x1b[3~", "b", "u", "r")
+  typed = each("120", "1", "0", "999995") + each("w", "\r", "c", "x", "\x1b[3~", "b", "R", "u", "r")
   expect type_into(edit app, typed).contains("doesn't take a length or a count")
   expect app.house == before.house and app.anchor is none and app.number is none
 }
@@ -340,9 +340,87 @@ test "untied places are shown whatever else the screen has to say" {
   expect stuck.contains("can't be") and stuck.contains("Column is not tied")
 }
 
+test "R makes the course that's shown a ring beam, or blocks again" {
+  expect app_after(room(400, 300), "11]R7[R").house.ring_beams == [4, 11]
+  expect app_after(room(400, 300), "11]R7[R7]R").house.ring_beams == [4]
+  expect app_after(room(400, 300), "11]RR").house == room(400, 300)
+
+  screen = screen_after(room(400, 300), "11]R")
+  expect ["whole       0", "whole     385", "whole     405"].all(text => screen.contains(text))
+  expect screen.count("half        0") == 3
+}
+
+test "a ring beam stays where it is as the walls go up, and they can't come down past it" {
+  var app = app_after(room(400, 300), "11]R")
+  expect type_into(edit app, "h").contains("A ring beam can't be above the walls")
+  expect app.house == House { ..room(400, 300), ring_beams: [11] }
+
+  _ = type_into(edit app, "H")
+  expect app.laid_walls().courses[10..].map(blocks => blocks.size) == [35, 0, 35]
+}
+
+test "L turns lintels on or off, and a length first always turns them on" {
+  (typed, bearing) = each<(Str, Bearing?)>(
+    ("L", 20),
+    ("LL", none),
+    ("30L", 30),
+    ("L.3L", 30),
+    ("L20L", 20),
+    ("30LL", none),
+    ("30LLL", 20),
+    ("10L", 10),
+    ("0,60L", 60),
+  )
+  expect app_after(with_window, typed).house == House { ..with_window, bearing }
+}
+
+test "a bad bearing is refused, and changes nothing" {
+  (typed, reason) = each(
+    ("5L", "10 to 60 cm"),
+    ("0L", "10 to 60 cm"),
+    ("65L", "10 to 60 cm"),
+    ("22L", "steps of 5 cm"),
+    (".L", "needs a digit"),
+    ("2R", "doesn't take"),
+    ("120c", "doesn't take"),
+  )
+  before = app_after(room(400, 300), "100→d{each("", "L.3L")}")
+  var app = copy before
+  expect type_into(edit app, typed).contains(reason) and app.house == before.house
+}
+
+test "lintels and ring beams are undone and redone" {
+  expect app_after(with_window, "LR30Luuu").house == with_window
+  expect app_after(with_window, "LR30Luuurr").house
+    == House { ..with_window, ring_beams: [0], bearing: 20 }
+}
+
+test "a lintel follows its opening through every edit" {
+  (typed, expected) = each<(Str, List<(Int, Int, Int)>)>(
+    ("20>", [(11, 100, 260)]),
+    ("20-", [(11, 80, 220)]),
+    ("t", [(10, 80, 240)]),
+    ("bH", [(11, 80, 240)]),
+    ("x", []),
+  )
+  var found = List<(Int, Int, Int)>()
+  for course, areas in app_after(with_window, "L100→{typed}").laid_walls().concrete {
+    for area in areas { found.push((course, area.x.start, area.x.end)) }
+  }
+
+  expect found == expected
+}
+
+test "the help tells of ring beams and lintels, and all of it fits" {
+  screen = screen_after(House {}, "?")
+  expect screen.contains("R         make this course a ring beam")
+    and screen.contains("L         lintels")
+  for (_, action) in help { expect screen.contains(action) }
+}
+
 const some_keys = [
   "→", "←", "↑", "↓", "100→", "100↓", "65←", "35↑", "w", "\r", "⎋", "c", "d", "v", "40f", "x", "<",
-  ">", "-", "+", "s", "T", "h", "H", "b", "]", "e", "z", "n\r", "u", "r",
+  ">", "-", "+", "s", "T", "h", "H", "b", "]", "e", "z", "n\r", "u", "r", "R", "L", "45L", "11]",
 ]
 
 test "whatever is typed, the house stays buildable, and undoing it all gives the first house" (
