@@ -3,7 +3,7 @@
 import ./cells { Zoom }
 import ./delivery { Tally }
 import ./drawing { Adjustment }
-import ./geometry { Axis }
+import ./geometry { Axis, Rect }
 import ./house {
   Bearing, Course, CourseCount, Flaw, GridLine, House, Opening, OpeningKind, Spot, Wall, Width,
   half_length,
@@ -87,6 +87,10 @@ pub fn App.blocks(self) -> [Block] {
   claim if @outcome is :laid(laid) { result == laid.courses[@course] } else { result.is_empty() }
 
   if @outcome is :laid(laid) { laid.courses[@course][..] } else { [] }
+}
+
+pub fn App.concrete(self) -> [Rect] {
+  if @outcome is :laid(laid) { laid.concrete[@course][..] } else { [] }
 }
 
 pub fn App.wall(self) -> Wall? { drawing.wall_at(@house, @cursor, @heading) }

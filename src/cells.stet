@@ -66,6 +66,8 @@ pub fn block_style(kind: BlockKind, is_infill: Bool = false) -> Style {
   Style { color: :numbered(16), background: paint(kind, is_infill) }
 }
 
+pub const concrete_style = Style { color: :numbered(16), background: :numbered(248) }
+
 pub fn opening_style(kind: OpeningKind) -> Style {
   Style { color: if kind.is_filled { :green } else { :cyan } }
 }
@@ -98,6 +100,8 @@ pub fn Cells.draw_block(self, edit frame: Frame, kind: BlockKind, is_infill: Boo
 }
 
 pub fn Cells.draw_column(self, edit frame: Frame) { @fill(edit frame, "█", Style {}) }
+
+pub fn Cells.draw_concrete(self, edit frame: Frame) { @fill(edit frame, "#", concrete_style) }
 
 pub fn Cells.draw_cursor(self, edit frame: Frame) {
   @fill(edit frame, "+", Style { color: :yellow, bold: true, reverse: true })

@@ -78,6 +78,12 @@ pub fn Layout.blocks_in(self, wall: Wall, course: Size) -> List<Block> {
   @courses[course].filter(block => block.area.overlaps(@house.wall_area(wall)))
 }
 
+// Returns each unbroken stretch of concrete in a wall, including the squares that it shares.
+pub fn Layout.concrete_in(self, wall: Wall, course: Size) -> List<Span> {
+  inside = @concrete[course].filter(area => area.overlaps(@house.wall_area(wall)))
+  geometry.merged(inside.map(area => area.along(wall.axis)))
+}
+
 // Taking out the infill opens all of each future doorway, and makes no hole anywhere else.
 pub proof fn infill_is_the_doorway(laid: Layout, course: Size, block: Block, x: Int, y: Int) {
   require course < laid.courses.size, laid.courses[course].has(block), block.area.has(x, y)

@@ -9,6 +9,7 @@ pub data Scene {
   house: House,
   course: Int,
   blocks: List<Block>,
+  concrete: List<Rect> = [],
   cursor: Spot,
   // The wall that's being drawn, and hasn't been added yet.
   sketch: Wall? = none,
@@ -94,10 +95,14 @@ pub fn draw(edit frame: Frame, scene: Scene) {
   draw_labels(edit frame, viewport, house)
 
   // A house that couldn't be laid is still shown, so that it can be mended.
-  if scene.blocks.is_empty() {
+  if scene.blocks.is_empty() and scene.concrete.is_empty() {
     for wall in house.walls {
       viewport.wall_cells(house, wall).fill(edit frame, "░", Style {})
     }
+  }
+
+  for area in scene.concrete {
+    viewport.cells(area, ends_wall: true).draw_concrete(edit frame)
   }
 
   for opening in house.openings {

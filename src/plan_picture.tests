@@ -3,10 +3,12 @@ import ./mason
 
 fn picture(house: House, course: Int, cursor: Spot, zoom: Zoom = :fit) -> List<Text> {
   var frame = Frame.new((40, 12))
+  laid = mason.lay_out(house)
   draw(edit frame, Scene {
     house,
     course,
-    blocks: mason.lay_out(house).courses[course],
+    blocks: laid.courses[course],
+    concrete: laid.concrete[course],
     cursor,
     zoom,
   })
@@ -30,6 +32,26 @@ test "a course shows whole, half and cut blocks, a door and a column" {
 }
 
 test "blocks pass over a door" { expect not picture(hut, 11, spot(100, 60))[1].contains("·") }
+
+test "a lintel has a sign of its own" {
+  expect picture(House { ..hut, bearing: 30 }, 11, spot(100, 60))[1]
+    .char_list()[8..24]
+    .all(char => char == '#')
+  expect picture(House { ..hut, bearing: 30 }, 11, spot(100, 60)).join("").count("#") == 16
+}
+
+test "a ring beam goes all around, apart from a door and a column" {
+  expect picture(House { ..hut, ring_beams: [0] }, 0, spot(100, 60)) == [
+    "                  A",
+    "    #######··········#############",
+    "    ##         D1               ##",
+    "    ##                          ##",
+    "  D ##        ++              B ##",
+    "    ##                          ##",
+    "    ##            C             ##",
+    "    ############################██",
+  ]
+}
 
 test "a larger house is drawn smaller, so that all of it shows" {
   lines = picture(room(600, 300), 0, spot(100, 60))

@@ -43,6 +43,10 @@ fn row_cells(span: Span, ruler: Ruler, row: Int) -> Cells {
 
 fn draw_course(edit frame: Frame, laid: Layout, wall: Wall, course: Size, ruler: Ruler, row: Int) {
   house = laid.house
+  for span in laid.concrete_in(wall, course) {
+    row_cells(span, ruler, row).draw_concrete(edit frame)
+  }
+
   for block in laid.blocks_in(wall, course).sorted_by(block => Int(block.kind())) {
     place = row_cells(block.area.along(wall.axis), ruler, row)
     if block.axis == wall.axis {

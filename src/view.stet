@@ -65,6 +65,7 @@ fn picture(app: App) {
     house: app.house,
     course: app.course,
     blocks: app.blocks(),
+    concrete: app.concrete(),
     cursor: app.cursor,
     sketch: app.sketch(),
     zoom: app.zoom,

@@ -411,6 +411,12 @@ test "a lintel follows its opening through every edit" {
   expect found == expected
 }
 
+test "a lintel and a ring beam are seen from the side" {
+  screen = screen_after(with_window, "LRe")
+  expect screen.contains("12  ▒▒[__][]################[][__][__][__][__]")
+  expect screen.contains(" 1▸ {"#".repeat(42)} ")
+}
+
 test "the help tells of ring beams and lintels, and all of it fits" {
   screen = screen_after(House {}, "?")
   expect screen.contains("R         make this course a ring beam")
