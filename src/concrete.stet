@@ -8,8 +8,7 @@ import ./lintels
 pub fn propose(house: House) -> List<List<Rect>> {
   var courses = List.filled(house.courses, List<Rect>())
   for wall in house.walls.sorted_by(wall => wall.axis is :north_south) {
-    for course in 0..house.courses {
-      if not house.is_ring_beam(course) { continue }
+    for course in house.ring_beam_courses() {
       for span in beam_spans(house, wall, course) { pour(edit courses[course], house, wall, span) }
     }
   }

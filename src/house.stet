@@ -91,6 +91,12 @@ pub House is Json { is_saved = true }
 
 pub fn House.is_ring_beam(self, course: Int) -> Bool { @ring_beams.any(beam => beam == course) }
 
+// Returns each once, from the floor up, however a file listed them.
+pub fn House.ring_beam_courses(self) -> List<Course> { Set.of(@ring_beams).keys().sorted() }
+
+// Columns don't count, since a house that has only those shows no concrete and counts none.
+pub fn House.uses_concrete(self) -> Bool { @bearing is not none or not @ring_beams.is_empty() }
+
 pub fn House.strip(self, axis: Axis, line: GridLine, span: Span) -> Rect {
   Rect.on(axis, span, Span { start: line, end: line + @thickness })
 }

@@ -6,8 +6,9 @@ import ./cells
 import ./delivery { Delivery, Tally }
 import ./drawing
 import ./geometry { meters }
-import ./house { course_height }
+import ./house { House, course_height }
 import ./layout { Layout }
+import ./lintels
 import ./nudges { Nudge }
 import ./numbers
 import ./plan_picture { Scene }
@@ -33,8 +34,9 @@ pub fn show(app: App) {
   ui.row(height: :fill, () => {
     ui.panel(title(app), width: :fill, height: :fill, () => picture(app))
     ui.panel("Blocks", width: :fixed(22), height: :fill, padding: (1, 0), () => {
-      untied_lines(app)
-      counts(app)
+      warnings = untied_lines(app) + lintel_lines(app)
+      for line in warnings { warning_line(line) }
+      counts(app, has_warnings: not warnings.is_empty())
     })
   })
 
@@ -75,29 +77,48 @@ fn picture(app: App) {
 }
 
 // These aren't on the status line, which has no room for them and often says something else.
-fn untied_lines(app: App) {
+fn untied_lines(app: App) -> List<Text> {
   places = ties.untied_places(app.house)
-  if places.is_empty() { return }
+  if places.is_empty() { return [] }
 
-  warning_line(places.size.with_noun("untied place", "untied places"))
   here = places.first_where(place => match place.obstacle {
     :opening(index) => drawing.opening_at(app.house, app.cursor) == index
     :column(index) => drawing.column_at(app.house, app.cursor) == index
   })
 
-  warning_line(match here?.obstacle {
+  name: Text = match here?.obstacle {
     some(:opening(index)) => "{app.house.opening_name(index)} is not tied"
     some(:column(_)) => "Column is not tied"
     none => ""
-  })
+  }
+
+  [places.size.with_noun("untied place", "untied places"), name]
 }
 
-fn counts(app: App) {
+fn lintel_lines(app: App) -> List<Text> {
+  warnings = lintels.warnings(app.house)
+  if warnings.is_empty() { return [] }
+
+  opening = drawing.opening_at(app.house, app.cursor)
+  here = warnings.first_where(warning => opening == warning.opening).map(warning => {
+    name = app.house.opening_name(warning.opening)
+    match warning.shortfall {
+      :no_lintel => "{name} has no lintel"
+      :short_bearing(_, _) => "{name} short bearing"
+    }
+  })
+
+  // The panel is too narrow for a third digit and both words.
+  plural = if warnings.size < 100 { "lintel warnings" } else { "warnings" }
+  [warnings.size.with_noun("lintel warning", plural), here else ""]
+}
+
+fn counts(app: App, has_warnings: Bool) {
   match app.outcome {
     :laid(_) if app.house.walls.is_empty() => {
       ui.text("Press w to start a wall, move with the arrows, and press Enter at each corner.")
     }
-    :laid(laid) => block_counts(laid, app.course)
+    :laid(laid) => block_counts(app, laid, has_warnings)
     :stuck(stuck) => {
       ui.text("Wall {app.house.wall_name(stuck.wall)} can't be bonded.", style: warning_style)
       ui.text(
@@ -107,22 +128,46 @@ fn counts(app: App) {
   }
 }
 
-fn block_counts(laid: Layout, course: Size) {
+fn block_counts(app: App, laid: Layout, has_warnings: Bool) {
+  // At 80 × 24, warnings leave no spare rows if there's also a list of nudges or a key to concrete.
+  is_offering = app.dialog is some(:offer(_))
+  is_tight = has_warnings and (is_offering or laid.house.uses_concrete())
+
   ui.label("This course", style: heading_style)
-  tally_lines(Tally.of(laid.courses[course]))
-  ui.label("")
+  tally_lines(Tally.of(laid.courses[app.course]))
+  if not is_tight { ui.label("") }
   ui.label("All courses", style: heading_style)
   total = Tally.of_house(laid)
   tally_lines(total)
-  if total.cuts() > 0 and not laid.house.openings.is_empty() { key_line(["n looks for nudges"]) }
-  ui.label("")
+  if total.cuts() > 0 and not laid.house.openings.is_empty() and not (is_tight and is_offering) {
+    key_line(["n looks for nudges"])
+  }
+
+  if not is_tight { ui.label("") }
 
   order = Delivery.of(laid)
   ui.label("Order, {delivery.spare_percent}% spare", style: heading_style)
   count_line(Run { text: "[__]", style: cells.block_style(:whole) }, "whole", order.wholes.total())
   count_line(Run { text: "[]", style: cells.block_style(:half) }, "half", order.halves.total())
-  ui.label("")
+  if is_tight and is_offering { return }
+
+  if not is_tight { ui.label("") }
   ui.label("□ whole  ▫ half")
+  concrete_key(laid.house)
+}
+
+// This also tells of the two settings, whichever course is shown.
+fn concrete_key(house: House) {
+  var names = List<Text>()
+  if house.bearing is some(bearing) { names.push("lintels, {bearing} cm") }
+  beams = house.ring_beam_courses()
+  if not beams.is_empty() { names.push(beams.size.with_noun("ring beam", "ring beams")) }
+  for name in names {
+    ui.styled_text(
+      [Run { text: "##", style: cells.concrete_style }, Run { text: " {name}" }],
+      wraps: false,
+    )
+  }
 }
 
 fn tally_lines(tally: Tally) {

@@ -417,6 +417,69 @@ test "a lintel and a ring beam are seen from the side" {
   expect screen.contains(" 1▸ {"#".repeat(42)} ")
 }
 
+test "a short bearing or a missing lintel is counted, and named with the cursor on it" {
+  var app = App.new(room(400, 300))
+  sound = type_into(edit app, "20→dL")
+  expect sound.contains(" 1 untied place ")
+    and not sound.contains("warning")
+    and not sound.contains("short")
+
+  short = type_into(edit app, "30L")
+  expect [" 1 untied place ", " 1 lintel warning ", "D1 short bearing"].all(
+    text => short.contains(text)
+  )
+
+  low = type_into(edit app, "h")
+  expect low.contains(" 1 lintel warning ") and low.contains("D1 has no lintel")
+  expect type_into(edit app, "u") == short
+
+  elsewhere = type_into(edit app, "200→d")
+  expect elsewhere.contains(" 1 lintel warning ") and not elsewhere.contains("short")
+  expect not type_into(edit app, "L").contains("lintel")
+}
+
+test "a ring beam over a door is no cause for a warning" {
+  expect not screen_after(room(400, 300), "100→dL11]R").contains("warning")
+}
+
+test "a short bearing is shown even while a wall can't be bonded" {
+  screen = screen_after(House {}, "w100→\r25↓\r100→\r⎋20←30dL")
+  expect screen.contains("can't be") and screen.contains("D1 short bearing")
+}
+
+test "every warning and count fits at 80 × 24, even above a full list of nudges" {
+  var app = app_after(room(400, 300), "30LR170→50v100→50v270←110↓90d110↑20→90d")
+  screen = type_into(edit app, "")
+  expect [
+    "D4 is not tied", "D4 short bearing", "n looks", "## lintels, 30 cm", "## 1 ring beam",
+  ].all(text => screen.contains(text))
+
+  offering = type_into(edit app, "n")
+  expect offering.count("Saves") == 4
+  for shown in [screen, offering] {
+    expect shown.contains("1 untied place") and shown.contains("1 lintel warning")
+    expect shown.count("[__] whole") == 3
+      and shown.count("[]   half") == 3
+      and shown.count("///  cut") == 2
+    expect not shown.contains("…")
+  }
+}
+
+test "a hundred warnings fit too" {
+  count = each(99, 100)
+  house = House {
+    walls: [across(0, 0, 4000)],
+    openings: List.filled_by(count, at => north(:window, 40 * (count - 1 - at), 20)),
+    courses: 11,
+    bearing: 20,
+  }
+
+  screen = screen_after(house, "")
+  expect screen.contains(if count == 99 { " 99 lintel warnings " } else { " 100 warnings " })
+  expect screen.contains("W{count} has no lintel")
+  expect screen_after(house, "H").contains("W{count} short bearing")
+}
+
 test "the help tells of ring beams and lintels, and all of it fits" {
   screen = screen_after(House {}, "?")
   expect screen.contains("R         make this course a ring beam")
