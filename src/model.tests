@@ -36,6 +36,23 @@ pub fn end_of_lintel(house: House, wall: Wall, opening: Opening, sign: Int) -> (
   }
 }
 
+// Returns what each side of each opening lacks of its bearing. A side at a column lacks nothing.
+pub fn missing_bearings(house: House) -> List<Int> {
+  bearing = house.bearing else return []
+  var missing = List<Int>()
+  for wall in house.walls {
+    for opening in house.openings {
+      if opening.head == house.courses or not house.wall_holds(wall, opening) { continue }
+      for sign in [-1, 1] {
+        (length, end) = end_of_lintel(house, wall, opening, sign)
+        missing.push(if end is :column { 0 } else { max(bearing - length, 0) })
+      }
+    }
+  }
+
+  missing
+}
+
 // Returns each centimeter that a wall's own lintels take up in a course, in order.
 pub fn lintel_places(house: House, wall: Wall, course: Int) -> List<Int> {
   if house.bearing is none or house.ring_beams.has(course) { return [] }

@@ -4,6 +4,7 @@ import ./drawing { Adjustment }
 import ./geometry { Span }
 import ./house { House, Opening, Wall, grid, half_length }
 import ./layout { Block, Layout }
+import ./lintels { Warning }
 import ./mason { Mason }
 
 // Far enough to reach the 20 cm module in either direction.
@@ -67,7 +68,7 @@ fn Waste.of(courses: [List<Block>]) -> Waste {
 fn helpful_nudges(edit mason: Mason, house: House, index: Size, waste: Waste) -> List<Nudge> {
   claim every nudge in result { house.openings.get(nudge.index) == nudge.before }
 
-  before = house.openings[index]
+  (before, warnings) = (house.openings[index], lintels.warnings(house))
   var nudges = List<Nudge>()
   for widen in 0..=max_widening by grid {
     for slide in -max_shift..=max_shift - widen by grid {
@@ -78,6 +79,8 @@ fn helpful_nudges(edit mason: Mason, house: House, index: Size, waste: Waste) ->
       // A change that can't be built, or can't be bonded, just isn't suggested.
       changed = drawing.with_opening(house, index, after)
       changed.check() catch _ { continue }
+      if not keeps_bearings(warnings, lintels.warnings(changed)) { continue }
+
       left = Waste.of(mason.propose(changed) catch _ { continue })
       if left.cuts < waste.cuts and left.slivers <= waste.slivers {
         nudges.push(Nudge { index, before, after, saves: waste.cuts - left.cuts })
@@ -86,6 +89,20 @@ fn helpful_nudges(edit mason: Mason, house: House, index: Size, waste: Waste) ->
   }
 
   nudges
+}
+
+// Whether each bearing that's short afterward was at least as short before. Moving one opening can
+// stop another's lintel, so these are the whole house's warnings.
+fn keeps_bearings(before: [Warning], after: [Warning]) -> Bool {
+  after.all(now => {
+    :short_bearing(side, length) = now.shortfall else return true
+    before.any(
+      was => was.opening == now.opening
+        and was.shortfall is :short_bearing(old_side, old_length)
+        and old_side == side
+        and old_length <= length
+    )
+  })
 }
 
 fn gap(a: Span, b: Span) -> Int { max(a.start - b.end, b.start - a.end) }

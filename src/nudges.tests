@@ -1,8 +1,9 @@
 import ./delivery { Tally }
-import ./examples { Example, across, down, north, random_house, room, spot }
+import ./examples { Example, across, down, north, packed, random_house, room, spot }
 import ./geometry { Point }
-import ./house { Spot }
+import ./house { Bearing, Spot }
 import ./mason { lay_out }
+import ./model
 
 // Returns each nudge's slide, widening and saving.
 fn nudges_for(openings: [Opening], columns: [Spot] = []) -> List<(Int, Int, Int)> {
@@ -82,11 +83,21 @@ fn spares_piers(before: House, after: House, index: Size) -> Bool {
   })
 }
 
+fn spares_bearings(before: House, after: House) -> Bool {
+  was = model.missing_bearings(before)
+  for at, missing in model.missing_bearings(after) {
+    if missing > was[at] { return false }
+  }
+
+  true
+}
+
 fn expect_no_harm(laid: Layout) {
   for nudge in suggest(laid) {
     after = lay_out(drawing.with_opening(laid.house, nudge.index, nudge.after))
     expect slivers(after) <= slivers(laid)
     expect spares_piers(laid.house, after.house, nudge.index)
+    expect spares_bearings(laid.house, after.house)
   }
 }
 
@@ -154,7 +165,9 @@ test "no harmless move saves more than the one that's offered" (example: Example
     var house = copy laid.house
     house.openings[index].start += slide
     after = lay_out(house) catch _ { continue }
-    if slivers(after) <= slivers(laid) and spares_piers(laid.house, house, index) {
+    if slivers(after) <= slivers(laid)
+        and spares_piers(laid.house, house, index)
+        and spares_bearings(laid.house, house) {
       best = max(best, Tally.of_house(laid).cuts() - Tally.of_house(after).cuts())
     }
   }
@@ -171,4 +184,43 @@ test "a door may move up to a 15 cm column that has a window on its other side" 
   }
 
   expect suggest(lay_out(house)).map(nudge => (nudge.slide(), nudge.saves)) == [(-5, 22)]
+}
+
+test "a nudge doesn't make a bearing short, and its saving counts the cuts beside the lintel" {
+  house = House { ..room(400, 300), openings: [north(:door, 50, 100)] }
+  expect suggest(lay_out(house)).map(nudge => nudge.slide()) == [-10]
+
+  laid = lay_out(House { ..house, bearing: 50 })
+  expect Tally.of_house(laid).cuts() == 22 and lintels.warnings(laid.house).is_empty()
+  expect laid.concrete_in(house.walls[0], 11) == [Span { start: 0, end: 200 }]
+
+  [nudge] = suggest(laid) else panic("there's one nudge")
+  expect (nudge.slide(), nudge.widening(), nudge.saves) == (10, 0, 21)
+
+  after = lay_out(drawing.with_opening(laid.house, 0, nudge.after))
+  expect Tally.of_house(after).cuts() == 1
+  expect after.concrete_in(house.walls[0], 11) == [Span { start: 0, end: 210 }]
+}
+
+test "a nudge doesn't shorten another opening's bearing" {
+  // The door would go 10 cm west, toward the lower window's lintel.
+  openings = [north(:door, 210, 100), Opening { ..north(:window, 80, 80), head: 8 }]
+  house = House { ..room(400, 300), openings }
+  expect suggest(lay_out(House { ..house, bearing: 40 }))[0].slide() == -10
+  expect suggest(lay_out(House { ..house, bearing: Bearing(each(50, 60)) }))[0].slide() == 10
+}
+
+test "a move is allowed just if it spares every bearing, whether or not it would save cuts" (
+  seed: u32,
+) {
+  house = packed(seed)
+  for index in 0..min(house.openings.size, 4) {
+    for slide in [-10, -5, 5, 10] {
+      var changed = copy house
+      changed.openings[index].start += slide
+      changed.check() catch _ { continue }
+      expect keeps_bearings(lintels.warnings(house), lintels.warnings(changed))
+        == spares_bearings(house, changed)
+    }
+  }
 }
