@@ -193,7 +193,7 @@ pub fn shifted(house: House, by: GridLine) -> House {
 }
 
 // A test's parameter, for a test that should pass on any layout.
-pub type Example = busy(Thickness) | random(seed: u32)
+pub type Example = busy(Thickness) | random(seed: u32) | poured(seed: u32) | packed(seed: u32)
 
 pub fn Example.laid(self) -> Layout {
   match self {
@@ -203,6 +203,8 @@ pub fn Example.laid(self) -> Layout {
       house = shifted(random_house(seed, 5, 60), 135)
       mason.lay_out(house) catch _ { Example.random(seed +% 1).laid() }
     }
+    :poured(seed) => mason.lay_out(with_concrete(Example.random(seed).laid().house, seed +% 1))
+    :packed(seed) => mason.lay_out(packed(seed))
   }
 }
 

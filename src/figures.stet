@@ -1,5 +1,6 @@
 // The drawings on the printed sheets, as SVG whose unit is the centimeter. They use only black,
-// white and gray, so that they survive a photocopier. sheets.html has their styles.
+// white and gray, so that they survive a photocopier. sheets.html and hatching.html have their
+// styles.
 import markup
 import ./geometry { Axis, Point, Rect, Span, meters }
 import ./house { House, Wall, course_height }
@@ -181,6 +182,7 @@ pub fn course(laid: Layout, index: Size) -> Html {
     figure.add_block(block, block.area, house.is_infill(block.area, index))
   }
 
+  for area in laid.concrete[index] { figure.shapes.push(rect(area, "concrete")) }
   for column in house.columns { figure.shapes.push(rect(house.square(column), "column")) }
 
   corner = Point { x: whole.x.end + 2 * size, y: whole.y.start - 3 * size }
@@ -212,6 +214,10 @@ pub fn side(laid: Layout, wall: Wall) -> Html {
       } else {
         figure.shapes.push(rect(area, "crossing"))
       }
+    }
+
+    for span in laid.concrete_in(wall, index) {
+      figure.shapes.push(rect(standing(span, index, index + 1), "concrete"))
     }
 
     place = Point { x: whole.x.start - 14, y: -index * course_height - 10 }

@@ -77,6 +77,7 @@ test "each course's page draws that course, and nothing else" (example: Example)
     )
     expected = laid.courses[index].map(block => Shape { class: class_of(block), area: block.area })
       + house.columns.map(column => Shape { class: "column", area: house.square(column) })
+      + laid.concrete[index].map(area => Shape { class: "concrete", area })
       + open.map(opening => Shape { class: "opening", area: house.opening_area(opening) })
     expect in_order(plan.shapes) == in_order(expected) and plan.is_in_view()
   }
@@ -145,6 +146,19 @@ fn upright(span: Span, from_course: Int, to_course: Int) -> Rect {
   paper.rect(span.start, -20 * to_course, span.length(), 20 * (to_course - from_course))
 }
 
+// Walks along a wall, and returns each unbroken stretch of concrete.
+fn poured_runs(laid: Layout, wall: Wall, index: Size) -> List<Span> {
+  var runs = List<Span>(), start = Int(wall.from)
+  for at in wall.from..=wall.to + laid.house.thickness by 5 {
+    point = Point.on(wall.axis, at, wall.line)
+    if laid.concrete[index].any(area => area.has(point.x, point.y)) { continue }
+    if start < at { runs.push(Span { start, end: at }) }
+    start = at + 5
+  }
+
+  runs
+}
+
 test "each side view draws every course of its wall, with its marks and names" (example: Example) {
   laid = example.laid()
   house = laid.house
@@ -157,6 +171,10 @@ test "each side view draws every course of its wall, with its marks and names" (
         is_ours = block.axis == wall.axis
         shapes.push(Shape { class: if is_ours { class_of(block) } else { "crossing" }, area })
         if is_ours and mark_of(house, block, index) is some(mark) { labels.push((mark, area)) }
+      }
+
+      for span in poured_runs(laid, wall, index) {
+        shapes.push(Shape { class: "concrete", area: upright(span, index, index + 1) })
       }
 
       margin = Span { start: view.view.x.start, end: wall.from }

@@ -9,6 +9,7 @@ import ./layout { Block, Layout }
 import ./ties { Side, UntiedPlace }
 
 const style: Html = embed "sheets.html"
+const hatching: Html = embed "hatching.html"
 
 fn both(spanish: Str, english: Str) -> Html { "{spanish} <i lang='en'>{english}</i>" }
 
@@ -16,10 +17,11 @@ pub fn page(laid: Layout, name: Str) -> Html {
   untied = ties.untied_places(laid.house)
   courses = List.filled_by(laid.courses.size, index => course_sheet(laid, index, name, untied))
   sides = laid.house.walls.map(wall => side_figure(laid, wall))
+  styles: Html = if laid.house.uses_concrete() { "{style}{hatching}" } else { style }
   """
     <!doctype html>
     <html lang='es'><meta charset='utf-8'><title>{name}</title>
-    {style}
+    {styles}
     <section><h1>{name}</h1>{delivery_tables(laid)}</section>
     <section>{opening_table(laid)}{untied_table(laid.house, untied)}{instructions(laid)}</section>
     {courses}
@@ -231,14 +233,23 @@ fn key(class: Str, width: Int, title: Html) -> Html {
   "<svg class='key' viewBox='-1 -1 42 22'><rect class='{class}' width='{width}' height='20'/></svg>{title}"
 }
 
+// A ring beam's course has no lintels, so all of a course's concrete is of one kind.
+fn concrete_title(is_ring_beam: Bool) -> Html {
+  if is_ring_beam { both("cadena", "ring beam") } else { both("cerramiento", "lintel") }
+}
+
 fn course_sheet(laid: Layout, index: Size, name: Str, untied: [UntiedPlace]) -> Html {
   tally = Tally.of(laid.courses[index])
-  keys = [
+  var keys: List<Html> = [
     key("whole", 40, both("{tally.wholes} enteros", "whole")),
     key("half", 20, both("{tally.halves} medios", "half")),
     key("cut", 30, both("{tally.cuts()} cortes", "cut")),
     key("column", 20, both("castillo", "column")),
   ]
+  if not laid.concrete[index].is_empty() {
+    keys.push(key("concrete", 40, concrete_title(laid.house.is_ring_beam(index))))
+  }
+
   title = both("Hilada {index + 1} de {laid.courses.size}", "Course {index + 1}")
   rows = laid.house.walls.map(wall => wall_row(laid, wall, index))
   warnings =
@@ -258,6 +269,7 @@ type Step =
   | block(length: Int, is_infill: Bool)
   | other_wall
   | column
+  | concrete(length: Int, is_ring_beam: Bool)
   | opening(name: Text, width: Int)
 
 fn steps(laid: Layout, wall: Wall, index: Size) -> List<Step> {
@@ -271,6 +283,10 @@ fn steps(laid: Layout, wall: Wall, index: Size) -> List<Step> {
     }
 
     found.push((block.area.along(wall.axis).start, step))
+  }
+
+  for span in laid.concrete_in(wall, index) {
+    found.push((span.start, :concrete(span.length(), house.is_ring_beam(index))))
   }
 
   for column in house.columns {
@@ -303,6 +319,7 @@ fn step_html(step: Step) -> Html {
     }
     :other_wall => both("otro muro", "other wall")
     :column => both("castillo", "column")
+    :concrete(length, is_ring_beam) => "{concrete_title(is_ring_beam)} ({meters(length)} m)"
     :opening(name, width) => "{name} ({meters(width)} m)"
   }
 }

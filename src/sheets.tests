@@ -1,5 +1,6 @@
 import ./examples { Example, crowded, down, north, random_house, room, spot }
-import ./house { GridLine, House, Spot }
+import ./geometry { Point }
+import ./house { GridLine, House, Opening, Spot }
 import ./mason { lay_out }
 import ./paper
 
@@ -45,6 +46,26 @@ test "a wall's pieces are listed in the order they're laid" {
   )
 }
 
+test "each wall's list gives its concrete in its place, with its length" {
+  window = Opening { ..north(:window, 40, 120), axis: :north_south }
+  house = House {
+    ..room(400, 300),
+    openings: [north(:door, 40, 100), window],
+    ring_beams: [4],
+    bearing: 20,
+  }
+
+  sheets = paper.course_sheets(lay_out(house))
+  expect sheets[11].tables[0][0][2] == "cerramiento lintel (1.60 m), 20, 6 de 40"
+  expect sheets[11].tables[0][3][2] == "cerramiento lintel (1.80 m), 20, 3 de 40"
+  expect sheets[4].tables[0].map(row => row[2]) == [
+    "cadena ring beam (0.40 m), D1 (1.00 m), cadena ring beam (2.80 m)",
+    "cadena ring beam (3.20 m)",
+    "cadena ring beam (4.20 m)",
+    "cadena ring beam (3.20 m)",
+  ]
+}
+
 test "a house's name can't add markup" {
   expect not page(lay_out(hut), "<script>").text().contains("<script>")
 }
@@ -54,7 +75,7 @@ test "the steps listed for a wall add up to its length" (seed: u32) {
   for wall in laid.house.walls {
     for index in 0..laid.courses.size {
       total = steps(laid, wall, index).sum(step => match step {
-        :block(length, _) => length
+        :block(length, _) | :concrete(length, _) => length
         :other_wall | :column => Int(laid.house.thickness)
         :opening(_, width) => width
       })
@@ -90,6 +111,17 @@ fn follow(laid: Layout, wall: Wall, index: Size, list: Str) -> List<Block> {
     } else if item == "otro muro other wall" {
       expect house.bonded_junctions().has(Spot.on(wall.axis, GridLine(at), wall.line))
       at += house.thickness
+    } else if item.starts_with("cadena") or item.starts_with("cerramiento") {
+      title = if house.ring_beams.has(index) { "cadena ring beam" } else { "cerramiento lintel" }
+      end = at + centimeters(item.trim_prefix("{title} (").trim_suffix(" m)"))
+
+      // It's all of one stretch of concrete.
+      for place in at - 5..=end by 5 {
+        point = Point.on(wall.axis, place, wall.line)
+        expect laid.concrete[index].any(area => area.has(point.x, point.y)) == (at <= place < end)
+      }
+
+      at = end
     } else if item.contains("(") {
       number = house.openings.find_where(
         opening => house.wall_holds(wall, opening) and opening.start == at
@@ -147,15 +179,23 @@ test "a course's page gives its own number, height and counts" (example: Example
   laid = example.laid()
   for index, sheet in paper.course_sheets(laid) {
     [wholes, halves, cuts] = counted(laid.courses[index])
+    (title, class): (Str, List<Text>) = if laid.concrete[index].is_empty() {
+      ("", [])
+    } else if laid.house.ring_beams.has(index) {
+      ("cadena ring beam", ["concrete"])
+    } else {
+      ("cerramiento lintel", ["concrete"])
+    }
+
     expect sheet.lines.filter(line => not line.starts_with("Sin amarre")) == [
       "Hilada {index + 1} de {laid.house.courses} Course {index + 1}",
       "casa · {meters(20 * index)} – {meters(20 * index + 20)} m",
-      "{wholes} enteros whole{halves} medios half{cuts} cortes cutcastillo column",
+      "{wholes} enteros whole{halves} medios half{cuts} cortes cutcastillo column{title}",
     ]
 
     // The key beside each count is drawn as those blocks are.
     keys = sheet.drawings.filter(drawing => drawing.class == "key")
-    expect keys.map(key => key.shapes[0].class) == ["whole", "half", "cut", "column"]
+    expect keys.map(key => key.shapes[0].class) == ["whole", "half", "cut", "column"] + class
   }
 }
 
@@ -351,4 +391,10 @@ test "each kind of block, a column and an opening are filled differently" {
   })
 
   expect Set.of(fills).size == fills.size
+}
+
+test "concrete is hatched, as nothing else is" {
+  printed = page(lay_out(House { ..hut, bearing: 20 }), "casa")
+  expect printed.text().contains("rect.concrete \{ fill: url(#hatching)")
+  expect printed.text().count("url(") == 1 and printed.text().count("<pattern id='hatching'") == 1
 }

@@ -91,12 +91,17 @@ test "each side of a junction is either tied in or listed, and never both" (
           course => laid.blocks_in(wall, course)
             .any(block => block.axis == wall.axis and block.span().start < edge < block.span().end),
         )
+        is_poured =
+          laid.concrete.map(areas => areas.any(area => area.contains(house.square(junction))))
         for course in 0..house.courses {
           expect not (is_listed[course] and is_tied[course])
 
-          // A wall runs through in every other course.
+          // A wall runs through in every other course, unless concrete stands in for its block.
           if course > 0 and not is_listed[course - 1] and not is_listed[course] {
-            expect is_tied[course - 1] or is_tied[course]
+            expect is_tied[course - 1]
+              or is_tied[course]
+              or is_poured[course - 1]
+              or is_poured[course]
           }
         }
       }

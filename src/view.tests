@@ -615,6 +615,17 @@ fn color_of(house: House, block: Block, course: Int) -> tui.Color {
   :numbered(if block.kind() is :whole { 180 } else { 110 })
 }
 
+// Whether the row that begins at `y` has concrete at `x`, and no opening to share that cell.
+fn shows_concrete(laid: Layout, course: Size, x: Int, y: Int) -> Bool {
+  open = laid.house.openings.filter(opening => opening.is_in_course(course))
+  laid.concrete[course].any(area => is_in_cell(area, x, y))
+    and not open.any(opening => is_in_cell(laid.house.opening_area(opening), x, y))
+}
+
+fn is_in_cell(area: geometry.Rect, x: Int, y: Int) -> Bool {
+  area.x.has(x) and (area.y.has(y + 5) or area.y.start == y)
+}
+
 test "the plan on the screen shows the blocks of the chosen course" (example: Example, pick: u8) {
   laid = example.laid()
   (house, course) = (laid.house, pick % laid.house.courses)
@@ -633,7 +644,9 @@ test "the plan on the screen shows the blocks of the chosen course" (example: Ex
       shown = (slivers + blocks)
         .first_where(block => block.area.x.has(x))
         .map(block => color_of(house, block, course))
-      expect cell.style.background == (shown else :usual)
+      is_poured = shown is none and shows_concrete(laid, course, x, y)
+      expect (cell.char == '#') == is_poured
+      expect cell.style.background == (shown else if is_poured { :numbered(248) } else { :usual })
     }
   }
 }
@@ -652,8 +665,10 @@ test "the side view on the screen shows the blocks of every course" (example: Ex
         (screen.at((at - wall.from) / 5, -1 - course), geometry.Point.on(wall.axis, at, wall.line))
       expect (cell.char == '█')
         == house.columns.any(column => house.square(column).has(point.x, point.y))
+      is_poured = laid.concrete[course].any(area => area.has(point.x, point.y))
+      expect (cell.char == '#') == is_poured
       match blocks.first_where(block => block.area.has(point.x, point.y)) {
-        none => expect cell.style.background == :usual
+        none => expect cell.style.background == if is_poured { :numbered(248) } else { :usual }
         some(block) if block.axis != wall.axis => expect cell.char == '▒'
         some(block) => expect cell.style.background == color_of(house, block, course)
       }
