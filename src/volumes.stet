@@ -1,0 +1,35 @@
+// Counts the concrete, from the drawn sizes.
+import ./geometry { Rect }
+import ./house { course_height }
+import ./layout { Layout }
+
+// Each is rounded up to whole liters, which are thousandths of a cubic meter.
+pub data Volumes { lintels: Int, ring_beams: Int, columns: Int }
+
+pub fn Volumes.of(laid: Layout) -> Volumes {
+  house = laid.house
+  var lintels = 0, ring_beams = 0
+  for course, poured in laid.concrete {
+    if house.is_ring_beam(course) {
+      ring_beams += surface(poured)
+    } else {
+      lintels += surface(poured)
+    }
+  }
+
+  columns = house.columns.size * house.thickness * house.thickness * house.courses
+  Volumes { lintels: liters(lintels), ring_beams: liters(ring_beams), columns: liters(columns) }
+}
+
+// This adds the rounded figures, so that the table on the sheets adds up.
+pub fn Volumes.total(self) -> Int { @lintels + @ring_beams + @columns }
+
+// Returns square centimeters.
+fn surface(areas: [Rect]) -> Int { areas.sum(area => area.x.length() * area.y.length()) }
+
+// Returns what it takes to cover this many square centimeters, a course deep.
+fn liters(covered: Int) -> Int { (covered * course_height).ceil_div(1000) }
+
+pub fn cubic_meters(volume: Int) -> Text { "{volume / 1000}.{(volume % 1000).zero_pad(3)}" }
+
+expect cubic_meters(56) == "0.056" and cubic_meters(12_000) == "12.000"
