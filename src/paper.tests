@@ -114,3 +114,8 @@ pub fn Drawing.is_in_view(self) -> Bool {
   @shapes.all(shape => @view.contains(shape.area))
     and @labels.all(label => @view.has(label.place.x, label.place.y))
 }
+
+// Returns the rows of the sheet's table that has this first heading, if there is one.
+pub fn rows_under(sheet: Sheet, heading: Str) -> List<List<Text>> {
+  sheet.tables.filter(table => table[0][0] == heading).flat_map(table => copy table[1..])
+}

@@ -6,7 +6,9 @@ import ./figures
 import ./geometry { Span, meters }
 import ./house { House, OpeningKind, Wall, course_height, half_length }
 import ./layout { Block, Layout }
+import ./lintels { Warning }
 import ./ties { Side, UntiedPlace }
+import ./volumes { Volumes, cubic_meters }
 
 const style: Html = embed "sheets.html"
 const hatching: Html = embed "hatching.html"
@@ -23,7 +25,7 @@ pub fn page(laid: Layout, name: Str) -> Html {
     <html lang='es'><meta charset='utf-8'><title>{name}</title>
     {styles}
     <section><h1>{name}</h1>{delivery_tables(laid)}</section>
-    <section>{opening_table(laid)}{untied_table(laid.house, untied)}{instructions(laid)}</section>
+    <section>{opening_table(laid)}{untied_table(laid.house, untied)}{concrete_tables(laid)}{instructions(laid)}</section>
     {courses}
     <section><h2>{both("Muros", "Walls")}</h2>{sides}</section>
     </html>
@@ -200,7 +202,99 @@ fn untied_line(house: House, place: UntiedPlace) -> Html {
   "<p>{line}</p>"
 }
 
+fn concrete_tables(laid: Layout) -> Html {
+  house = laid.house
+  if not house.uses_concrete() { return "" }
+  "{warning_table(house)}{lintel_table(house)}{ring_beam_line(house)}{volume_table(laid)}"
+}
+
+fn warning_table(house: House) -> Html {
+  bearing = meters(house.bearing else return "")
+  rows = lintels.warnings(house).map(warning => warning_row(house, warning))
+  if rows.is_empty() { return "" }
+
+  titles = heads([
+    ("Vano por revisar", "Opening to check"),
+    ("Aviso", "Warning"),
+    ("Lado", "Side"),
+    ("Apoyo, en metros", "Bearing, in meters"),
+  ])
+  advice = both(
+    "El apoyo debe ser de {bearing} m a cada lado. Revise estos vanos con el ingeniero antes de construir.",
+    "The bearing should be {bearing} m on each side. Check these openings with the engineer before you build.",
+  )
+  "<h2>{both("Avisos de cerramientos", "Lintel warnings")}</h2><p>{advice}</p><table>{titles}{rows}</table>"
+}
+
+fn warning_row(house: House, warning: Warning) -> Html {
+  (title, direction, bearing): (Html, Html, Text) = match warning.shortfall {
+    :no_lintel => (both("sin cerramiento", "no lintel"), "", "")
+    :short_bearing(side, length) =>
+      (both("apoyo corto", "short bearing"), both(spanish_side(side), side.name), meters(length))
+  }
+
+  "<tr><th>{house.opening_name(warning.opening)}</th><td>{title}</td><td>{direction}</td>{cell(bearing)}</tr>\n"
+}
+
+fn lintel_table(house: House) -> Html {
+  rows = lintels.lintels_of(house).map(lintel => {
+    names = lintel.openings.map(index => house.opening_name(index)).join(", ")
+    row("{names}", [
+      house.wall_name(lintel.wall),
+      "{lintel.course + 1}",
+      meters(lintel.span.start - lintel.wall.from),
+      meters(lintel.span.length()),
+    ])
+  })
+
+  if rows.is_empty() { return "" }
+
+  titles = heads([
+    ("Sobre los vanos", "Over openings"),
+    ("Muro", "Wall"),
+    ("Hilada", "Course"),
+    ("Desde el extremo oeste o norte", "From its west or north end"),
+    ("Largo", "Length"),
+  ])
+  "<h2>{both("Cerramientos, en metros", "Lintels, in meters")}</h2><table>{titles}{rows}</table>"
+}
+
+fn ring_beam_line(house: House) -> Html {
+  courses = house.ring_beam_courses().map(course => "{course + 1}")
+  if courses.is_empty() { return "" }
+
+  (list, plural) = (courses.join(", "), if courses.size == 1 { "" } else { "s" })
+  line = both("Hilada{plural} {list}.", "Course{plural} {list}.")
+  "<h2>{both("Cadenas", "Ring beams")}</h2><p>{line}</p>"
+}
+
+fn volume_table(laid: Layout) -> Html {
+  poured = Volumes.of(laid)
+  titles = heads([("Concreto", "Concrete"), ("Metros cúbicos", "Cubic meters")])
+  rows = [
+    row(both("Cerramientos", "Lintels"), [cubic_meters(poured.lintels)]),
+    row(both("Cadenas", "Ring beams"), [cubic_meters(poured.ring_beams)]),
+    row(both("Castillos", "Columns"), [cubic_meters(poured.columns)]),
+    row(both("Suma", "Sum"), [cubic_meters(poured.total())]),
+  ]
+  "<h2>{both("Concreto, en m³", "Concrete, in m³")}</h2><table>{titles}{rows}</table>"
+}
+
 fn instruction(spanish: Str, english: Str) -> Html { "<li>{both(spanish, english)}</li>" }
+
+fn left_to_engineer(house: House) -> Html {
+  if house.uses_concrete() {
+    instruction(
+      "El acero, el mortero y el concreto que no esté dibujado van según el plano del ingeniero. No se cuentan aquí.",
+      "Steel, mortar and any concrete that isn't drawn follow the engineer's design. They aren't counted here.",
+    )
+  } else {
+    instruction(
+      "Cerramientos, cadenas, acero y concreto van según el plano del ingeniero. No se cuentan aquí.",
+      "Lintels, ring beams, steel and concrete follow the engineer's design. They aren't counted here.",
+    )
+  }
+}
 
 fn instructions(laid: Layout) -> Html {
   var items: List<Html> = [
@@ -212,10 +306,7 @@ fn instructions(laid: Layout) -> Html {
       "Las cotas del plano van de eje a eje de muro.",
       "The plan's dimensions run between the walls' axes.",
     ),
-    instruction(
-      "Cerramientos, cadenas, acero y concreto van según el plano del ingeniero. No se cuentan aquí.",
-      "Lintels, ring beams, steel and concrete follow the engineer's design. They aren't counted here.",
-    ),
+    left_to_engineer(laid.house),
   ]
   if laid.house.openings.any(opening => opening.kind.is_filled) {
     items.push(

@@ -1,8 +1,9 @@
-import ./examples { Example, crowded, down, north, random_house, room, spot }
+import ./examples { Example, crowded, down, north, packed, random_house, room, spot }
 import ./geometry { Point }
 import ./house { GridLine, House, Opening, Spot }
 import ./mason { lay_out }
-import ./paper
+import ./model
+import ./paper { rows_under }
 
 const hut = House { ..room(400, 300), openings: [north(:door, 100, 90)] }
 
@@ -270,11 +271,6 @@ test "an opening is measured from the end of its own wall" {
   ]
 }
 
-// Returns the rows of the sheet's table that has this first heading, if there is one.
-fn rows_under(sheet: paper.Sheet, heading: Str) -> List<List<Text>> {
-  sheet.tables.filter(table => table[0][0] == heading).flat_map(table => copy table[1..])
-}
-
 fn centimeters(meters: Str) -> Int {
   meters.replace(".", "").to_int() else panic("that isn't a length")
 }
@@ -397,4 +393,87 @@ test "concrete is hatched, as nothing else is" {
   printed = page(lay_out(House { ..hut, bearing: 20 }), "casa")
   expect printed.text().contains("rect.concrete \{ fill: url(#hatching)")
   expect printed.text().count("url(") == 1 and printed.text().count("<pattern id='hatching'") == 1
+}
+
+test "measuring from the table of lintels puts each where the model has it" (seed: u32) {
+  house = packed(seed)
+  var places = Map<(Text, Text), List<Int>>()
+  for cells in rows_under(paper.printed(lay_out(house))[1], "Sobre los vanos Over openings") {
+    [names, name, course, distance, length] = cells else panic("a lintel has five cells")
+    wall = house.walls.first_where(wall => house.wall_name(wall) == name) else panic("no such wall")
+    start = house.wall_area(wall).along(wall.axis).start + centimeters(distance)
+    end = start + centimeters(length)
+    for at in start..end { places.get_or_insert((name, course), []).push(at) }
+
+    var below = List<Text>()
+    for number, opening in house.openings {
+      if house.wall_holds(wall, opening)
+          and "{opening.head + 1}" == course
+          and start <= opening.start < end {
+        below.push(house.opening_name(number))
+      }
+    }
+
+    expect names == below.join(", ")
+  }
+
+  for wall in house.walls {
+    for course in 0..house.courses {
+      expect (places.get((house.wall_name(wall), "{course + 1}")) else [])
+        == model.lintel_places(house, wall, course)
+    }
+  }
+}
+
+test "the sheets list every lintel warning for the engineer, and say nothing if there's none" (
+  seed: u32,
+) {
+  house = packed(seed)
+  sheet = paper.printed(lay_out(house))[1]
+  expected = lintels.warnings(house).map(warning => {
+    name = house.opening_name(warning.opening)
+    match warning.shortfall {
+      :no_lintel => "{name}|sin cerramiento no lintel||"
+      :short_bearing(side, length) => {
+        direction = ["oeste west", "este east", "norte north", "sur south"][Int(side)]
+        "{name}|apoyo corto short bearing|{direction}|{meters(length)}"
+      }
+    }
+  })
+
+  expect rows_under(sheet, "Vano por revisar Opening to check").map(row => row.join("|"))
+    == expected
+  expect sheet.lines.any(line => line.contains("Check these openings with the engineer"))
+    != expected.is_empty()
+}
+
+test "the concrete's tables have their headings in both languages" {
+  house = House {
+    ..room(400, 300),
+    openings: [north(:door, 20, 100)],
+    ring_beams: [4, 0],
+    bearing: 30,
+  }
+
+  sheet = paper.printed(lay_out(house))[1]
+  expect sheet.tables[2..].map(table => table[0].join(" | ")) == [
+    "Vano por revisar Opening to check | Aviso Warning | Lado Side | Apoyo, en metros Bearing, in meters",
+    "Sobre los vanos Over openings | Muro Wall | Hilada Course | Desde el extremo oeste o norte From its west or north end | Largo Length",
+    "Concreto Concrete | Metros cúbicos Cubic meters",
+  ]
+  expect rows_under(sheet, "Concreto Concrete").map(row => row[0])
+    == ["Cerramientos Lintels", "Cadenas Ring beams", "Castillos Columns", "Suma Sum"]
+  expect sheet.lines.join(" ").contains("Cadenas Ring beams Hiladas 1, 5. Courses 1, 5.")
+}
+
+test "with neither lintels nor ring beams, the sheets leave all concrete to the engineer" (
+  example: Example,
+) {
+  laid = example.laid()
+  has_neither = laid.house.bearing is none and laid.house.ring_beams.is_empty()
+  printed = page(laid, "casa")
+  expect printed.text().contains("Lintels, ring beams, steel and concrete follow") == has_neither
+  expect ["m³", "hatching", "Steel, mortar"].all(
+    text => printed.text().contains(text) != has_neither
+  )
 }

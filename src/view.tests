@@ -4,7 +4,9 @@ import ./geometry { Axis }
 import ./house { Bearing, House, Opening, Spot }
 import ./keys
 import ./layout { Block }
+import ./paper
 import ./sample { two_rooms }
+import ./sheets
 
 // In `typed`, an arrow stands for its key, ⇉ for Shift and the right arrow, and ⎋ for Esc.
 fn type_into(edit app: App, typed: Str) -> Text {
@@ -478,6 +480,86 @@ test "a hundred warnings fit too" {
   expect screen.contains(if count == 99 { " 99 lintel warnings " } else { " 100 warnings " })
   expect screen.contains("W{count} has no lintel")
   expect screen_after(house, "H").contains("W{count} short bearing")
+}
+
+// Types into the room, and returns the lintels, the volumes and the warnings that its sheets list.
+fn concrete_after(typed: Str) -> List<Text> {
+  sheet = paper.printed(app_after(room(400, 300), typed).laid_walls())[1]
+  ["Sobre los vanos Over openings", "Concreto Concrete", "Vano por revisar Opening to check"].map(
+    heading => paper.rows_under(sheet, heading).map(row => Text(row.join(" ").trim())).join("; ")
+  )
+}
+
+// Each row has the keys, the lintels, the liters of lintels, beams and columns, and the warnings.
+const concrete_cases = [
+  ("11]R", "", [0, 560, 0], ""),
+  ("bc11]R", "", [0, 416, 54], ""),
+  ("100→dL", "D1 A 12 0.80 1.40", [56, 0, 0], ""),
+  ("100→dL.3L", "D1 A 12 0.70 1.60", [64, 0, 0], ""),
+  ("100→dL11]R", "", [0, 560, 0], ""),
+  ("45→dL", "D1 A 12 0.25 1.40", [56, 0, 0], ""),
+  ("40→dL", "D1 A 12 0.00 1.60", [64, 0, 0], ""),
+  ("40→dL40←40↓v", "D1 A 12 0.00 1.60; W2 D 12 0.00 1.80", [128, 0, 0], ""),
+  ("100→d130→vL", "D1, W2 A 12 0.80 2.90", [116, 0, 0], ""),
+  ("100→d130→vL130→c", "D1, W2 A 12 0.80 2.80", [112, 0, 96], ""),
+  ("20→dL", "D1 A 12 0.00 1.40", [56, 0, 0], ""),
+  ("20→dL30L", "D1 A 12 0.00 1.50", [60, 0, 0], "D1 apoyo corto short bearing oeste west 0.20"),
+  ("20→dL30Lh", "", [0, 0, 0], "D1 sin cerramiento no lintel"),
+  ("20→dL30Lhu", "D1 A 12 0.00 1.50", [60, 0, 0], "D1 apoyo corto short bearing oeste west 0.20"),
+  (
+    "100→f110→vtL",
+    "W2 A 11 2.00 1.50; F1 A 12 0.80 1.40",
+    [116, 0, 0],
+    "W2 apoyo corto short bearing oeste west 0.10",
+  ),
+  ("100→d100←100↓f4]R", "", [0, 480, 0], ""),
+]
+
+test "the sheets give the lintels, the volumes and the warnings of what was typed" {
+  (typed, listed, liters, warned) = each(concrete_cases)
+  [of_lintels, of_beams, of_columns, sum] = [liters[0], liters[1], liters[2], liters.sum()].map(
+    volume => "0.{volume.zero_pad(3)}"
+  ) else panic("there are four")
+  expect concrete_after(typed) == [
+    listed,
+    "Cerramientos Lintels {of_lintels}; Cadenas Ring beams {of_beams}; Castillos Columns {of_columns}; Suma Sum {sum}",
+    warned,
+  ]
+}
+
+test "turning lintels off gives the sheets that the house had before" {
+  [before, after] = ["100→d", "100→dL.3LL"].map(
+    typed => sheets.page(app_after(room(400, 300), typed).laid_walls(), "casa").into_text()
+  ) else panic("there are two")
+  expect after == before
+}
+
+test "lintels leave the untied places as they are" {
+  expect not screen_after(room(400, 300), "40→dL40←40↓v").contains("tied")
+
+  sheet = paper.printed(app_after(room(400, 300), "20→d{each("L", "L30L")}").laid_walls())[1]
+  expect paper.rows_under(sheet, "Muro interrumpido Interrupted wall")
+    == [["A", "D", "D1", "1", "11", "este east"]]
+}
+
+test "a future doorway keeps its blocks beside a lintel, and in a ring beam" {
+  beside = app_after(room(400, 300), "100→f110→vtL10]")
+  expect beside.blocks()
+      .filter(block => beside.house.is_infill(block.area, 10))
+      .sum(block => block.length())
+    == 100
+
+  within = app_after(room(400, 300), "100→d100←100↓f4]R")
+  expect within.blocks().all(block => within.house.is_infill(block.area, 4))
+  expect within.blocks().sum(block => block.length()) == 100
+}
+
+test "a nudge is offered the way that keeps the bearing" {
+  expect screen_after(room(400, 300), "50→dn").contains("move 10 cm west")
+
+  screen = screen_after(room(400, 300), "50→d50Ln")
+  expect screen.contains("D1, door: move 10 cm east. Saves 21 cuts") and not screen.contains("west")
+  expect concrete_after("50→d50Ln\r")[0] == "D1 A 12 0.00 2.10"
 }
 
 test "the help tells of ring beams and lintels, and all of it fits" {
