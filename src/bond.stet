@@ -149,13 +149,26 @@ fn Panel.between(self, from: Int, to: Int) -> Span {
   Span { start: Cm(@span.start + from * grid), end: Cm(@span.start + to * grid) }
 }
 
+// Leaves out what can't affect a part within `stretch`. With ring beams, a long panel has hundreds
+// of pours, which are too many to look through for each part.
+fn Panel.narrowed_to(self, stretch: Span) -> Panel {
+  Panel {
+    span: @span,
+    courses: @courses,
+    openings: @openings.filter(opening => opening.span().overlaps(stretch)),
+    crossings: @crossings.filter(crossing => crossing.span.overlaps(stretch)),
+    pours: @pours.filter(pour => pour.span.overlaps(stretch)),
+  }
+}
+
 // Returns the bond that takes the least effort, or none if the joints can't be staggered.
 pub fn Panel.best_bond(self) -> Bond? {
   steps = @span.length() / grid
   var routes = List<Route?>.filled((steps + 1) * leads, none)
   routes[slot([0, 0])] = Route { effort: 0, previous: [0, 0] }
   for from in 0..steps {
-    for turn in Turn.all { @extend_routes(edit routes, from, turn) }
+    near = @narrowed_to(@between(from, from + block_steps))
+    for turn in Turn.all { near.extend_routes(edit routes, from, turn) }
   }
 
   var reach: Reach = [steps, steps]
