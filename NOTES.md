@@ -73,6 +73,8 @@
   touched a column may be left 5 cm from it.
 - Between two columns, a wall has one pattern of joints for odd courses and one for even courses. Openings
   and concrete interrupt the pattern, and don't change it above or below.
+- The patterns are chosen with the concrete in mind. So `L` or `R` can change the blocks of other courses too, and all
+  of the sheets should be printed again.
 - Fewer cuts come first, then half-block laps, then fewer pieces. A 5 cm sliver counts as three cuts.
 - Some cuts can't be nudged away: those at a T or a crossing with no column, in a wall whose length is off the
   20 cm module, and between an opening and an interlocked corner of 15 cm blocks.

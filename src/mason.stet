@@ -37,6 +37,9 @@ pub fn Mason.propose(edit self, house: House) -> List<List<Block>> {
   var turns = @rough_turns(sites, junctions.size)
   @polish_turns(sites, edit turns)
 
+  // A house with no concrete keeps the blocks that it has always had, which may be half built.
+  if poured.any(areas => not areas.is_empty()) { @try_swapped_turns(sites, edit turns) }
+
   // Each panel with no bond gets a search of its own, so that separate troubles don't multiply.
   for at, site in sites {
     if @bond_of(site.panel_with(turns)) is not none { continue }
@@ -186,6 +189,20 @@ fn Mason.polish_turns(edit self, sites: [Site], edit turns: [Turn]) {
       }
     }
   }
+}
+
+// Concrete makes it matter which pattern falls in its course, and swapping a wall's two patterns
+// takes a flip of every junction at once.
+fn Mason.try_swapped_turns(edit self, sites: [Site], edit turns: List<Turn>) {
+  var swapped = turns.map(turn => turn.other())
+  @polish_turns(sites, edit swapped)
+  if @total_effort(sites, swapped) < @total_effort(sites, turns) { turns = swapped }
+}
+
+fn Mason.total_effort(edit self, sites: [Site], turns: [Turn]) -> Int {
+  var effort = 0
+  for site in sites { effort += @effort(site.panel_with(turns)) }
+  effort
 }
 
 fn Mason.effort_around(edit self, junction: Int, sites: [Site], turns: [Turn]) -> Int {

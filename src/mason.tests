@@ -1,6 +1,6 @@
 // `lay_out` panics if the inspection finds anything, so each call of it here tests every rule.
 import ./examples { across, down, north, packed, random_house, room, shifted, spot, with_concrete }
-import ./house { Flaw, GridLine }
+import ./house { Bearing, Flaw, GridLine, Opening }
 import ./layout { BlockKind }
 
 fn count(house: House, kind: BlockKind) -> Int {
@@ -94,6 +94,21 @@ test "a lintel on the module takes no cuts, and one off it takes one at each end
   expect count(house, :cut) == 0 and count(House { ..house, bearing: 30 }, :cut) == 2
 }
 
+test "a lintel takes the same cuts in an odd course as in an even one" {
+  house = House { ..room(400, 320), thickness: each(15, 20), bearing: Bearing(each(20, 25, 35)) }
+  start = GridLine(each(40, 100, 115))
+  cuts = [4, 5].map(sill => {
+    window = Opening { ..north(:window, start, 120), sill, head: sill + 6 }
+    lay_out(House { ..house, openings: [window] }).courses
+      .join([])
+      .filter(block => block.kind() is :cut)
+      .map(block => block.length())
+      .sorted()
+  })
+
+  expect cuts[0] == cuts[1]
+}
+
 test "junctions in a close row are bonded" {
   seed: u32 = each(
     40,
@@ -132,6 +147,10 @@ test "walls that can be bonded alone can be bonded three times over" {
   house = House { thickness: 15, courses: 6, walls: knot(0) }
   expect lay_out(house) succeeds
   expect lay_out(House { ..house, walls: knot(0) + knot(300) + knot(600) }) succeeds
+}
+
+test "concrete doesn't keep a knot from being bonded" (seed: u32) {
+  expect lay_out(with_concrete(House { thickness: 15, courses: 6, walls: knot(0) }, seed)) succeeds
 }
 
 test "the wall that's named is the one that can't be bonded" {

@@ -57,8 +57,8 @@ test "each wall's list gives its concrete in its place, with its length" {
   }
 
   sheets = paper.course_sheets(lay_out(house))
-  expect sheets[11].tables[0][0][2] == "cerramiento lintel (1.60 m), 20, 6 de 40"
-  expect sheets[11].tables[0][3][2] == "cerramiento lintel (1.80 m), 20, 3 de 40"
+  expect sheets[11].tables[0][0][2] == "cerramiento lintel (1.60 m), 6 de 40, otro muro other wall"
+  expect sheets[11].tables[0][3][2] == "cerramiento lintel (1.80 m), 3 de 40, otro muro other wall"
   expect sheets[4].tables[0].map(row => row[2]) == [
     "cadena ring beam (0.40 m), D1 (1.00 m), cadena ring beam (2.80 m)",
     "cadena ring beam (3.20 m)",

@@ -415,7 +415,7 @@ test "a lintel follows its opening through every edit" {
 
 test "a lintel and a ring beam are seen from the side" {
   screen = screen_after(with_window, "LRe")
-  expect screen.contains("12  ▒▒[__][]################[][__][__][__][__]")
+  expect screen.contains("12  [__][__]################[__][__][__][__]▒▒")
   expect screen.contains(" 1▸ {"#".repeat(42)} ")
 }
 
