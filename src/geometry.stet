@@ -12,6 +12,13 @@ pub fn Axis.other(self) -> Axis {
   if self is :east_west { :north_south } else { :east_west }
 }
 
+pub table Side | axis: Axis {
+  west         | :east_west
+  east         | :east_west
+  north        | :north_south
+  south        | :north_south
+}
+
 // Includes `start`, and stops just before `end`.
 pub data Span { start: Cm, end: Cm }
 

@@ -4,7 +4,7 @@
 // square, one wall thick, that has it as its north-west corner. The distance between two points is
 // therefore also the distance between the axes of the walls that pass through them.
 import json { Json }
-import ./geometry { Axis, Point, Rect, Span }
+import ./geometry { Axis, Point, Rect, Side, Span }
 
 pub const grid = 5
 pub const whole_length = 40
@@ -28,6 +28,9 @@ pub type Course = Int where 0 <= it < max_courses
 
 // How far a lintel reaches past each side of its opening.
 pub type Bearing = Int where 10 <= it <= 60 and it % grid == 0
+
+// A distance from an opening's side, within any bearing.
+pub type Distance = Int where 0 <= it <= 60
 
 pub data Spot { x: GridLine, y: GridLine }
 
@@ -72,6 +75,29 @@ pub data Opening {
 } where sill < head
 
 pub fn Opening.span(self) -> Span { Span { start: @start, end: @start + @width } }
+
+pub fn Opening.sides(self) -> [Side; 2] {
+  claim every side: Side { result.has(side) == (side.axis == @axis) }
+
+  if @axis is :east_west { [:west, :east] } else { [:north, :south] }
+}
+
+// Returns the point that's this far beyond one of its sides. At 0, that's just outside it.
+pub fn Opening.beside(self, side: Side, distance: Distance) -> Point {
+  // The claims on lintels go by this point too, so a slip here would fool them.
+  claim result.across(@axis) == @line
+  claim match side {
+    :west | :north => result.along(@axis) + distance + 1 == @span().start
+    :east | :south => result.along(@axis) - distance == @span().end
+  }
+
+  along = match side {
+    :west | :north => @start - 1 - distance
+    :east | :south => @start + @width + distance
+  }
+
+  Point.on(@axis, along, @line)
+}
 
 // Courses are counted from 0 everywhere but on the screen and on paper.
 pub fn Opening.is_in_course(self, course: Int) -> Bool { @sill <= course < @head }

@@ -3,8 +3,8 @@
 // The screen, the counts and the printed sheets all start from a Layout, and the only way to get
 // one is to pass the inspection here. It looks only at rectangles on the ground, so it shares
 // nothing with the search that proposes them.
-import ./geometry { Axis, Rect, Span, has_area }
-import ./house { House, Spot, Wall, grid, half_length, whole_length }
+import ./geometry { Axis, Rect, Side, Span, has_area }
+import ./house { Bearing, Distance, House, Opening, Spot, Wall, grid, half_length, whole_length }
 
 // Joints in neighboring courses are at least a quarter of a block apart.
 pub const min_lap = 10
@@ -49,6 +49,7 @@ pub type Layout {
   claim every course, blocks in @courses { stops_at_concrete(blocks, @concrete[course]) }
   claim every course, poured in @concrete { is_poured_in_place(@house, course, poured) }
   claim every poured in @concrete { is_poured_once(poured) }
+  claim every course, poured in @concrete { bridges_openings(@house, course, poured) }
   claim every course, blocks in @courses { stays_in_place(@house, course, blocks) }
   claim every blocks in @courses { lies_along_walls(@house, blocks) }
   claim every blocks in @courses { shares_no_place(blocks) }
@@ -142,6 +143,45 @@ spec fn is_poured_once(poured: [Rect]) -> Bool {
       every x: Int, y: Int { not (poured[i].has(x, y) and poured[j].has(x, y)) }
     }
   }
+}
+
+// While lintels are on, there's concrete all over each opening that ends just below this course.
+spec fn bridges_openings(house: House, course: Int, poured: [Rect]) -> Bool {
+  every opening in house.openings {
+    if opening.head == course and house.bearing is some(bearing) {
+      is_all_poured(poured, house.opening_area(opening))
+        and every side in opening.sides() { reaches_out(house, poured, opening, side, bearing) }
+    }
+  }
+}
+
+pub spec fn is_all_poured(poured: [Rect], area: Rect) -> Bool {
+  every x: Int, y: Int {
+    if area.has(x, y) { is_poured(poured, x, y) }
+  }
+}
+
+// The concrete goes on for the whole bearing, or until the solid wall stops.
+pub spec fn reaches_out(
+  house: House,
+  poured: [Rect],
+  opening: Opening,
+  side: Side,
+  bearing: Bearing,
+) -> Bool {
+  every distance in 0..bearing {
+    (any area in poured { area.contains(slice(house, opening, side, distance)) })
+      or any nearer in 0..=distance {
+        point = opening.beside(side, nearer)
+        not is_solid(house, opening.head, point.x, point.y)
+      }
+  }
+}
+
+// Returns one centimeter of the wall beside an opening, through its whole thickness.
+pub fn slice(house: House, opening: Opening, side: Side, distance: Distance) -> Rect {
+  start = opening.beside(side, distance).along(opening.axis)
+  house.strip(opening.axis, opening.line, Span { start, end: start + 1 })
 }
 
 spec fn stays_in_place(house: House, course: Int, blocks: [Block]) -> Bool {
@@ -290,6 +330,7 @@ pub type Defect =
   | overlap
   | misplaced_concrete
   | poured_twice
+  | not_bridged
   | doorway_tied
   | joints_line_up
   | not_interlocked
@@ -307,6 +348,7 @@ pub fn Layout.inspected(
   for course, poured in concrete {
     if not has_concrete_in_place(house, course, poured) { fail Defect.misplaced_concrete }
     if not has_none_poured_twice(poured) { fail Defect.poured_twice }
+    if not has_bridges(house, course, poured) { fail Defect.not_bridged }
   }
 
   for course, blocks in courses {
@@ -354,6 +396,30 @@ fn has_none_poured_twice(poured: [Rect]) -> Bool {
 
   for at, area in poured {
     if poured[..at].any(other => other.overlaps(area)) { return false }
+  }
+
+  true
+}
+
+fn has_bridges(house: House, course: Int, poured: [Rect]) -> Bool {
+  claim if result { bridges_openings(house, course, poured) }
+
+  bearing = house.bearing else return true
+  house.openings.all(
+    opening => opening.head != course
+      or (is_covered(house.opening_area(opening), poured)
+        and opening.sides().all(side => has_reach(house, poured, opening, side, bearing)))
+  )
+}
+
+fn has_reach(house: House, poured: [Rect], opening: Opening, side: Side, bearing: Bearing) -> Bool {
+  claim if result { reaches_out(house, poured, opening, side, bearing) }
+
+  for distance in 0..bearing {
+    if not poured.any(area => area.contains(slice(house, opening, side, distance))) {
+      point = opening.beside(side, distance)
+      return not can_be_tied(house, opening.head, point.x, point.y)
+    }
   }
 
   true

@@ -141,3 +141,14 @@ test "concrete in a corner stands in for its own course's block, and no other" {
   expect defect_of(corner, first, [], [strip(0, 80), strip(20, 80, :north_south)])
     == :not_interlocked
 }
+
+test "while lintels are on, concrete bridges an opening, and goes as far as the bearing or the wall" {
+  house = House { ..straight, openings: [Opening { ..north(:door, 10, 30), head: 1 }], bearing: 20 }
+  first = row([0, 10]) + row([40, 80, 120])
+  expect defect_of(house, first, row([60, 100, 120]), [strip(0, 60)]) is none
+  expect defect_of(house, first, row([55, 95, 120]), [strip(0, 55)]) == :not_bridged
+  expect defect_of(house, first, row([0, 5]) + row([60, 100, 120]), [strip(5, 60)]) == :not_bridged
+  expect defect_of(house, first, row([20, 30]) + row([60, 100, 120]), [strip(0, 20), strip(30, 60)])
+    == :not_bridged
+  expect defect_of(house, first, row([0, 20, 60, 100, 120])) == :not_bridged
+}

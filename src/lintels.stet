@@ -1,30 +1,12 @@
 // Works out the lintels over the openings, and which of those the engineer has to look at.
-import ./geometry { Point, Span }
-import ./house { Bearing, House, Level, Opening, Wall, grid }
+import ./geometry { Side, Span }
+import ./house { Bearing, Distance, House, Level, Opening, Wall, grid }
 import ./layout
-import ./ties { Side }
-
-// Returns an opening's west and east sides, or its north and south ones.
-fn sides_of(opening: Opening) -> [Side; 2] {
-  if opening.axis is :east_west { [:west, :east] } else { [:north, :south] }
-}
-
-// Returns the point that's this far beyond a side of an opening. At 0, it's just outside it.
-fn beside(opening: Opening, side: Side, distance: Distance) -> Point {
-  along = match side {
-    :west | :north => opening.start - 1 - distance
-    :east | :south => opening.start + opening.width + distance
-  }
-
-  Point.on(opening.axis, along, opening.line)
-}
-
-type Distance = Int where 0 <= it <= 60
 
 // Returns how much of the bearing there's room for, in the course above an opening.
 fn reach(house: House, opening: Opening, side: Side, bearing: Bearing) -> Distance {
   for distance in 0..bearing by grid {
-    point = beside(opening, side, distance)
+    point = opening.beside(side, distance)
     if not layout.can_be_tied(house, opening.head, point.x, point.y) { return distance }
   }
 
@@ -67,7 +49,7 @@ fn lintels_in(house: House, wall: Wall, junctions: [Span], bearing: Bearing) -> 
 // A lintel takes the whole of each junction that it touches or enters. Junctions never touch each
 // other, so that doesn't bring it to another.
 fn span_over(house: House, opening: Opening, junctions: [Span], bearing: Bearing) -> Span {
-  [before, after] = sides_of(opening)
+  [before, after] = opening.sides()
   var span = Span {
     start: opening.span().start - reach(house, opening, before, bearing),
     end: opening.span().end + reach(house, opening, after, bearing),
@@ -102,7 +84,7 @@ fn shortfalls(house: House, opening: Opening, bearing: Bearing) -> List<Shortfal
   if opening.head >= house.courses { return [:no_lintel] }
 
   var found = List<Shortfall>()
-  for side in sides_of(opening) {
+  for side in opening.sides() {
     if short_bearing(house, opening, side, bearing) is some(length) {
       found.push(:short_bearing(side, length))
     }
@@ -114,7 +96,7 @@ fn shortfalls(house: House, opening: Opening, bearing: Bearing) -> List<Shortfal
 // Returns the bearing on one side, or none if it's full or ends at a column.
 fn short_bearing(house: House, opening: Opening, side: Side, bearing: Bearing) -> Distance? {
   length = reach(house, opening, side, bearing)
-  end = beside(opening, side, length)
+  end = opening.beside(side, length)
   if length == bearing or house.columns.any(column => house.square(column).has(end.x, end.y)) {
     none
   } else {

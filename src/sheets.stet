@@ -3,11 +3,11 @@
 import markup
 import ./delivery { Delivery, Order, Tally }
 import ./figures
-import ./geometry { Span, meters }
+import ./geometry { Side, Span, meters }
 import ./house { House, OpeningKind, Wall, course_height, half_length }
 import ./layout { Block, Layout }
 import ./lintels { Warning }
-import ./ties { Side, UntiedPlace }
+import ./ties { UntiedPlace }
 import ./volumes { Volumes, cubic_meters }
 
 const style: Html = embed "sheets.html"

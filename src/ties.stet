@@ -1,28 +1,21 @@
 // Finds where a wall can't be tied to one that it meets, because something is in the way.
 import ./drawing
-import ./geometry { Axis, Point }
+import ./geometry { Axis, Point, Side }
 import ./house { House, Level, Spot }
 import ./layout { Layout, is_in_wall, is_solid }
 
-pub table Side | axis: Axis {
-  west         | :east_west
-  east         | :east_west
-  north        | :north_south
-  south        | :north_south
-}
-
 // Returns a point just outside this side of a junction.
-fn Side.beyond(self, house: House, junction: Spot) -> Point {
+fn beyond(house: House, junction: Spot, side: Side) -> Point {
   // The claims below go by this point too, so a slip here would fool them.
   claim not house.square(junction).has(result.x, result.y)
-  claim match self {
+  claim match side {
     :west => house.square(junction).has(result.x + 1, result.y)
     :east => house.square(junction).has(result.x - 1, result.y)
     :north => house.square(junction).has(result.x, result.y + 1)
     :south => house.square(junction).has(result.x, result.y - 1)
   }
 
-  match self {
+  match side {
     :west => Point { x: junction.x - 1, y: junction.y }
     :east => Point { x: junction.x + house.thickness, y: junction.y }
     :north => Point { x: junction.x, y: junction.y - 1 }
@@ -56,17 +49,17 @@ spec fn is_listed(places: [UntiedPlace], junction: Spot, side: Side, course: Int
 
 // The wall goes on past this side, but not as solid wall that blocks could be tied into.
 spec fn is_interrupted(house: House, junction: Spot, side: Side, course: Int) -> Bool {
-  point = side.beyond(house, junction)
+  point = beyond(house, junction, side)
   not is_solid(house, course, point.x, point.y)
 }
 
 spec fn has_wall(house: House, junction: Spot, side: Side) -> Bool {
-  point = side.beyond(house, junction)
+  point = beyond(house, junction, side)
   is_in_wall(house, point.x, point.y)
 }
 
 spec fn names_its_obstacle(house: House, place: UntiedPlace) -> Bool {
-  point = place.side.beyond(house, place.junction)
+  point = beyond(house, place.junction, place.side)
   match place.obstacle {
     :opening(index) => house.openings.get(index) is some(opening)
       and house.opening_area(opening).has(point.x, point.y)
@@ -113,7 +106,7 @@ fn places_on(house: House, junction: Spot, side: Side) -> List<UntiedPlace> {
     }
   }
 
-  point = side.beyond(house, junction)
+  point = beyond(house, junction, side)
   var places = List<UntiedPlace>()
   for index, opening in house.openings {
     if house.opening_area(opening).has(point.x, point.y) {
@@ -145,7 +138,7 @@ fn places_on(house: House, junction: Spot, side: Side) -> List<UntiedPlace> {
 // One block lies both in the junction and just outside this side of it, or else concrete fills the
 // junction and stands in for that block.
 spec fn is_tied(laid: Layout, junction: Spot, side: Side, course: Int) -> Bool {
-  point = side.beyond(laid.house, junction)
+  point = beyond(laid.house, junction, side)
   (any area in laid.concrete[course] { area.contains(laid.house.square(junction)) })
     or any block in laid.courses[course] {
       block.area.overlaps(laid.house.square(junction)) and block.area.has(point.x, point.y)
