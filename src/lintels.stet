@@ -1,16 +1,66 @@
 // Works out the lintels over the openings, and which of those the engineer has to look at.
-import ./geometry { Side, Span }
+import ./geometry { Point, Side, Span }
 import ./house { Bearing, Distance, House, Level, Opening, Wall, grid }
-import ./layout
+import ./layout { Layout }
+
+spec fn has_room(house: House, opening: Opening, side: Side, distance: Distance) -> Bool {
+  point = opening.beside(side, distance)
+  layout.is_solid(house, opening.head, point.x, point.y)
+}
 
 // Returns how much of the bearing there's room for, in the course above an opening.
 fn reach(house: House, opening: Opening, side: Side, bearing: Bearing) -> Distance {
-  for distance in 0..bearing by grid {
+  claim result <= bearing
+  claim every distance in 0..result { has_room(house, opening, side, distance) }
+  claim result == bearing or not has_room(house, opening, side, result)
+
+  var distance: Distance = 0
+  while distance < bearing {
+    invariant distance % 5 == 0 and distance <= bearing
+    invariant every nearer in 0..distance { has_room(house, opening, side, nearer) }
+
     point = opening.beside(side, distance)
-    if not layout.can_be_tied(house, opening.head, point.x, point.y) { return distance }
+    if not layout.can_be_tied(house, opening.head, point.x, point.y) { break }
+
+    proof has_room_for_a_step(house, opening, side, distance)
+    distance += grid
   }
 
-  bearing
+  distance
+}
+
+// Everything is drawn on the grid, so one point tells of a whole step of it.
+proof fn has_room_for_a_step(house: House, opening: Opening, side: Side, distance: Distance) {
+  require distance % 5 == 0, distance < 60, has_room(house, opening, side, distance)
+
+  claim every further in distance..distance + 5 { has_room(house, opening, side, further) } by {
+    is_alike_in_a_square(
+      house,
+      opening.head,
+      opening.beside(side, distance),
+      opening.beside(side, further),
+    )
+  }
+}
+
+proof fn is_alike_in_a_square(house: House, course: Int, one: Point, other: Point) {
+  require one.x.floor_div(5) == other.x.floor_div(5), one.y.floor_div(5) == other.y.floor_div(5)
+
+  claim layout.is_solid(house, course, one.x, one.y)
+    == layout.is_solid(house, course, other.x, other.y)
+
+  prove every wall in house.walls {
+    house.wall_area(wall).has(one.x, one.y) == house.wall_area(wall).has(other.x, other.y)
+  }
+
+  prove every column in house.columns {
+    house.square(column).has(one.x, one.y) == house.square(column).has(other.x, other.y)
+  }
+
+  prove every opening in house.openings {
+    house.opening_area(opening).has(one.x, one.y)
+      == house.opening_area(opening).has(other.x, other.y)
+  }
 }
 
 // `openings` has an index into the house's list for each opening that it spans.
@@ -69,6 +119,14 @@ pub data Warning { opening: Size, shortfall: Shortfall }
 
 // These are the same whether it's a lintel or a ring beam that's over an opening.
 pub fn warnings(house: House) -> List<Warning> {
+  claim if house.bearing is none { result.is_empty() }
+  claim every warning in result { warning.opening < house.openings.size }
+  claim every index, opening in house.openings {
+    if house.bearing is some(bearing) {
+      is_listed(result, index) == not shortfalls(house, opening, bearing).is_empty()
+    }
+  }
+
   bearing = house.bearing else return []
   var found = List<Warning>()
   for index, opening in house.openings {
@@ -102,4 +160,51 @@ fn short_bearing(house: House, opening: Opening, side: Side, bearing: Bearing) -
   } else {
     length
   }
+}
+
+spec fn is_listed(found: [Warning], index: Int) -> Bool {
+  any warning in found { warning.opening == index }
+}
+
+// Concrete as thick as the wall goes on past this side for the whole bearing, or up to a column.
+spec fn is_borne(laid: Layout, opening: Opening, side: Side, bearing: Bearing) -> Bool {
+  poured = laid.concrete.get(opening.head) else return false
+  every distance in 0..bearing {
+    (any area in poured {
+      area.contains(layout.slice(laid.house, opening, side, distance))
+    })
+      or any nearer in 0..=distance {
+        point = opening.beside(side, nearer)
+        any column in laid.house.columns { laid.house.square(column).has(point.x, point.y) }
+      }
+  }
+}
+
+spec fn is_sound(laid: Layout, opening: Opening, bearing: Bearing) -> Bool {
+  poured = laid.concrete.get(opening.head) else return false
+  layout.is_all_poured(poured, laid.house.opening_area(opening))
+    and every side in opening.sides() { is_borne(laid, opening, side, bearing) }
+}
+
+// No opening is left weak in silence, and no sound one is listed.
+pub proof fn is_sound_or_listed(laid: Layout, index: Size, bearing: Bearing) {
+  require laid.house.bearing == bearing, index < laid.house.openings.size
+  require warnings(laid.house) returns _
+
+  claim is_sound(laid, laid.house.openings[index], bearing)
+    != is_listed(warnings(laid.house), index)
+
+  spec opening = laid.house.openings[index]
+  if opening.head < laid.house.courses {
+    is_borne_or_short(laid, opening, opening.sides()[0], bearing)
+    is_borne_or_short(laid, opening, opening.sides()[1], bearing)
+  }
+}
+
+proof fn is_borne_or_short(laid: Layout, opening: Opening, side: Side, bearing: Bearing) {
+  require laid.house.bearing == bearing, laid.house.openings.has(opening)
+  require opening.head < laid.house.courses, side.axis == opening.axis
+
+  claim is_borne(laid, opening, side, bearing)
+    == (short_bearing(laid.house, opening, side, bearing) is none)
 }

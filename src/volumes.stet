@@ -7,6 +7,13 @@ import ./layout { Layout }
 pub data Volumes { lintels: Int, ring_beams: Int, columns: Int }
 
 pub fn Volumes.of(laid: Layout) -> Volumes {
+  claim is_rounded_up(result.lintels, cubic_cm(laid, false))
+  claim is_rounded_up(result.ring_beams, cubic_cm(laid, true))
+  claim is_rounded_up(
+    result.columns,
+    laid.house.columns.size * laid.house.thickness * laid.house.thickness * laid.house.courses * 20,
+  )
+
   house = laid.house
   var lintels = 0, ring_beams = 0
   for course, poured in laid.concrete {
@@ -19,6 +26,21 @@ pub fn Volumes.of(laid: Layout) -> Volumes {
 
   columns = house.columns.size * house.thickness * house.thickness * house.courses
   Volumes { lintels: liters(lintels), ring_beams: liters(ring_beams), columns: liters(columns) }
+}
+
+// The concrete in the ring beams' courses, or in all of the others.
+spec fn cubic_cm(laid: Layout, is_ring_beam: Bool) -> Int {
+  20
+    * range_list(0, laid.concrete.size)
+      .sum(course => if laid.house.is_ring_beam(course) == is_ring_beam {
+        laid.concrete[course].sum(area => area.x.length() * area.y.length())
+      } else {
+        0
+      })
+}
+
+spec fn is_rounded_up(in_liters: Int, in_cubic_cm: Int) -> Bool {
+  in_cubic_cm <= 1000 * in_liters < in_cubic_cm + 1000
 }
 
 // This adds the rounded figures, so that the table on the sheets adds up.
