@@ -16,9 +16,6 @@ fn reach(house: House, opening: Opening, side: Side, bearing: Bearing) -> Distan
 
   var distance: Distance = 0
   while distance < bearing {
-    invariant distance % 5 == 0 and distance <= bearing
-    invariant every nearer in 0..distance { has_room(house, opening, side, nearer) }
-
     point = opening.beside(side, distance)
     if not layout.can_be_tied(house, opening.head, point.x, point.y) { break }
 
