@@ -1,6 +1,6 @@
 // Types into the built program, PROGRAM, on a terminal of its own, and checks what it draws. It
 // follows the README's first house, and then grows it to fill the whole plot at the greatest
-// height.
+// height, with lintels and ring beams.
 import exec
 import io
 import net
@@ -54,6 +54,17 @@ fn main() {
   sheets = io.read_text("casa/sheets.html")
   if not sheets.contains("Hilada 40 de 40") { panic("the sheets stop short") }
   if sheets.count("Not tied") != 40 { panic("a course doesn't name the untied place") }
+
+  // The window is moved up to the corner, where a 60 cm bearing is short.
+  press(terminal, edit screen, "9880←80<60L", "W2 short bearing")
+  press(terminal, edit screen, "19]R20]R", "2 ring beams")
+  press(terminal, edit screen, "p", "To print")
+  poured = io.read_text("casa/sheets.html")
+
+  // Each beam is 414 m less the column, the lintels are 2.20 and 2.00 m, and the column is 8 m.
+  for volume in ["33.104", "0.168", "0.320", "33.592"] {
+    if not poured.contains("<td>{volume}</td>") { panic("the sheets don't have {volume} m³") }
+  }
 
   terminal.add("q".bytes)
 
