@@ -77,7 +77,8 @@
   of the sheets should be printed again.
 - Fewer cuts come first, then half-block laps, then fewer pieces. A 5 cm sliver counts as three cuts.
 - Some cuts can't be nudged away: those at a T or a crossing with no column, in a wall whose length is off the
-  20 cm module, and between an opening and an interlocked corner of 15 cm blocks.
+  20 cm module, between an opening and an interlocked corner of 15 cm blocks, and beside a lintel whose bearing is off
+  the module.
 - If walls meet too close together to be bonded, the drawing is kept and the wall is named, but nothing is
   counted or printed until it's mended.
 - Each cut piece uses up one block: a half if the piece is under 20 cm, and otherwise a whole. Offcuts aren't
