@@ -1,9 +1,9 @@
 # Notes
 
 ## Open questions about the spec
-- **May a lintel's course leave its wall's pattern of joints?** A lintel interrupts the pattern, as an opening does, so
-  a family still has two patterns to learn. Between two lintels whose ends are off the 20 cm module, as with `30L`,
-  laying that stretch on its own could sometimes save two cuts.
+- **What should `a` do when listed nudges clash?** Each is worked out alone, so two that are each harmless can together
+  shorten a bearing, pare a pier, add slivers or undo each other's saving. For now `a` skips the later one and says so,
+  since rule 6 outranks taking them all. It could refuse the whole list instead, if the engineer agrees only to all of it.
 
 ## Rules that must always hold
 1. In every course, each place in a wall is exactly one of block, poured concrete, column or clear opening. No block
@@ -16,13 +16,16 @@
 5. The delivery has a block for every piece in the drawings, and a block at a corner is counted only once.
    Concrete is counted once too, even where walls meet, and no block is ordered for its place.
 6. A nudge is small, changes only its own opening, and saves the cuts that it promises, counting those beside lintels.
-   It never makes any opening's bearing short, or a short one shorter.
+   It never makes any opening's bearing short, or a short one shorter. The same goes for nudges that `a` takes
+   together, whose promise is the saving on the line of keys.
 7. A drawing is never lost: each change is saved, and a file that can't be read is left alone.
 8. Wherever walls meet without a column, each side is either tied in or listed on the sheets as untied. No tied side
    is listed.
 9. A typed length is used exactly as written, or the command is refused and nothing changes.
 10. While lintels are on, each opening has concrete over its whole width, with its full bearing or a column on each
     side, or is listed for the engineer. No sound one is listed.
+11. One `u` puts the whole house back as it was before `a`, and one `r` does it all again.
+12. `a` changes nothing but openings, and those only by a nudge that was listed.
 
 ## Other rules
 - Blocks are 40 × 20 cm, and 15 or 20 cm thick.
@@ -72,7 +75,8 @@
 - Switching the thickness keeps each wall's west or north face, and each opening, where it is. So an opening that
   touched a column may be left 5 cm from it.
 - Between two columns, a wall has one pattern of joints for odd courses and one for even courses. Openings
-  and concrete interrupt the pattern, and don't change it above or below.
+  and concrete interrupt the pattern, and don't change it above or below. A lintel's course keeps the pattern too, even
+  where that costs a couple of cuts.
 - The patterns are chosen with the concrete in mind. So `L` or `R` can change the blocks of other courses too, and all
   of the sheets should be printed again.
 - Fewer cuts come first, then half-block laps, then fewer pieces. A 5 cm sliver counts as three cuts.
@@ -91,6 +95,11 @@
 - A nudge may offer a wider opening as a separate choice, by at most 10 cm. It never adds a sliver, pulls an opening
   away from a column that it touches, or shortens the pier to a corner, a wall's end or another opening to under 20 cm.
 - Each nudge's saving is for taking it alone. Press n again after taking one.
+- While the nudges are listed, `a` takes each opening's best one, and doesn't search again. The saving that it offers is
+  the house's real one, which may be more or less than the sum of the list. The cursor ends on the list's first opening.
+- `a` skips nudges only if all of them together would do what no single nudge may, or would save less than skipping does.
+  It then goes down the list, and skips each that would do such harm, or add cuts, after those that it has taken. If it
+  skips an opening's best nudge, it may take the other. The screen says how many are skipped, before and afterward.
 - sheets.html changes only when p is pressed.
 - A change is saved within about 0.1 s, and before the next key is handled. A failed save is shown and retried,
   and if it still fails at the end, the drawing is printed on the terminal. That holds even if the change was
