@@ -56,6 +56,53 @@ pub fn suggest(laid: Layout) -> List<Nudge> {
   nudges.sorted_by(nudge => -nudge.saves)
 }
 
+// Nudges to take in one edit, and the cuts that they save together. `skipped` counts the openings
+// whose best nudge isn't among them.
+pub data Batch { nudges: List<Nudge>, saves: Int, skipped: Size }
+
+// Returns each opening's best nudge, from a list that `suggest` made, apart from any that clash.
+// Nudges that are harmless alone can do harm together, or undo each other's savings.
+pub fn batch_of(laid: Layout, listed: [Nudge]) -> Batch {
+  var mason = Mason.new(), best = List<Nudge>(), taken = List<Nudge>(), saves = 0
+  waste = Waste.of(laid.courses)
+  for nudge in listed {
+    if not has_opening(best, nudge.index) { best.push(nudge) }
+    if has_opening(taken, nudge.index) { continue }
+
+    saved = saved_together(edit mason, laid.house, copy taken + [nudge], waste) else continue
+    if saved >= saves {
+      taken.push(nudge)
+      saves = saved
+    }
+  }
+
+  // A later nudge can mend what an earlier one spoiled, and then none has to be skipped.
+  if saved_together(edit mason, laid.house, best, waste) is some(saved) and saved >= saves {
+    return Batch { nudges: best, saves: saved, skipped: 0 }
+  }
+
+  Batch { nudges: taken, saves, skipped: best.count(nudge => not taken.has(nudge)) }
+}
+
+fn has_opening(nudges: [Nudge], index: Size) -> Bool { nudges.any(nudge => nudge.index == index) }
+
+// Returns none if these nudges would do what no single one may.
+fn saved_together(edit mason: Mason, house: House, nudges: [Nudge], waste: Waste) -> Int? {
+  var changed = house
+  for nudge in nudges {
+    if not respects_design(changed, nudge.before, nudge.after) { return none }
+    changed.openings[nudge.index] = nudge.after
+  }
+
+  cuts_saved(edit mason, changed, lintels.warnings(house), waste)
+}
+
+pub fn with_nudges(house: House, nudges: [Nudge]) -> House {
+  var changed = house
+  for nudge in nudges { changed.openings[nudge.index] = nudge.after }
+  changed
+}
+
 data Waste { cuts: Int, slivers: Int }
 
 fn Waste.of(courses: [List<Block>]) -> Waste {
@@ -76,19 +123,23 @@ fn helpful_nudges(edit mason: Mason, house: House, index: Size, waste: Waste) ->
         drawing.adjusted(before, Adjustment { slide: i32(slide), widen: i32(widen) }) else continue
       if not respects_design(house, before, after) { continue }
 
-      // A change that can't be built, or can't be bonded, just isn't suggested.
       changed = drawing.with_opening(house, index, after)
-      changed.check() catch _ { continue }
-      if not keeps_bearings(warnings, lintels.warnings(changed)) { continue }
-
-      left = Waste.of(mason.propose(changed) catch _ { continue })
-      if left.cuts < waste.cuts and left.slivers <= waste.slivers {
-        nudges.push(Nudge { index, before, after, saves: waste.cuts - left.cuts })
-      }
+      saves = cuts_saved(edit mason, changed, warnings, waste) else continue
+      if saves > 0 { nudges.push(Nudge { index, before, after, saves }) }
     }
   }
 
   nudges
+}
+
+// `warnings` and `waste` are the house's before it was changed. Returns none if it now can't be
+// built or bonded, or has a shorter bearing or more slivers.
+fn cuts_saved(edit mason: Mason, changed: House, warnings: [Warning], waste: Waste) -> Int? {
+  changed.check() catch _ { return none }
+  if not keeps_bearings(warnings, lintels.warnings(changed)) { return none }
+
+  left = Waste.of(mason.propose(changed) catch _ { return none })
+  if left.slivers <= waste.slivers { waste.cuts - left.cuts } else { none }
 }
 
 // Whether each bearing that's short afterward was at least as short before. Moving one opening can

@@ -1,7 +1,8 @@
+import random
 import ./delivery { Tally }
 import ./examples { Example, across, down, north, packed, random_house, room, spot }
 import ./geometry { Point }
-import ./house { Bearing, Spot }
+import ./house { Bearing, GridLine, Level, OpeningKind, Spot, Thickness, Width }
 import ./mason { lay_out }
 import ./model
 
@@ -223,4 +224,120 @@ test "a move is allowed just if it spares every bearing, whether or not it would
         == spares_bearings(house, changed)
     }
   }
+}
+
+// A 6 m room, with these openings in its north wall. Each has a kind, a start, a width and a top.
+fn row_of(openings: [(OpeningKind, GridLine, Width, Level)], bearing: Bearing? = none) -> House {
+  House {
+    ..room(600, 300),
+    openings: openings.map(((kind, start, width, head)) => Opening {
+      ..north(kind, start, width),
+      head,
+    }),
+    bearing,
+  }
+}
+
+fn best_of_each(listed: [Nudge]) -> List<Nudge> {
+  listed.filter(
+    nudge => not listed.any(other => other.index == nudge.index and other.saves > nudge.saves)
+  )
+}
+
+// Lays the house afresh with these nudges. Returns the cuts that they save, and the harm they do.
+fn effect_of(laid: Layout, nudges: [Nudge]) -> (Int, List<Text>) {
+  var house = copy laid.house, harms = List<Text>()
+  for nudge in nudges { house.openings[nudge.index] = nudge.after }
+  after = lay_out(house) catch _ { return (0, ["unbuildable"]) }
+  if not spares_bearings(laid.house, house) { harms.push("bearing") }
+  if not nudges.all(nudge => spares_piers(laid.house, house, nudge.index)) { harms.push("pier") }
+  if slivers(after) > slivers(laid) { harms.push("sliver") }
+  (Tally.of_house(laid).cuts() - Tally.of_house(after).cuts(), harms)
+}
+
+test "of two nudges that would do harm together, only the first is taken" {
+  (house, harm) = each(
+    (row_of([(:window, 75, 70, 9), (:window, 190, 60, 11)], 30), "bearing"),
+    (row_of([(:window, 75, 60, 11), (:window, 165, 100, 11)]), "pier"),
+    (row_of([(:window, 45, 80, 9), (:window, 165, 90, 11)], 30), "sliver"),
+  )
+  laid = lay_out(house)
+  listed = suggest(laid)
+  (saves, harms) = effect_of(laid, best_of_each(listed))
+  expect saves > listed[0].saves and harms == [harm]
+  expect batch_of(laid, listed) == Batch { nudges: [listed[0]], saves: listed[0].saves, skipped: 1 }
+}
+
+test "a nudge that would undo another's saving is skipped" {
+  laid = lay_out(House { ..row_of([(:door, 95, 70, 9), (:door, 220, 60, 11)]), thickness: 15 })
+  listed = suggest(laid)
+  expect effect_of(laid, best_of_each(listed)) == (0, [])
+  expect batch_of(laid, listed) == Batch { nudges: [listed[0]], saves: listed[0].saves, skipped: 1 }
+}
+
+test "harmless nudges are all taken, though they save more or less than their sum" {
+  (house, sign) = each(
+    (row_of([(:window, 55, 90, 11), (:door, 205, 70, 11)]), 1),
+    (row_of([(:door, 90, 60, 9), (:window, 175, 100, 11)], 20), -1),
+    // The second saves nothing more here.
+    (row_of([(:window, 50, 70, 9), (:door, 185, 110, 11)]), -1),
+    // The first two would add a sliver without the third.
+    (row_of([(:window, 85, 90, 11), (:window, 200, 110, 9), (:window, 355, 60, 11)]), -1),
+  )
+  laid = lay_out(house)
+  listed = suggest(laid)
+  best = best_of_each(listed)
+  (saves, _) = effect_of(laid, best)
+  expect best.size == house.openings.size
+    and (saves - best.sum(nudge => nudge.saves)).sign() == sign
+  expect batch_of(laid, listed) == Batch { nudges: best, saves, skipped: 0 }
+}
+
+test "if an opening's best nudge is skipped, its other may be taken" {
+  laid = lay_out(row_of([(:window, 95, 100, 11), (:window, 225, 110, 11)], 30))
+  listed = suggest(laid)
+  expect effect_of(laid, best_of_each(listed)).1 == ["pier"]
+
+  batch = batch_of(laid, listed)
+  expect batch.skipped == 1 and batch.nudges.map(nudge => nudge.index).sorted() == [0, 1]
+  expect effect_of(laid, batch.nudges) == (batch.saves, [])
+}
+
+fn expect_good_batch(laid: Layout) {
+  listed = suggest(laid)
+  (batch, best) = (batch_of(laid, listed), best_of_each(listed))
+  expect effect_of(laid, batch.nudges) == (batch.saves, [])
+  expect batch.saves >= (listed.first()?.saves else 0) and batch.nudges.first() == listed.first()
+  expect batch.nudges.all(nudge => listed.has(nudge))
+  expect Set.of(batch.nudges.map(nudge => nudge.index)).size == batch.nudges.size
+  expect batch.skipped == best.count(nudge => not batch.nudges.has(nudge))
+
+  // Nothing is skipped without a reason.
+  (saves, harms) = effect_of(laid, best)
+  expect (batch.nudges == best) == (harms.is_empty() and saves >= batch.saves)
+}
+
+test "nudges that are taken together save what's promised, and do no harm" (example: Example) {
+  set_time_limit(120s)
+  expect_good_batch(example.laid())
+}
+
+// Random houses seldom have nudges that clash.
+test "the same holds for openings that stand close together in one wall" (seed: u32) {
+  set_time_limit(120s)
+  var rng = random.new(seed), start = 40 + 5 * rng.below(12)
+  var house = House {
+    ..room(440, 100),
+    thickness: Thickness(15 + 5 * rng.below(2)),
+    courses: 5,
+    bearing: if rng.chance(0.7) { Bearing(10 * rng.between(2, 4)) } else { none },
+  }
+
+  for _ in 0..3 {
+    door = north(:door, GridLine(start), Width(10 * rng.between(4, 8)))
+    house.openings.push(Opening { ..door, head: Level(rng.between(3, 4)) })
+    start += door.width + 20 + 5 * rng.below(7)
+  }
+
+  expect_good_batch(lay_out(house))
 }
