@@ -10,7 +10,7 @@ import ./house {
 }
 import ./layout { Block, Layout }
 import ./mason { Stuck }
-import ./nudges { Nudge }
+import ./nudges { Batch, Nudge }
 
 pub type Outcome = laid(Frozen<Layout>) | stuck(Stuck)
 
@@ -43,8 +43,8 @@ pub table Refusal   | message: Str {
 // Long enough to cross the plot, in centimeters.
 pub type Number = Int where 0 <= it <= 99_999
 
-// `chosen` is the nudge that Enter would take.
-pub data Offer { nudges: List<Nudge>, chosen: Size } where chosen < nudges.size
+// `chosen` is the nudge that Enter would take, and `batch` is what taking them all would do.
+pub data Offer { nudges: List<Nudge>, chosen: Size, batch: Batch } where chosen < nudges.size
 
 pub type Dialog = help | offer(Offer)
 
@@ -288,7 +288,7 @@ pub fn App.offer_nudges(edit self) {
 
   found = nudges.suggest(laid)
   if found.is_empty() { fail Refusal.no_nudges }
-  @choose_nudge(Offer { nudges: found, chosen: 0 }, 0)
+  @choose_nudge(Offer { nudges: found, chosen: 0, batch: nudges.batch_of(laid, found) }, 0)
 }
 
 // Moves the choice up or down the list, and puts the cursor on that opening.
@@ -307,6 +307,19 @@ pub fn App.take_nudge(edit self, nudge: Nudge) {
 
   @change(drawing.with_opening(@house, nudge.index, nudge.after))
   @point_at(nudge.after)
+}
+
+pub fn App.take_all_nudges(edit self, offer: Offer) {
+  @change(nudges.with_nudges(@house, offer.batch.nudges))
+  @point_at(@house.openings[offer.nudges[0].index])
+  @notice = :news(report_of(offer.batch))
+}
+
+fn report_of(batch: Batch) -> Text {
+  openings = batch.nudges.size.with_noun("opening", "openings")
+  done = "Nudged {openings}. Saved {batch.saves.with_noun("cut", "cuts")}."
+  if batch.skipped == 0 { return done }
+  "{done} Skipped {batch.skipped.with_noun("nudge", "nudges")} that clashed."
 }
 
 fn App.point_at(edit self, opening: Opening) {

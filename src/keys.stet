@@ -48,6 +48,7 @@ fn answer_offer(edit app: App, offer: Offer, key: Key) {
     :up => app.choose_nudge(offer, -1)
     :down => app.choose_nudge(offer, 1)
     :enter => app.take_nudge(offer.nudges[offer.chosen])
+    :char('a') => app.take_all_nudges(offer)
     else => {}
   }
 }

@@ -111,6 +111,19 @@ test "lintels and ring beams are the same after quitting and opening again" with
   })
 }
 
+test "nudges that were all taken are still there after quitting and opening again" with scenarios {
+  scenarios.run(main, autostart: false, () => {
+    write_file("casa/house.json", json.encode(room(400, 300)))
+    program = open("casa")
+    press(program, "110\x1b[Cd110\x1b[D110\x1b[Bvna", "Nudged 2 openings")
+    program.type_text("{each("", "ur")}q")
+    expect program.wait_for_exit(1s) == 0
+    expect saved_house().map(house => house.openings.map(opening => Int(opening.start)))
+      == [100, 100]
+    press(open("casa"), "n", "No block has to be cut")
+  })
+}
+
 test "the terminal is put back, even after a signal" with scenarios {
   scenarios.run(main, autostart: false, () => {
     program = open("casa")

@@ -9,7 +9,7 @@ import ./geometry { meters }
 import ./house { House, course_height }
 import ./layout { Layout }
 import ./lintels
-import ./nudges { Nudge }
+import ./nudges { Batch, Nudge }
 import ./numbers
 import ./plan_picture { Scene }
 import ./side_picture
@@ -274,7 +274,12 @@ fn offer_panel(app: App, offer: Offer) {
       }
     },
   )
-  key_line(["↑↓ choose", "Enter take it", "Esc leave things as they are"])
+  key_line(["↑↓ choose", "Enter take it", batch_hint(offer.batch), "Esc close"])
+}
+
+fn batch_hint(batch: Batch) -> Text {
+  hint = "a take all, saving {batch.saves.with_noun("cut", "cuts")}"
+  if batch.skipped == 0 { hint } else { "{hint} (skips {batch.skipped})" }
 }
 
 fn nudge_text(app: App, nudge: Nudge) -> Text {
@@ -304,7 +309,7 @@ const help = [
   ("< >  - +", "slide the opening, or change its width, by 5 cm"),
   ("s S  t T", "lower or raise its sill, or its top, by a course"),
   ("x", "erase what's here, or what's under a new wall"),
-  ("n", "suggest nudges to openings that would save cuts"),
+  ("n, a", "suggest nudges that would save cuts. a takes them all"),
   ("h H", "make the walls a course lower or higher"),
   ("b", "switch between blocks 20 and 15 cm thick"),
   ("R", "make this course a ring beam, or blocks again"),

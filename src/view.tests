@@ -303,6 +303,140 @@ test "taking a nudge does just what the screen offered" (example: Example, pick:
   expect offer.starts_with("{name}: {steps.join(" and ")}. Saves {saved} cut")
 }
 
+const door_and_window = "110→d110←110↓v"
+
+fn cuts_in(app: App) -> Int { Tally.of_house(app.laid_walls()).cuts() }
+
+fn starts_and_widths(app: App) -> List<(Int, Int)> {
+  app.house.openings.map(opening => (Int(opening.start), Int(opening.width)))
+}
+
+test "a takes all of the nudges, whichever is chosen, and says what it did" {
+  var app = app_after(room(400, 300), door_and_window)
+  expect cuts_in(app) == 34
+
+  offering = type_into(edit app, "n{each("", "↓")}")
+  expect offering.contains("D1, door: move 10 cm west. Saves 22 cuts")
+  expect offering.contains("W2, window: move 10 cm north. Saves 12 cuts")
+  expect offering.contains("↑↓ choose  Enter take it  a take all, saving 34 cuts  Esc close")
+
+  screen = type_into(edit app, "a")
+  expect screen.lines().any(line => line.trim() == "Nudged 2 openings. Saved 34 cuts.")
+  expect starts_and_widths(app) == [(100, 100), (100, 120)] and cuts_in(app) == 0
+  expect app.dialog is none and app.cursor == spot(100, 0)
+}
+
+test "a leaves the cursor on the list's first opening, and not the first that was drawn" {
+  expect app_after(room(400, 300), "110↓v110↑110→dn↓a").cursor == spot(100, 0)
+}
+
+test "one u undoes all that a did, and one r does it again" {
+  before = app_after(room(400, 300), door_and_window)
+  var app = copy before
+  _ = type_into(edit app, "nau")
+  expect app.house == before.house and cuts_in(app) == 34
+  expect starts_and_widths(app) == [(110, 100), (110, 120)]
+
+  _ = type_into(edit app, "r")
+  expect starts_and_widths(app) == [(100, 100), (100, 120)]
+}
+
+test "of an opening's two nudges, a takes the one that saves more" {
+  var app = app_after(room(400, 300), "105→90d105←110↓v")
+  expect cuts_in(app) == 46
+
+  offering = type_into(edit app, "n")
+  expect offering.count("D1, door") == 2 and offering.count("W2, window") == 1
+  expect ["Saves 34", "Saves 23", "Saves 12", "saving 46 cuts  "].all(
+    text => offering.contains(text)
+  )
+  expect type_into(edit app, "a").contains("Nudged 2 openings. Saved 46 cuts.")
+  expect starts_and_widths(app) == [(100, 100), (100, 120)] and cuts_in(app) == 0
+}
+
+test "a saves the cuts beside lintels too, and the lintels follow" {
+  var app = app_after(room(400, 300), "{door_and_window}L")
+  expect cuts_in(app) == 38
+  expect type_into(edit app, "na").contains("Saved 38 cuts.") and cuts_in(app) == 0
+  expect lintels.lintels_of(app.house).map(lintel => (Int(lintel.span.start), Int(lintel.span.end)))
+    == [(80, 220), (80, 240)]
+}
+
+test "a leaves an opening that has no nudge" {
+  var app = app_after(room(400, 300), "{door_and_window}110↑400→100↓d")
+  expect not type_into(edit app, "n").contains("D3, door")
+  expect type_into(edit app, "a").contains("Nudged 2 openings. Saved 34 cuts.")
+  expect starts_and_widths(app) == [(100, 100), (100, 120), (100, 100)]
+}
+
+test "a doesn't go on to nudges that a new search would find" {
+  var app = app_after(room(400, 300), "105→85d")
+  expect cuts_in(app) == 28
+  expect type_into(edit app, "na").contains("Nudged 1 opening. Saved 17 cuts.")
+  expect starts_and_widths(app) == [(100, 85)] and cuts_in(app) == 11
+}
+
+test "a does nothing with the list closed, and Enter still takes one nudge" {
+  before = app_after(room(400, 300), door_and_window + each("", "n⎋", "n5", "?"))
+  var app = copy before
+  _ = type_into(edit app, "a")
+  expect app.house == before.house and app.cursor == before.cursor and app.notice is none
+
+  _ = type_into(edit app, "n\r")
+  expect starts_and_widths(app) == [(100, 100), (110, 120)] and cuts_in(app) == 12
+}
+
+test "a skips a nudge that would leave a bearing short, and says so before and afterward" {
+  var app = app_after(room(600, 300), "75→70v2t115→60v30L")
+  cuts = cuts_in(app)
+  offering = type_into(edit app, "n")
+  screen = type_into(edit app, "a")
+  saved = cuts - cuts_in(app)
+  expect offering.contains("a take all, saving {saved} cuts (skips 1)  Esc close")
+  expect screen.contains("Nudged 1 opening. Saved {saved} cuts. Skipped 1 nudge that clashed.")
+  expect lintels.warnings(app.house).is_empty()
+}
+
+test "the line of keys under the list fits, even with a huge saving and many skipped" {
+  var app = app_after(room(400, 300), "110→dn")
+  some(:offer(offer)) = app.dialog else panic("the list is open")
+  batch = Batch { ..offer.batch, saves: 99_999, skipped: 999 }
+  app.dialog = :offer(Offer { ..offer, batch })
+  expect type_into(edit app, "").contains("cuts (skips 999)  Esc close")
+}
+
+test "a does just what the screen offered, in one edit" (example: Example) {
+  laid = example.laid()
+  var app = App.new(laid.house)
+  offering = type_into(edit app, "n")
+  some(:offer(offer)) = copy app.dialog else return
+  screen = type_into(edit app, "a")
+
+  after = copy app.house
+  var nudged = 0
+  for index, opening in after.openings {
+    if opening == laid.house.openings[index] { continue }
+    expect offer.nudges.any(nudge => nudge.index == index and nudge.after == opening)
+    nudged += 1
+  }
+
+  saved = Tally.of_house(laid).cuts() - cuts_in(app)
+  expect saved > 0 and offering.contains("a take all, saving {saved} cut")
+  expect screen.contains("Nudged {nudged} opening") and screen.contains(". Saved {saved} cut")
+  expect after == House { ..laid.house, openings: after.openings }
+  expect drawing.opening_at(after, app.cursor) == offer.nudges[0].index
+
+  _ = type_into(edit app, "u")
+  expect app.house == laid.house
+  _ = type_into(edit app, "r")
+  expect app.house == after
+}
+
+test "the help tells of a" {
+  expect screen_after(House {}, "?")
+    .contains("n, a      suggest nudges that would save cuts. a takes")
+}
+
 test "it says so if no nudge would help" {
   expect screen_after(room(410, 300), "n").contains("No small move")
 }
@@ -572,6 +706,7 @@ test "the help tells of ring beams and lintels, and all of it fits" {
 const some_keys = [
   "→", "←", "↑", "↓", "100→", "100↓", "65←", "35↑", "w", "\r", "⎋", "c", "d", "v", "40f", "x", "<",
   ">", "-", "+", "s", "T", "h", "H", "b", "]", "e", "z", "n\r", "u", "r", "R", "L", "45L", "11]",
+  "na",
 ]
 
 test "whatever is typed, the house stays buildable, and undoing it all gives the first house" (
