@@ -44,7 +44,8 @@ pub table Refusal   | message: Str {
 pub type Number = Int where 0 <= it <= 99_999
 
 // `chosen` is the nudge that Enter would take, and `batch` is what taking them all would do.
-pub data Offer { nudges: List<Nudge>, chosen: Size, batch: Batch } where chosen < nudges.size
+pub data Offer { nudges: List<Nudge>, chosen: Size, batch: Batch }
+  where chosen < nudges.size and batch.nudges.all(nudge => nudges.has(nudge))
 
 pub type Dialog = help | offer(Offer)
 
@@ -310,9 +311,27 @@ pub fn App.take_nudge(edit self, nudge: Nudge) {
 }
 
 pub fn App.take_all_nudges(edit self, offer: Offer) {
+  claim if succeeds { nudges.is_nudged(old @house, @house, offer.nudges) }
+  claim if fails { identical(self, old self) }
+
   @change(nudges.with_nudges(@house, offer.batch.nudges))
   @point_at(@house.openings[offer.nudges[0].index])
   @notice = :news(report_of(offer.batch))
+}
+
+// If taking them all changed the house, one undo puts it back, and one redo does it all again.
+pub fn taking_all_is_one_edit(take app: App, offer: Offer) -> Bool {
+  claim if succeeds { result }
+
+  before = copy app.house
+  app.take_all_nudges(offer)
+  after = copy app.house
+  if after == before { return true }
+
+  app.undo() catch Refusal(_) { return false }
+  if app.house != before { return false }
+  app.redo() catch Refusal(_) { return false }
+  app.house == after
 }
 
 fn report_of(batch: Batch) -> Text {

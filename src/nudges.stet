@@ -63,6 +63,8 @@ pub data Batch { nudges: List<Nudge>, saves: Int, skipped: Size }
 // Returns each opening's best nudge, from a list that `suggest` made, apart from any that clash.
 // Nudges that are harmless alone can do harm together, or undo each other's savings.
 pub fn batch_of(laid: Layout, listed: [Nudge]) -> Batch {
+  claim every nudge in result.nudges { listed.has(nudge) }
+
   var mason = Mason.new(), best = List<Nudge>(), taken = List<Nudge>(), saves = 0
   waste = Waste.of(laid.courses)
   for nudge in listed {
@@ -97,7 +99,19 @@ fn saved_together(edit mason: Mason, house: House, nudges: [Nudge], waste: Waste
   cuts_saved(edit mason, changed, lintels.warnings(house), waste)
 }
 
+// Nothing differs but openings, and each of those only by one of these nudges.
+pub spec fn is_nudged(before: House, after: House, nudges: [Nudge]) -> Bool {
+  after == House { ..before, openings: after.openings }
+    and after.openings.size == before.openings.size
+    and every index, opening in after.openings {
+      opening == before.openings[index]
+        or any nudge in nudges { nudge.index == index and nudge.after == opening }
+    }
+}
+
 pub fn with_nudges(house: House, nudges: [Nudge]) -> House {
+  claim is_nudged(house, result, nudges)
+
   var changed = house
   for nudge in nudges { changed.openings[nudge.index] = nudge.after }
   changed
