@@ -66,6 +66,10 @@ fn main() {
     if not poured.contains("<td>{volume}</td>") { panic("the sheets don't have {volume} m³") }
   }
 
+  // A door and a window are added off the module. Each lintel has two cuts beside it too.
+  press(terminal, edit screen, "490→d500→vn", "a take all, saving 38 cuts")
+  press(terminal, edit screen, "a", "Nudged 2 openings. Saved 38 cuts.")
+
   terminal.add("q".bytes)
 
   // Read to the end, since it can't end while the terminal's buffer is full.
