@@ -72,3 +72,66 @@ All of it was on the built program, in a terminal.
 - The whole plot at 40 courses took 1 s to draw, nudge and print. 25 rooms with 30 doors took 4 s.
 
 The sheets weren't paged in a browser.
+
+## 2027-01-08, second review, at 10d2bd6
+
+One new bug, which takes a link to set up. I found no wrong blocks or counts. No code has changed since
+the review above, so its two bugs are still open. "The room" is as above.
+
+### Bug
+
+**3. A link between files inside a house's folder loses work without warning.** The review above tried
+only links to a folder, or out of one, and those are refused.
+- Draw the room in `casa/v2`, and quit. Run `ln -s v2/house.json casa/house.json`, as one might to mark the
+  current version. Open `casa` in one terminal and `casa/v2` in another. Type `100→` `d` in the first and
+  `100↓` `v` in the second, and quit both. Both copies open, say nothing and exit with 0. The file has the
+  window, and the door is gone. The second copy should be refused, since NOTES.md says "A house can be open
+  in only one copy of the program at a time".
+- Less likely: with the room open in `casa`, run `ln -s house.json casa/sheets.html`, and press `p` and `q`.
+  house.json now holds the sheets' HTML, and the drawing is gone. It should be kept, by rule 7.
+
+Whoever fixes bug 1 should also try these, each after `100→` in the room. `.9md`, `90cmd`, and a pasted
+`90` followed by `d`, all make a door 1.00 wide. The paste is ignored with no message.
+
+### Gaps, for the owner to decide
+
+- **The order in which walls are drawn can add over a third to the cuts.** In an empty folder, `b` `w` `610→` Enter
+  `960↓` Enter `610←` Enter `960↑` Enter Enter, then `380→` `w` `960↓` Enter Enter `305↑` `w` `380←` Enter Enter,
+  has 48 cuts. Draw the outer walls the other way round, as `960↓` `610→` `960↑` `610←`, and the same house has
+  66. Another had 60 or 96. A separate, exact search under the same rules beat the program on 173 of 590 houses
+  of two to eight rooms, with no concrete. README.md doesn't promise the fewest, but a user can't tell when
+  they've been missed.
+- **A wall that stops 5 cm short of a corner gets no warning.** Draw the room with `275↑` for its last `300↑`.
+  At the default zoom the corner looks closed, with a cut piece in it. It's really a slot of the wall's whole
+  height, and neither the screen nor the sheets list it as untied, since the walls don't meet.
+- **The message on a wall that can't be bonded points at the wrong place.** In the room, type `b` `200→` `w` `100↓`
+  Enter Enter `→` `100↑` `w` `100↑` Enter Enter. It says "after x 0.00, y 0.00. Move one, or put a column there."
+  A column there doesn't help. The trouble is at x 2.00, where a column does. This is two walls one arrow
+  step apart in 15 cm block. Ten of 600 ordinary random houses couldn't be bonded, all in that block.
+- **A nudge can pare a pier to under 20 cm if the corner has a column.** In the room, `L` `c` `40→` `85d` `n`
+  offers to cut the 20 cm pier to 15, to save one cut. Without the `c` it doesn't. The code means to allow this,
+  but NOTES.md says that a nudge never does so at "a corner", with no exception.
+- **A plan's dimension stops 10 cm short of a wall's free end.** In the room, `200→` `w` `150↓` Enter Enter `p`
+  gives that wall 1.50 from wall A's axis, though it ends 1.60 from it. The sheets say that dimensions run between
+  axes, and there's none at that end. Someone who sets out from the plan would mark it short.
+- **A course's sheet may spill onto a page that doesn't name its course.** By the style sheet's sizes, a squarish
+  house's plan leaves room for about eight lines of its list of walls. I worked this out and didn't see it, as
+  there's no browser here. Print a house of nine or more walls to check.
+- **The search for nudges grows steeply.** A row of 16 rooms with 24 doors, lintels and a ring beam, in 15 cm
+  block, took 9 s. Twice that row took 64 s. README.md gives about 5 s for 25 rooms.
+
+### What was tried
+
+All of it was on the built program, in a terminal, apart from the separate search.
+- 46,000 cramped random houses, with walls from 5 cm long, openings from 5 cm wide, 1 to 13 courses, columns and
+  concrete. Each was opened, and given `p`, `n`, `a` and `p`. None panicked or took over 8 s.
+- 2,500 of those that couldn't be laid. The separate search found no bond for any of them either.
+- 1,500 ordinary houses after `n` `a`, looking at the piers beside columns.
+- Ctrl-C and Ctrl-Z straight after an edit, then `fg` or closing the terminal. The edit was kept each time, though
+  it isn't on the disk while the program is suspended.
+- Removing the whole folder while it's open. The screen warned, and quitting printed the drawing.
+- An empty name, `-`, a file and a name that isn't UTF-8 as the folder, and running with no terminal. None panicked.
+- Erasing a stretch, erasing twice, and the side view zoomed in. Esc and `[` that arrive together are read as one
+  escape code, and swallow the next command.
+
+The sheets still haven't been paged in a browser.
