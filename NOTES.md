@@ -1,9 +1,7 @@
 # Notes
 
 ## Open questions about the spec
-- **What should `a` do when listed nudges clash?** Each is worked out alone, so two that are each harmless can together
-  shorten a bearing, pare a pier, add slivers or undo each other's saving. For now `a` skips the later one and says so,
-  since rule 6 outranks taking them all. It could refuse the whole list instead, if the engineer agrees only to all of it.
+None.
 
 ## Rules that must always hold
 1. In every course, each place in a wall is exactly one of block, poured concrete, column or clear opening. No block
@@ -94,12 +92,14 @@
 - On the screen, a piece that's shorter than a cell may be hidden. Zoom in, or look from the side.
 - A nudge may offer a wider opening as a separate choice, by at most 10 cm. It never adds a sliver, pulls an opening
   away from a column that it touches, or shortens the pier to a corner, a wall's end or another opening to under 20 cm.
+  It may shorten a pier that ends at a column, even at a corner, since the column holds it.
 - Each nudge's saving is for taking it alone. Press n again after taking one.
 - While the nudges are listed, `a` takes each opening's best one, and doesn't search again. The saving that it offers is
   the house's real one, which may be more or less than the sum of the list. The cursor ends on the list's first opening.
-- `a` skips nudges only if all of them together would do what no single nudge may, or would save less than skipping does.
-  It then goes down the list, and skips each that would do such harm, or add cuts, after those that it has taken. If it
-  skips an opening's best nudge, it may take the other. The screen says how many are skipped, before and afterward.
+- `a` skips the nudges that clash, and takes the rest. They clash only if all of them together would do what no single
+  nudge may, or would save less than skipping does. It then goes down the list, and skips each that would do such harm,
+  or add cuts, after those that it has taken. If it skips an opening's best nudge, it may take the other. The screen
+  says how many are skipped, before and afterward.
 - sheets.html changes only when p is pressed.
 - A change is saved within about 0.1 s, and before the next key is handled. A failed save is shown and retried,
   and if it still fails at the end, the drawing is printed on the terminal. That holds even if the change was
