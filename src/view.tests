@@ -9,6 +9,7 @@ import ./sample { two_rooms }
 import ./sheets
 
 // In `typed`, an arrow stands for its key, ⇉ for Shift and the right arrow, and ⎋ for Esc.
+// What's between « and » is pasted.
 fn type_into(edit app: App, typed: Str) -> Text {
   var session = ui.Session.new((80, 24)), bytes = Text(typed)
   for (sign, code) in [
@@ -18,6 +19,8 @@ fn type_into(edit app: App, typed: Str) -> Text {
     ("↓", "\x1b[B"),
     ("⇉", "\x1b[1;2C"),
     ("⎋", "\x1b"),
+    ("«", "\x1b[200~"),
+    ("»", "\x1b[201~"),
   ] {
     bytes = bytes.replace(sign, code)
   }
@@ -116,6 +119,60 @@ test "a bad number refuses its whole command, and none of it is left for the nex
 
   _ = type_into(edit app, "d")
   expect app.house.openings == [north(:door, 100, 100)]
+}
+
+test "a length can be typed as the help shows it, with a space before its key" {
+  house = app_after(room(400, 300), "100→90 d30 L{each("", "30 L")}").house
+  expect house.openings == [north(:door, 100, 90)] and house.bearing == 30
+  expect app_after(House {}, "w320 →\r").house.walls == [across(0, 0, 320)]
+  expect app_after(House {}, "2  H").house.courses == 14
+  expect screen_after(House {}, "90 ").contains("90 _  now press")
+}
+
+test "a spoiled number refuses the next move or edit, and none of it is left for the one after" {
+  before = app_after(room(400, 300), "100→")
+  var app = copy before
+  typed = each("1. 20v", "1m20v", ".9md", "90cmd", "90 cmd", "1 00→", "2mH", "2m]", "30cmL", "9mx")
+  screen = type_into(edit app, typed)
+  expect app.notice is some(:warning(refusal)) and screen.contains(refusal)
+  expect app.house == before.house and app.cursor == before.cursor and app.course == 0
+
+  _ = type_into(edit app, "d")
+  expect app.house.openings == [north(:door, 100, 100)]
+}
+
+test "a spoiled number stays on the screen with a warning, whatever else is done meanwhile" {
+  number = each("90m", "90c", "9 0", "90ñ")
+  var app = app_after(room(400, 300), "110→d")
+  screen = type_into(edit app, number + each("", "\t", "z", "e", "n", "p", "?", "?x", "?⎋"))
+  expect screen.contains("{number}_  That isn't a number. Backspace corrects it")
+  expect type_into(edit app, "\r").contains("doesn't take a length")
+  expect app.house.openings == [north(:door, 110, 100)]
+}
+
+test "a number can be corrected, dropped or pasted, and an unused key leaves it as it is" {
+  (typed, width) = each(
+    ("90m\x7f", 90),
+    ("90ñ\x7f", 90),
+    ("9 \x7f0", 90),
+    ("90m⎋", 100),
+    ("90\t", 90),
+    ("m ", 100),
+    ("«90»", 90),
+    ("« 0,90\r\n»", 90),
+    ("1.«2»5", 125),
+    ("?«90»", 90),
+    ("« »", 100),
+  )
+  expect app_after(room(400, 300), "100→{typed}d").house.openings == [north(:door, 100, width)]
+}
+
+test "a paste never runs a command, and the warning fits however long it is" {
+  var app = app_after(room(400, 300), "100→")
+  screen = type_into(edit app, "«{"90d x\r".repeat(each(1, 100))}»")
+  expect screen.contains("90d x _  That isn't a number. Backspace corrects it, Esc drops it.")
+  _ = type_into(edit app, "d")
+  expect app.house == room(400, 300)
 }
 
 test "a key that takes no length refuses one in meters, if it counts courses or edits the house" {
