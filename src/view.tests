@@ -805,11 +805,12 @@ fn effect_of(key: Str, length: Int) -> (Int, Int, List<(Int, Int)>) {
   }
 }
 
-// Returns whether the command was carried out.
-fn is_used_exactly(number: Str, key: Str) -> Bool {
+// Returns whether the command was carried out. `typed` has the keys that wrote the number, if they
+// aren't just its characters.
+fn is_used_exactly(number: Str, key: Str, typed: Str? = none) -> Bool {
   before = app_after(with_window, if "<>+=-".contains(key) { "100→" } else { "240→" })
   var app = copy before
-  expect not type_into(edit app, number + key).contains("now press")
+  expect not type_into(edit app, (typed else number) + key).contains("now press")
   if app.notice is some(:warning(_)) {
     expect app.house == before.house and app.cursor == before.cursor
     return false
@@ -834,6 +835,51 @@ test "whatever number is typed, it's used exactly as written or nothing changes"
   key = each(length_keys)
   in_centimeters = centimeters_in(number).map(length => is_used_exactly("{length}", key))
   expect is_used_exactly(number, key) == (in_centimeters else false)
+}
+
+type Keystroke = digit(u8) | space | stray(u8) | unused(u8) | backspace | paste(u8)
+
+// These are c, and characters that aren't commands.
+const strays = "cmaMC'\"gijkloyABDEFGIJKNOPQUVWXYZ!#$%&()*/:;@\\^_`|~ñ½\u{2033}\u{a0}"
+
+// These are Tab, Shift-Tab, Home, End, Insert, F5 and Ctrl-A.
+const unused_keys = ["\t", "\x1b[Z", "\x1b[H", "\x1b[F", "\x1b[2~", "\x1b[15~", "\x01"]
+
+// Returns the keys to type, and what they'd have written in any text box.
+fn keys_and_text(first: Str, strokes: [Keystroke]) -> (Text, Text) {
+  var typed = Text(first), written = Text(first)
+  for stroke in strokes {
+    added: Text = match stroke {
+      :digit(pick) => ["0", "5", "0", ".", "2"][pick % 5]
+      :space => " "
+      :stray(pick) => "{strays.char_list()[pick % strays.char_count()]}"
+      :paste(pick) => ["0", "5 ", ",20", " 0", "0 cm", "d"][pick % 6]
+      :unused(_) | :backspace => ""
+    }
+
+    written.add(added)
+    match stroke {
+      :paste(_) => typed.add("«{added}»")
+      :unused(pick) => typed.add(unused_keys[pick % unused_keys.size])
+      :backspace if written != first => {
+        typed.add("\x7f")
+        _ = written.pop()
+      }
+      else => typed.add(added)
+    }
+  }
+
+  (typed, written)
+}
+
+test "whatever comes between a digit and its key, what's written is used or nothing changes" (
+  strokes: List<Keystroke>,
+  pick: u8,
+) {
+  (typed, written) = keys_and_text(each("1", "5"), strokes.first_items(1 + strokes.size % 5))
+  (number, key) = (written.trim_end(), length_keys[pick % length_keys.size])
+  in_centimeters = centimeters_in(number).map(length => is_used_exactly("{length}", key))
+  expect is_used_exactly(number, key, typed) == (in_centimeters else false)
 }
 
 test "every way to write a length is taken by every key that takes one" {
