@@ -1,7 +1,10 @@
 # Notes
 
 ## Open questions about the spec
-None.
+- **Should a good number outlast `e`, `z`, `n`, `p` and `?`?** For now they use it up, so `90zd` makes the usual door. A
+  strict reading of rule 9 would keep it for the `d`.
+- **Should a spoiled number outlast its refusal?** For now only the next move or edit is refused. So in `.9 mts d`, the
+  `t` is refused, and `s` and `d` are then commands with no number.
 
 ## Rules that must always hold
 1. In every course, each place in a wall is exactly one of block, poured concrete, column or clear opening. No block
@@ -48,8 +51,13 @@ None.
 - A command is refused, with the reason, if its length has a second mark, more than two decimals or no digit, or is
   off the 5 cm grid. So is a number with a mark before a key that counts courses. None of it is left for the next
   command. The digits on one side of the mark may be left out, as in `4.` and `.9`.
-- Any number is refused before a key that edits the house and takes none: `w`, Enter, `c`, `x`, Delete, `b`, `R`, `u`
-  and `r`. A key that doesn't edit the house, and takes no number, ignores one.
+- Any number is refused before a key that edits the house and takes none: `w`, Enter, `x`, Delete, `b`, `R`, `u`
+  and `r`. A command that doesn't edit the house, and takes no number, ignores one. An unused key that isn't a
+  character, such as Tab, leaves the number as it is.
+- Spaces may come between a number and its key. A space inside it spoils it, and so does `c`, or any character that
+  isn't a command, such as `a` with the nudges closed. It stays on the screen with a warning, and the next move or edit
+  is refused, unless it's corrected or dropped. It outlasts `e`, `z`, `p` and the help, and `n` does nothing meanwhile.
+- Pasted text is added to the number, with line breaks and tabs as spaces. It never runs a command.
 - A number is shown as it's typed. Backspace takes off its last character, and Esc drops it. One over 99999 is kept,
   with a warning, and is refused unless it's corrected.
 - A digit or a mark that closes the help or the nudges also begins a number.

@@ -16,6 +16,7 @@ pub type Outcome = laid(Frozen<Layout>) | stuck(Stuck)
 
 // Why a command did nothing. It fails with a Flaw if the house itself would be wrong.
 pub table Refusal   | message: Str {
+  spoiled_number    | "That wasn't a number, so nothing was done. Type it with no unit, as in 90."
   second_mark       | "A number can have only one decimal mark."
   too_many_decimals | "A length in meters can have only two decimals, as in 1.20."
   no_digit          | "A number needs a digit, as in .9 or 4. To slide an opening, press < or >."

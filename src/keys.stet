@@ -9,6 +9,8 @@ import ./numbers
 // What a key can ask of the world outside the editor.
 pub type Request = print(Frozen<Layout>) | quit
 
+const line_breaks_and_tabs = ascii_set("\r\n\t")
+
 pub fn press(edit app: App, key: Key, has_shift: Bool) -> Request? {
   app.notice = none
   respond(edit app, key, has_shift) catch e {
@@ -22,11 +24,18 @@ pub fn press(edit app: App, key: Key, has_shift: Bool) -> Request? {
   }
 }
 
+// A paste only ever adds to the number, so its letters spoil that, and run no commands.
+pub fn paste(edit app: App, text: Str) {
+  number = "{app.number else ""}{text.split_in(line_breaks_and_tabs).list().join(" ")}"
+  if number.is_blank() { return }
+  (app.number, app.dialog, app.notice) = (Text(number.trim_start()), none, none)
+}
+
 fn respond(edit app: App, key: Key, has_shift: Bool) -> Request? {
   // A dialog closes at any key that it has no use for, but mustn't swallow the start of a number.
-  (dialog, number) = (app.dialog.take(), app.number.take())
+  dialog = app.dialog.take()
   if key is :char(char) and char is '0'..='9' | '.' | ',' {
-    app.number = "{number else ""}{char}"
+    app.number = "{app.number else ""}{char}"
     return none
   }
 
@@ -35,8 +44,10 @@ fn respond(edit app: App, key: Key, has_shift: Bool) -> Request? {
     return none
   }
 
-  if number is some(typed) and key is :backspace | :escape {
-    if key is :backspace and typed.size > 1 { app.number = typed[..typed.size - 1] }
+  var number = app.number.take()
+  if key is :backspace | :escape and edit number is some(typed) {
+    _ = typed.pop()
+    if key is :backspace and not typed.is_empty() { app.number = typed }
     return none
   }
 
@@ -71,8 +82,15 @@ fn count(number: Str?) -> i32 { i32(numbers.courses(number else "1")) }
 
 fn command(edit app: App, key: Key, has_shift: Bool, number: Str?) -> Request? {
   // These would edit the house without the number, and so not as it was meant.
-  is_plain_edit = key is :char('w' | 'c' | 'x' | 'b' | 'R' | 'u' | 'r') | :enter | :delete
+  is_plain_edit = key is :char('w' | 'x' | 'b' | 'R' | 'u' | 'r') | :enter | :delete
   if is_plain_edit and number is not none { fail Refusal.takes_no_number }
+
+  // A spoiled number outlasts these, since they may be more of its unit, as in "36in". The nudges
+  // would hide its warning, so they have to wait.
+  if key is :char('e' | 'z' | 'n' | 'p' | '?') and numbers.is_spoiled(number else "") {
+    app.number = number
+    if key is :char('n') { return none }
+  }
 
   side_wall = app.side_wall()
   match key {
@@ -88,7 +106,7 @@ fn command(edit app: App, key: Key, has_shift: Bool, number: Str?) -> Request? {
     :char('z') => app.zoom = app.zoom.next
     :char('w') | :enter => app.draw_wall()
     :escape => app.stop_drawing()
-    :char('c') => app.add_column()
+    :char('c') if number is none => app.add_column()
     :char('d') => app.add_opening(:door, typed_length(number))
     :char('v') => app.add_opening(:window, typed_length(number))
     :char('f') => app.add_opening(:future_doorway, typed_length(number))
@@ -113,7 +131,9 @@ fn command(edit app: App, key: Key, has_shift: Bool, number: Str?) -> Request? {
     :char('?') => app.dialog = :help
     :char('p') => return :print(app.laid_walls())
     :char('q') => return :quit
-    else => {}
+    // Any other character joins a number, even the c of "cm", and any other key leaves it as it is.
+    :char(char) => app.number = number.map(typed => "{typed}{char}")
+    else => app.number = number
   }
 
   none

@@ -81,6 +81,7 @@ fn show(edit state: State) {
     }
   })
 
+  view.on_paste(text => keys.paste(edit state.app, text))
   view.show(state.app)
   autosave(edit state)
 }

@@ -173,6 +173,14 @@ test "p writes the sheets for the house as it is now" with scenarios {
   })
 }
 
+test "a pasted number counts as typed, and printing doesn't hide a spoiled one" with scenarios {
+  scenarios.run(main, autostart: false, () => {
+    program = open("casa")
+    press(program, "w\x1b[200~400\x1b[201~\x1b[C\r\r90mp", "To print")
+    expect saved_house() == one_wall and screen(program).contains("90m_  That isn't a number")
+  })
+}
+
 test "a house can't be open twice at once" with scenarios {
   scenarios.run(main, autostart: false, () => {
     first = open("casa")

@@ -1,15 +1,23 @@
 // Reads the number that was typed before a command, which is made of digits and decimal marks.
+// Spaces may follow it.
 import ./app { Number, Refusal }
 
 pub fn is_mark(byte: u8) -> Bool { byte is '.' | ',' }
 pub fn has_mark(typed: Str) -> Bool { typed.bytes.any(byte => is_mark(byte)) }
 
+// Whether it has any other character, or a space inside it.
+pub fn is_spoiled(typed: Str) -> Bool {
+  typed.trim_end().bytes.any(byte => not byte.is_digit() and not is_mark(byte))
+}
+
 // Returns centimeters. A number with a mark is in meters.
 pub fn length(typed: Str) -> Number {
-  claim if succeeds and not has_mark(typed) { result == value_of_digits(typed.bytes, 10) }
-  claim every at, byte in typed.bytes {
+  spec number = typed.trim_end()
+  claim if succeeds { number.bytes.all(byte => byte is '0'..='9' | '.' | ',') }
+  claim if succeeds and not has_mark(number) { result == value_of_digits(number.bytes, 10) }
+  claim every at, byte in number.bytes {
     if succeeds and is_mark(byte) {
-      (meters, decimals) = (typed.bytes[..at], typed.bytes[at + 1..])
+      (meters, decimals) = (number.bytes[..at], number.bytes[at + 1..])
       decimals.size <= 2
         and result
           == 100 * value_of_digits(meters, 10)
@@ -17,9 +25,10 @@ pub fn length(typed: Str) -> Number {
     }
   }
 
-  if typed.bytes.count(byte => is_mark(byte)) > 1 { fail Refusal.second_mark }
+  if is_spoiled(typed) { fail Refusal.spoiled_number }
 
-  var digits = copy typed.bytes
+  var digits = copy typed.trim_end().bytes
+  if digits.count(byte => is_mark(byte)) > 1 { fail Refusal.second_mark }
   if digits.find_where(byte => is_mark(byte)) is some(at) {
     _ = digits.remove(at)
     decimals = digits.size - at
@@ -32,12 +41,13 @@ pub fn length(typed: Str) -> Number {
 }
 
 pub fn courses(typed: Str) -> Number {
+  if is_spoiled(typed) { fail Refusal.spoiled_number }
   if has_mark(typed) { fail Refusal.mark_in_courses }
-  value_of(typed.bytes) else fail Refusal.too_many_digits
+  value_of(typed.trim_end().bytes) else fail Refusal.too_many_digits
 }
 
 pub fn has_too_many_digits(typed: Str) -> Bool {
-  not has_mark(typed) and value_of(typed.bytes) is none
+  not has_mark(typed) and value_of(typed.trim_end().bytes) is none
 }
 
 // Returns none if it's too large.

@@ -30,6 +30,14 @@ pub fn on_key(handle: fn(Key, Bool)) {
   })
 }
 
+pub fn on_paste(handle: fn(Str)) {
+  ui.intercept_keys(event => {
+    :paste(text) = event else return false
+    handle(text)
+    true
+  })
+}
+
 pub fn show(app: App) {
   ui.row(height: :fill, () => {
     ui.panel(title(app), width: :fill, height: :fill, () => picture(app))
@@ -186,9 +194,25 @@ fn count_line(sample: Run, name: Str, count: Int) {
 
 pub fn warning_line(message: Str) { ui.label(message, style: warning_style) }
 
+// What fits beside its warning. A paste can be of any length.
+const spoiled_number_width = 19
+
+fn spoiled_number_warning(number: Str?) -> Text? {
+  typed = try number
+  if not numbers.is_spoiled(typed) { return none }
+
+  end = typed.last_bytes(spoiled_number_width)
+  shown = "{if end == typed { "" } else { "…" }}{end}"
+  "{shown}_  That isn't a number. Backspace corrects it, Esc drops it."
+}
+
 fn status_line(app: App) {
+  // A notice mustn't hide this, so then there are two lines.
+  spoiled = spoiled_number_warning(app.number)
+  if spoiled is some(warning) { warning_line(warning) }
   if app.notice is some(:warning(message)) { return warning_line(message) }
   if app.notice is some(:news(message)) { return ui.label(message, style: Style { color: :green }) }
+  if spoiled is not none { return }
 
   if app.number is some(number) and numbers.has_too_many_digits(number) {
     return warning_line("{number}_  {Refusal.too_many_digits.message}")

@@ -29,6 +29,7 @@ fn type_into(edit app: App, typed: Str) -> Text {
   session
     .render((edit provider) => with ui.View = edit provider {
       on_key((key, has_shift) => { _ = keys.press(edit app, key, has_shift) })
+      on_paste(text => keys.paste(edit app, text))
       show(app)
     })
     .text()
@@ -144,7 +145,7 @@ test "a spoiled number refuses the next move or edit, and none of it is left for
 test "a spoiled number stays on the screen with a warning, whatever else is done meanwhile" {
   number = each("90m", "90c", "9 0", "90ñ")
   var app = app_after(room(400, 300), "110→d")
-  screen = type_into(edit app, number + each("", "\t", "z", "e", "n", "p", "?", "?x", "?⎋"))
+  screen = type_into(edit app, number + each("", "\t", "z", "e", "n", "p", "?x", "?⎋"))
   expect screen.contains("{number}_  That isn't a number. Backspace corrects it")
   expect type_into(edit app, "\r").contains("doesn't take a length")
   expect app.house.openings == [north(:door, 110, 100)]
@@ -178,7 +179,8 @@ test "a paste never runs a command, and the warning fits however long it is" {
 test "a key that takes no length refuses one in meters, if it counts courses or edits the house" {
   (keys, reason) = each(
     (["s", "S", "t", "T", "h", "H", "[", "]", "\x1b[5~", "\x1b[6~", "↑", "↓"], "counts courses"),
-    (["w", "\r", "c", "x", "\x1b[3~", "b", "u", "r"][..], "doesn't take a length"),
+    (["w", "\r", "x", "\x1b[3~", "b", "u", "r"][..], "doesn't take a length"),
+    (["c"][..], "isn't a number"),
   )
   before = app_after(room(400, 300), "100→v]eHHu")
   for key in keys {
@@ -191,9 +193,16 @@ test "a key that takes no length refuses one in meters, if it counts courses or 
 test "any number is refused before a key that edits the house and takes none" {
   before = app_after(room(400, 300), "100→HHu")
   var app = copy before
-  typed = each("120", "1", "0", "999995") + each("w", "\r", "c", "x", "\x1b[3~", "b", "R", "u", "r")
+  typed = each("120", "1", "0", "999995") + each("w", "\r", "x", "\x1b[3~", "b", "R", "u", "r")
   expect type_into(edit app, typed).contains("doesn't take a length or a count")
   expect app.house == before.house and app.anchor is none and app.number is none
+}
+
+test "c spoils any number, and adds no column" {
+  number = each("120", "1", "0", "999995", "90 ")
+  var app = app_after(room(400, 300), "100→")
+  expect type_into(edit app, "{number}c").contains("{number}c_  That isn't a number")
+  expect app.house == room(400, 300)
 }
 
 test "a key that doesn't edit the house ignores a number" {
@@ -438,8 +447,9 @@ test "a does nothing with the list closed, and Enter still takes one nudge" {
   var app = copy before
   _ = type_into(edit app, "a")
   expect app.house == before.house and app.cursor == before.cursor and app.notice is none
+  expect app.number == before.number.map(number => "{number}a")
 
-  _ = type_into(edit app, "n\r")
+  _ = type_into(edit app, "⎋n\r")
   expect starts_and_widths(app) == [(100, 100), (110, 120)] and cuts_in(app) == 12
 }
 
@@ -575,7 +585,7 @@ test "a bad bearing is refused, and changes nothing" {
     ("22L", "steps of 5 cm"),
     (".L", "needs a digit"),
     ("2R", "doesn't take"),
-    ("120c", "doesn't take"),
+    ("120c", "isn't a number"),
   )
   before = app_after(room(400, 300), "100→d{each("", "L.3L")}")
   var app = copy before
