@@ -1,7 +1,7 @@
 // These tests run the real main on a simulated machine, with a terminal and a disk.
 import extra/tui
 import server/scenarios {
-  HostProcess, becomes_true, main_host, read_file, start_command, write_file,
+  HostProcess, becomes_true, main_host, read_file, remove_file, start_command, write_file,
 }
 import ./examples { Example, across, room }
 import ./mason
@@ -286,6 +286,64 @@ test "a drawing that can't be saved is printed at the end" with scenarios {
     program.type_text("{draw_wall}q")
     expect program.wait_for_exit(1s) == 1
     expect program.terminal_output().contains(json.encode(one_wall))
+  })
+}
+
+const first_room = room(400, 300)
+
+fn open_room() -> HostProcess {
+  write_file("casa/house.json", json.encode(first_room))
+  open("casa")
+}
+
+// Quits a program that can't save this house.
+fn expect_printed_on_quitting(program: HostProcess, house: House) {
+  program.type_text("q")
+  expect program.wait_for_exit(1s) == 1
+  expect program.terminal_output().contains(json.encode(house))
+}
+
+test "if another drawing takes the file's place, it's left alone, and this one is printed"
+    with scenarios {
+  scenarios.run(main, autostart: false, () => {
+    program = open_room()
+    if each(false, true) {
+      main_host().run_function(() => io.rename("casa", "casa-old"))
+    }
+
+    write_file("casa/house.json", json.encode(sample.two_rooms))
+
+    courses = each(13, 12)
+    if courses == 13 {
+      press(program, "H", "Not saved: something else has changed house.json")
+    }
+
+    expect_printed_on_quitting(program, House { ..first_room, courses })
+    expect read_file("casa/house.json") == json.encode(sample.two_rooms)
+  })
+}
+
+test "a file that's only missing is written again, by the next change or on quitting"
+    with scenarios {
+  scenarios.run(main, autostart: false, () => {
+    program = open_room()
+    remove_file("casa/house.json")
+    house = House { ..first_room, courses: each(12, 13) }
+    if house != first_room {
+      program.type_text("H")
+      expect becomes_true(200ms, () => saved_house() == house)
+    }
+
+    program.type_text("q")
+    expect program.wait_for_exit(1s) == 0 and saved_house() == house
+  })
+}
+
+test "if the whole folder is gone, the drawing is printed" with scenarios {
+  scenarios.run(main, autostart: false, () => {
+    program = open_room()
+    main_host().run_function(() => io.remove_tree("casa"))
+    expect_printed_on_quitting(program, first_room)
   })
 }
 
