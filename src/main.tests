@@ -347,6 +347,61 @@ test "if the whole folder is gone, the drawing is printed" with scenarios {
   })
 }
 
+type Happening = raise | undo | replace(u8) | remove | fill_disk | free_disk
+
+// A revision of the same size, another house, a copy that's just begun, and somebody's notes.
+fn other_contents() -> List<Text> {
+  [json.encode(House { ..first_room, courses: 13 }), json.encode(sample.two_rooms), "", "notes"]
+}
+
+test "whatever happens to the file, nobody's is saved over, and this drawing is saved or printed" (
+  happenings: List<Happening>,
+) with scenarios {
+  scenarios.run(main, autostart: false, () => {
+    program = open_room()
+    var mine = first_room, theirs: Text? = none
+    for happening in happenings.first_items(10) {
+      before = copy mine
+      match happening {
+        :raise => {
+          program.type_text("H")
+          mine.courses += 1
+        }
+        :undo => {
+          program.type_text("u")
+          if mine != first_room { mine.courses -= 1 }
+        }
+        :replace(pick) => {
+          contents = other_contents()[pick % 4]
+          write_file("casa/house.json", contents)
+          theirs = contents
+        }
+        :remove => {
+          remove_file("casa/house.json")
+          theirs = none
+        }
+        :fill_disk => main_host().edit_disk(disk => disk.free_bytes = 0)
+        :free_disk => main_host().edit_disk(disk => disk.free_bytes = 1_000_000)
+      }
+
+      scenarios.wait(200ms)
+      if theirs is not none { expect read_file("casa/house.json") == theirs }
+      if mine != before {
+        expect screen(program).contains("Not saved") != (theirs is none and saved_house() == mine)
+      }
+    }
+
+    program.type_text("q")
+    code = program.wait_for_exit(1s)
+    expect code == if program.terminal_output().contains(json.encode(mine)) { 1 } else { 0 }
+    if code == 0 { expect theirs is none and saved_house() == mine }
+    if theirs is not none { expect read_file("casa/house.json") == theirs }
+    if theirs is none and main_host().edit_disk(disk => disk.free_bytes) > 100_000 {
+      expect code == 0
+    }
+  })
+}
+
 test "it says so if there's no terminal" with scenarios {
   scenarios.run(main, autostart: false, () => {
     result = scenarios.run_command("casa")
