@@ -19,7 +19,8 @@
 6. A nudge is small, changes only its own opening, and saves the cuts that it promises, counting those beside lintels.
    It never makes any opening's bearing short, or a short one shorter. The same goes for nudges that `a` takes
    together, whose promise is the saving on the line of keys.
-7. A drawing is never lost: each change is saved, and a file that can't be read is left alone.
+7. No drawing is lost in silence, whether it's the one that's open or one that would be saved over. Each change is
+   saved, or is said not to be. A file that can't be read, or that something else has changed, is left alone.
 8. Wherever walls meet without a column, each side is either tied in or listed on the sheets as untied. No tied side
    is listed.
 9. A typed length is used exactly as written, or the command is refused and nothing changes.

@@ -1,4 +1,5 @@
 // A house's folder on the disk, which holds its drawing and its sheets.
+import file_changes { Snapshot }
 import io
 import json
 import system { Setting }
@@ -6,10 +7,32 @@ import ./house { House }
 import ./layout { Layout }
 import ./sheets
 
+// Why a file is left alone, though the disk would let it be written.
+pub table Hazard | message: LogLine {
+  changed        | "something else has changed house.json"
+}
+
+pub Hazard is Shown {
+  fn text(self) -> LogLine { @message }
+}
+
+// The bytes that were last read from the drawing's file, or written to it. A save can fail after it
+// has replaced the file, so until one succeeds, the file may also hold its `attempt`.
+type Contents { last: List<u8>? = none, attempt: List<u8>? = none }
+
+fn Contents.has(self, bytes: List<u8>) -> Bool { @last == bytes or @attempt == bytes }
+fn Contents.begin_saving(edit self, bytes: List<u8>) { @attempt = bytes }
+fn Contents.settle(edit self, bytes: List<u8>) { self = Contents { last: bytes } }
+
+// This isn't a field of Folder, since a panic puts that back as it was, but doesn't undo a save.
+// So a program can have only one Folder open.
+shared port OwnContents = Contents { has, begin_saving, settle }
+default OwnContents = Contents {}
+
 pub type Folder {
   // As the user wrote it. A Path that ends in /. has no name, and can't be followed by a slash.
   path: Setting,
-  // What the drawing's file holds, or none if there's no file yet or the last save failed.
+  // The drawing that was last read or saved, or none if there's no file or the last save failed.
   pub readonly saved: House?,
 }
 
@@ -19,12 +42,24 @@ pub fn Folder.open(path: Setting) -> Folder {
     return Folder { path, saved: none }
   }
 
+  OwnContents.settle(bytes)
   Folder { path, saved: json.decode_saved<House>(bytes) }
+}
+
+// Fails unless the drawing's file is missing, or holds what this program last read or wrote.
+fn Folder.own_file(self) -> Snapshot {
+  found = file_changes.snapshot("{@path}/house.json")
+  if found.bytes is some(bytes) {
+    if not OwnContents.has(bytes) { fail Hazard.changed }
+    OwnContents.settle(bytes)
+  }
+
+  found
 }
 
 pub fn Folder.save(edit self, house: House) {
   claim if succeeds { @saved == house }
-  claim if succeeds and old @saved != house { io.save returned _ }
+  claim if succeeds and old @saved != house { Snapshot.replace_if_unchanged returned _ }
   claim if fails { @saved is none }
 
   if @saved == house { return }
@@ -32,8 +67,18 @@ pub fn Folder.save(edit self, house: House) {
   // A save can fail after it has replaced the file, and then the old drawing has to be saved again
   // if the change is undone.
   @saved = none
-  io.save("{@path}/house.json", json.pretty(json.encode(house)) + "\n")
+  found = @own_file()
+  bytes = concat([json.pretty(json.encode(house)), "\n"])
+  OwnContents.begin_saving(bytes)
+  found.replace_if_unchanged("{@path}/house.json", bytes)
+  OwnContents.settle(bytes)
   @saved = house
+}
+
+// This looks at the file even if the house hasn't changed, since the file may have.
+pub fn Folder.save_on_quitting(edit self, house: House) {
+  if @own_file().bytes is none { @saved = none }
+  @save(house)
 }
 
 // Returns the file's name, as the user would type it.

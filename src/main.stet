@@ -117,7 +117,7 @@ fn run(path: Setting, first_house: House) -> ui.Ending {
     fail Failure { message: "can't use the terminal: {e}" }
   }
 
-  state.folder.save(state.app.house) catch e {
+  state.folder.save_on_quitting(state.app.house) catch e {
     Console.print(json.encode(state.app.house))
     fail Failure { message: "can't save house.json, so its text is printed above: {e}" }
   }

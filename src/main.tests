@@ -359,7 +359,7 @@ test "whatever happens to the file, nobody's is saved over, and this drawing is 
 ) with scenarios {
   scenarios.run(main, autostart: false, () => {
     program = open_room()
-    var mine = first_room, theirs: Text? = none
+    var mine = first_room, theirs: Text? = none, is_full = false
     for happening in happenings.first_items(10) {
       before = copy mine
       match happening {
@@ -380,15 +380,18 @@ test "whatever happens to the file, nobody's is saved over, and this drawing is 
           remove_file("casa/house.json")
           theirs = none
         }
-        :fill_disk => main_host().edit_disk(disk => disk.free_bytes = 0)
-        :free_disk => main_host().edit_disk(disk => disk.free_bytes = 1_000_000)
+        :fill_disk => is_full = true
+        :free_disk => is_full = false
       }
 
+      main_host().edit_disk(disk => disk.free_bytes = if is_full { 0 } else { 1_000_000 })
       scenarios.wait(200ms)
       if theirs is not none { expect read_file("casa/house.json") == theirs }
-      if mine != before {
-        expect screen(program).contains("Not saved") != (theirs is none and saved_house() == mine)
-      }
+      if mine == before { continue }
+
+      is_blocked = theirs is not none or is_full
+      expect screen(program).contains("Not saved") == is_blocked
+      expect is_blocked or saved_house() == mine
     }
 
     program.type_text("q")
@@ -396,9 +399,7 @@ test "whatever happens to the file, nobody's is saved over, and this drawing is 
     expect code == if program.terminal_output().contains(json.encode(mine)) { 1 } else { 0 }
     if code == 0 { expect theirs is none and saved_house() == mine }
     if theirs is not none { expect read_file("casa/house.json") == theirs }
-    if theirs is none and main_host().edit_disk(disk => disk.free_bytes) > 100_000 {
-      expect code == 0
-    }
+    if theirs is none and not is_full { expect code == 0 }
   })
 }
 
