@@ -1,4 +1,5 @@
 // These tests run the real main on a simulated machine, with a terminal and a disk.
+import file_details
 import extra/tui
 import server/scenarios {
   HostProcess, becomes_true, main_host, read_file, remove_file, start_command, write_file,
@@ -400,6 +401,51 @@ test "whatever happens to the file, nobody's is saved over, and this drawing is 
     if code == 0 { expect theirs is none and saved_house() == mine }
     if theirs is not none { expect read_file("casa/house.json") == theirs }
     if theirs is none and not is_full { expect code == 0 }
+  })
+}
+
+// Puts a link in place of whatever is `at` that path. `target` starts from the link's own folder.
+fn link(at: Path, target: Path) {
+  main_host().run_function(() => {
+    io.remove(at)
+    file_details.make_symlink(target, at)
+  })
+}
+
+test "a house.json that's a link isn't opened, before or after the house that it leads to"
+    with scenarios {
+  scenarios.run(main, autostart: false, () => {
+    write_file("casa/v2/house.json", json.encode(first_room))
+    link("casa/house.json", if each(true, false) { "v2/house.json" } else { "missing.json" })
+    first = if each(true, false) { some(open("casa/v2")) } else { none }
+    refused = start_command("casa", has_terminal: true)
+    expect refused.wait_for_exit(1s) == 1
+    expect refused.terminal_output().contains("house.json is a link")
+
+    press(first else open("casa/v2"), "", "Wall A, 4.00 m")
+    expect read_file("casa/v2/house.json") == json.encode(first_room)
+  })
+}
+
+test "p doesn't write through a link to the drawing" with scenarios {
+  scenarios.run(main, autostart: false, () => {
+    program = open_room()
+    link("casa/sheets.html", "house.json")
+    press(program, "p", "Not printed: sheets.html is a link")
+    program.type_text("q")
+    expect program.wait_for_exit(1s) == 0 and saved_house() == first_room
+  })
+}
+
+test "if house.json becomes a link, nothing is saved or printed" with scenarios {
+  scenarios.run(main, autostart: false, () => {
+    program = open_room()
+    write_file("casa/sheets.html", json.encode(first_room))
+    link("casa/house.json", "sheets.html")
+    press(program, "p", "Not printed: house.json is a link")
+    press(program, "H", "Not saved: house.json is a link")
+    expect_printed_on_quitting(program, House { ..first_room, courses: 13 })
+    expect saved_house() == first_room
   })
 }
 
