@@ -449,6 +449,67 @@ test "if house.json becomes a link, nothing is saved or printed" with scenarios 
   })
 }
 
+// Each has a link's folder, its name, and what it leads to from there.
+const links = [
+  ("casa", "house.json", "v2/house.json"),
+  ("casa", "house.json", "sheets.html"),
+  ("casa", "sheets.html", "house.json"),
+  ("casa", "sheets.html", "v2/house.json"),
+  ("casa/v2", "house.json", "../house.json"),
+  ("casa/v2", "sheets.html", "../house.json"),
+]
+
+fn make_link(choice: Size, is_hard: Bool) {
+  (folder, name, target) = links[choice]
+  at = system.any_path("{folder}/{name}")
+  if not is_hard { return link(at, system.any_path(target)) }
+  main_host().run_function(() => {
+    io.remove(at)
+    file_details.make_hard_link(system.any_path("{folder}/{target}"), at)
+  })
+}
+
+test "however two houses' files are linked, each drawing ends up in its own file or is printed"
+    with scenarios {
+  (choice, is_hard, is_early) = (each(0..links.size), each(false, true), each(true, false))
+  scenarios.run(main, autostart: false, () => {
+    for file in ["casa/house.json", "casa/sheets.html", "casa/v2/house.json"] {
+      write_file(file, json.encode(one_wall))
+    }
+
+    if is_early { make_link(choice, is_hard) }
+    folders = each(["casa", "casa/v2"], ["casa/v2", "casa"])
+    programs = folders.map(folder => start_command(folder, has_terminal: true))
+    scenarios.wait(200ms)
+    if not is_early { make_link(choice, is_hard) }
+
+    var kept = List<(Text, House)>()
+    for at, program in programs {
+      if program.exit_code() is not none {
+        expect program.terminal_output().contains("is a link")
+        continue
+      }
+
+      house = House { ..one_wall, courses: 13 + at }
+      program.type_text("{at + 1}Hpq")
+      if program.wait_for_exit(1s) == 0 {
+        kept.push((folders[at], house))
+      } else {
+        expect program.terminal_output().contains(json.encode(house))
+        expect program.terminal_output().contains("is a link")
+      }
+    }
+
+    // A save replaces its file, which undoes a hard link, so those do no harm.
+    expect kept.size == if not is_hard and links[choice].1 == "house.json" { 1 } else { 2 }
+    for (folder, house) in kept {
+      expect read_file("{folder}/house.json") == json.pretty(json.encode(house)) + "\n"
+    }
+
+    expect saved_house() is not none
+  })
+}
+
 test "it says so if there's no terminal" with scenarios {
   scenarios.run(main, autostart: false, () => {
     result = scenarios.run_command("casa")
