@@ -20,7 +20,8 @@
    It never makes any opening's bearing short, or a short one shorter. The same goes for nudges that `a` takes
    together, whose promise is the saving on the line of keys.
 7. No drawing is lost in silence, whether it's the one that's open or one that would be saved over. Each change is
-   saved, or is said not to be. A file that can't be read, or that something else has changed, is left alone.
+   saved, or is said not to be. A file that can't be read, or that something else has changed, is left alone. `p`
+   never harms a drawing.
 8. Wherever walls meet without a column, each side is either tied in or listed on the sheets as untied. No tied side
    is listed.
 9. A typed length is used exactly as written, or the command is refused and nothing changes.
@@ -115,3 +116,6 @@
   undone meanwhile.
 - Undo lasts until the program ends.
 - A house can be open in only one copy of the program at a time.
+- If house.json is a symbolic link, the house isn't opened, saved or printed. If sheets.html is one, it isn't written.
+  Each refusal gives the reason. The folder itself may be a link. So may a file be a hard link, as some backups make,
+  since writing it replaces only the name in this folder.

@@ -1,5 +1,6 @@
 // A house's folder on the disk, which holds its drawing and its sheets.
 import file_changes { Snapshot }
+import file_details
 import io
 import json
 import system { Setting }
@@ -8,12 +9,23 @@ import ./layout { Layout }
 import ./sheets
 
 // Why a file is left alone, though the disk would let it be written.
-pub table Hazard | message: LogLine {
-  changed        | "something else has changed house.json"
-}
+pub type Hazard = changed | link(name: Text)
 
 pub Hazard is Shown {
-  fn text(self) -> LogLine { @message }
+  fn text(self) -> LogLine {
+    match self {
+      :changed => "something else has changed house.json"
+      :link(name) => "{system.unquoted_line(name)} is a link, and has to be an ordinary file"
+    }
+  }
+}
+
+// Fails if the file is a symbolic link. It could lead to a drawing that's open in another folder,
+// under another lock, or make the sheets and the drawing one file.
+fn file_in(folder: Setting, name: Str) -> Path {
+  file: Path = "{folder}/{name}"
+  if file_details.metadata(file, follow: false)?.kind is some(:link) { fail Hazard.link(name) }
+  file
 }
 
 // The bytes that were last read from the drawing's file, or written to it. A save can fail after it
@@ -38,7 +50,7 @@ pub type Folder {
 
 // Fails if there's a drawing that can't be read, so that it's never saved over.
 pub fn Folder.open(path: Setting) -> Folder {
-  bytes = io.read("{path}/house.json") catch io.Error { reason: :missing, .. } {
+  bytes = io.read(file_in(path, "house.json")) catch io.Error { reason: :missing, .. } {
     return Folder { path, saved: none }
   }
 
@@ -48,7 +60,7 @@ pub fn Folder.open(path: Setting) -> Folder {
 
 // Fails unless the drawing's file is missing, or holds what this program last read or wrote.
 fn Folder.own_file(self) -> Snapshot {
-  found = file_changes.snapshot("{@path}/house.json")
+  found = file_changes.snapshot(file_in(@path, "house.json"))
   if found.bytes is some(bytes) {
     if not OwnContents.has(bytes) { fail Hazard.changed }
     OwnContents.settle(bytes)
@@ -70,7 +82,7 @@ pub fn Folder.save(edit self, house: House) {
   found = @own_file()
   bytes = concat([json.pretty(json.encode(house)), "\n"])
   OwnContents.begin_saving(bytes)
-  found.replace_if_unchanged("{@path}/house.json", bytes)
+  found.replace_if_unchanged(file_in(@path, "house.json"), bytes)
   OwnContents.settle(bytes)
   @saved = house
 }
@@ -83,7 +95,8 @@ pub fn Folder.save_on_quitting(edit self, house: House) {
 
 // Returns the file's name, as the user would type it.
 pub fn Folder.print(self, laid: Layout) -> Text {
-  file: Path = "{@path}/sheets.html"
+  _ = file_in(@path, "house.json")  // It may have become a link to sheets.html.
+  file = file_in(@path, "sheets.html")
   folder: Path = "{@path}/"
   name = if folder.name() is some(last) { "{last}" } else { "Casa" }
   io.save(file, sheets.page(laid, name).into_text())

@@ -10,7 +10,7 @@ import system { Setting }
 import terminal
 import extra/term_ui as ui
 import ./app { App, Notice }
-import ./folder { Folder }
+import ./folder { Folder, Hazard }
 import ./house { Flaw, House }
 import ./keys
 import ./layout { Layout }
@@ -43,6 +43,7 @@ fn load(path: Setting, first_house: House) -> State {
     reason: LogLine = match e {
       io.Error(error) => "{error}"
       json.Error(error) => "{error}"
+      Hazard(hazard) => "{hazard}"
       Flaw(flaw) => "{flaw.message}"
     }
 

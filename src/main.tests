@@ -412,6 +412,11 @@ fn link(at: Path, target: Path) {
   })
 }
 
+// Unlike `saved_house`, this follows a link.
+fn linked_house() -> House {
+  main_host().run_function(() => json.decode<House>(io.read("casa/house.json")))
+}
+
 test "a house.json that's a link isn't opened, before or after the house that it leads to"
     with scenarios {
   scenarios.run(main, autostart: false, () => {
@@ -445,7 +450,7 @@ test "if house.json becomes a link, nothing is saved or printed" with scenarios 
     press(program, "p", "Not printed: house.json is a link")
     press(program, "H", "Not saved: house.json is a link")
     expect_printed_on_quitting(program, House { ..first_room, courses: 13 })
-    expect saved_house() == first_room
+    expect linked_house() == first_room
   })
 }
 
@@ -506,7 +511,7 @@ test "however two houses' files are linked, each drawing ends up in its own file
       expect read_file("{folder}/house.json") == json.pretty(json.encode(house)) + "\n"
     }
 
-    expect saved_house() is not none
+    expect linked_house().walls == one_wall.walls
   })
 }
 
