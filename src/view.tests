@@ -728,6 +728,35 @@ test "the sheets give the lintels, the volumes and the warnings of what was type
   ]
 }
 
+test "a bearing ends where another opening is just under it" {
+  (typed, warned) = each(
+    ("105→v", "D1 east 0.05; W2 west 0.05"),
+    ("125→v", "D1 east 0.25; W2 west 0.25"),
+    ("100→v", "D1 east 0.00; W2 west 0.00"),
+    ("130→v", ""),
+    ("100→f", "D1 east 0.00; F2 west 0.00"),
+    ("100→c20→v", ""),
+    ("105→vt", "W2 west 0.05"),
+    ("105→vtt", "W2 west 0.05"),
+    ("105→v11]R", "D1 east 0.05; W2 west 0.05"),
+  )
+  listed = concrete_after("100→d{typed}30L")[2]
+  expect listed.replace("apoyo corto short bearing ", "").replace("oeste ", "").replace("este ", "")
+    == warned
+}
+
+test "a lintel over a narrow pier is counted as short, and is poured all the same" {
+  screen = screen_after(room(400, 300), "100→d105→v30L")
+  expect screen.contains(" 2 lintel warnings ") and screen.contains("W2 short bearing")
+  expect concrete_after("100→d105→v30L")[0] == "D1, W2 A 12 0.70 2.85"
+}
+
+test "no nudge narrows a pier that two bearings need" {
+  screen = screen_after(room(400, 300), "100→d130→v30Ln")
+  expect screen.contains("W2, window: move 10 cm east")
+  expect not screen.contains("W2, window: move 10 cm west") and not screen.contains("door: widen")
+}
+
 test "turning lintels off gives the sheets that the house had before" {
   [before, after] = ["100→d", "100→dL.3LL"].map(
     typed => sheets.page(app_after(room(400, 300), typed).laid_walls(), "casa").into_text()
