@@ -164,10 +164,12 @@ spec fn is_listed(found: [Warning], index: Int) -> Bool {
 }
 
 // Concrete as thick as the wall goes on past this side for the whole bearing, or up to a column.
+// All of it rests on wall that's there to stay, and so not on a future doorway's blocks.
 spec fn is_borne(laid: Layout, opening: Opening, side: Side, bearing: Bearing) -> Bool {
   poured = laid.concrete.get(opening.head) else return false
   every distance in 0..bearing {
-    (any area in poured {
+    under = opening.beside(side, distance)
+    (layout.is_solid(laid.house, opening.head - 1, under.x, under.y) and any area in poured {
       area.contains(layout.slice(laid.house, opening, side, distance))
     })
       or any nearer in 0..=distance {

@@ -138,7 +138,7 @@ test "the warnings are the model's" (seed: u32) {
     wall =
       house.walls.first_where(wall => house.wall_holds(wall, opening)) else panic("it has no wall")
     for at, side in Side.all.filter(side => side.axis == wall.axis) {
-      (length, end) = model.end_of_lintel(house, wall, opening, 2 * at - 1)
+      (length, end) = model.end_of_bearing(house, wall, opening, 2 * at - 1)
       if length < bearing and end is not :column {
         expected.push((index, :short_bearing(side, length)))
       }

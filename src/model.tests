@@ -36,6 +36,19 @@ pub fn end_of_lintel(house: House, wall: Wall, opening: Opening, sign: Int) -> (
   }
 }
 
+// Returns how much of a lintel past this side rests on wall, and what that ends at.
+pub fn end_of_bearing(house: House, wall: Wall, opening: Opening, sign: Int) -> (Int, Place) {
+  (poured, end) = end_of_lintel(house, wall, opening, sign)
+  first = if sign < 0 { opening.start - 1 } else { opening.start + opening.width }
+  for length in 0..poured {
+    if place_at(house, wall, opening.head - 1, first + sign * length) is :opening {
+      return (length, :opening)
+    }
+  }
+
+  (poured, end)
+}
+
 // Returns what each side of each opening lacks of its bearing. A side at a column lacks nothing.
 pub fn missing_bearings(house: House) -> List<Int> {
   bearing = house.bearing else return []
@@ -44,7 +57,7 @@ pub fn missing_bearings(house: House) -> List<Int> {
     for opening in house.openings {
       if opening.head == house.courses or not house.wall_holds(wall, opening) { continue }
       for sign in [-1, 1] {
-        (length, end) = end_of_lintel(house, wall, opening, sign)
+        (length, end) = end_of_bearing(house, wall, opening, sign)
         missing.push(if end is :column { 0 } else { max(bearing - length, 0) })
       }
     }
