@@ -25,8 +25,8 @@
 8. Wherever walls meet without a column, each side is either tied in or listed on the sheets as untied. No tied side
    is listed.
 9. A typed length is used exactly as written, or the command is refused and nothing changes.
-10. While lintels are on, each opening has concrete over its whole width, with its full bearing or a column on each
-    side, or is listed for the engineer. No sound one is listed.
+10. While lintels are on, each opening has concrete over its whole width, or is listed for the engineer. Each side has
+    its full bearing resting on wall that's there to stay, or reaches a column, or is listed. No sound side is listed.
 11. One `u` puts the whole house back as it was before `a`, and one `r` does it all again.
 12. `a` changes nothing but openings, and those only by a nudge that was listed.
 
@@ -43,6 +43,8 @@
   instead, with the same warnings, and no lintel is listed.
 - While lintels are on, an opening as high as the walls has "no lintel", and a side that's stopped early, except by a
   column, has a "short bearing". Each short side counts as one warning. The drawing is accepted.
+- A bearing also ends where the course just under it has another door, window or future doorway, though the concrete
+  goes on. One pier may serve both of its neighbors. Nudges go by this measure too.
 - A lintel is measured as an opening is. Where the concrete of two walls shares a square, each wall's lengths include
   it. A wall that only meets another's lintel lists that square as a lintel too, among its pieces.
 - Cubic meters go by the drawn sizes, with nothing to spare. Lintels, ring beams and columns are each rounded up to

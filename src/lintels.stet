@@ -3,23 +3,29 @@ import ./geometry { Point, Side, Span }
 import ./house { Bearing, Distance, House, Level, Opening, Wall, grid }
 import ./layout { Layout }
 
-spec fn has_room(house: House, opening: Opening, side: Side, distance: Distance) -> Bool {
+spec fn has_wall(
+  house: House,
+  course: Int,
+  opening: Opening,
+  side: Side,
+  distance: Distance,
+) -> Bool {
   point = opening.beside(side, distance)
-  layout.is_solid(house, opening.head, point.x, point.y)
+  layout.is_solid(house, course, point.x, point.y)
 }
 
-// Returns how much of the bearing there's room for, in the course above an opening.
-fn reach(house: House, opening: Opening, side: Side, bearing: Bearing) -> Distance {
+// Returns how far a course has solid wall past one side of an opening, up to the bearing.
+fn reach(house: House, course: Int, opening: Opening, side: Side, bearing: Bearing) -> Distance {
   claim result <= bearing
-  claim every distance in 0..result { has_room(house, opening, side, distance) }
-  claim result == bearing or not has_room(house, opening, side, result)
+  claim every distance in 0..result { has_wall(house, course, opening, side, distance) }
+  claim result == bearing or not has_wall(house, course, opening, side, result)
 
   var distance: Distance = 0
   while distance < bearing {
     point = opening.beside(side, distance)
-    if not layout.can_be_tied(house, opening.head, point.x, point.y) { break }
+    if not layout.can_be_tied(house, course, point.x, point.y) { break }
 
-    proof has_room_for_a_step(house, opening, side, distance)
+    proof has_wall_for_a_step(house, course, opening, side, distance)
     distance += grid
   }
 
@@ -27,13 +33,21 @@ fn reach(house: House, opening: Opening, side: Side, bearing: Bearing) -> Distan
 }
 
 // Everything is drawn on the grid, so one point tells of a whole step of it.
-proof fn has_room_for_a_step(house: House, opening: Opening, side: Side, distance: Distance) {
-  require distance % 5 == 0, distance < 60, has_room(house, opening, side, distance)
+proof fn has_wall_for_a_step(
+  house: House,
+  course: Int,
+  opening: Opening,
+  side: Side,
+  distance: Distance,
+) {
+  require distance % 5 == 0, distance < 60, has_wall(house, course, opening, side, distance)
 
-  claim every further in distance..distance + 5 { has_room(house, opening, side, further) } by {
+  claim every further in distance..distance + 5 {
+    has_wall(house, course, opening, side, further)
+  } by {
     is_alike_in_a_square(
       house,
-      opening.head,
+      course,
       opening.beside(side, distance),
       opening.beside(side, further),
     )
@@ -98,8 +112,8 @@ fn lintels_in(house: House, wall: Wall, junctions: [Span], bearing: Bearing) -> 
 fn span_over(house: House, opening: Opening, junctions: [Span], bearing: Bearing) -> Span {
   [before, after] = opening.sides()
   var span = Span {
-    start: opening.span().start - reach(house, opening, before, bearing),
-    end: opening.span().end + reach(house, opening, after, bearing),
+    start: opening.span().start - reach(house, opening.head, opening, before, bearing),
+    end: opening.span().end + reach(house, opening.head, opening, after, bearing),
   }
 
   for junction in junctions {
@@ -150,7 +164,9 @@ fn shortfalls(house: House, opening: Opening, bearing: Bearing) -> List<Shortfal
 
 // Returns the bearing on one side, or none if it's full or ends at a column.
 fn short_bearing(house: House, opening: Opening, side: Side, bearing: Bearing) -> Distance? {
-  length = reach(house, opening, side, bearing)
+  poured = reach(house, opening.head, opening, side, bearing)
+  supported = reach(house, opening.head - 1, opening, side, bearing)
+  length = min(poured, supported)
   end = opening.beside(side, length)
   if length == bearing or house.columns.any(column => house.square(column).has(end.x, end.y)) {
     none

@@ -294,9 +294,13 @@ test "harmless nudges are all taken, though they save more or less than their su
 }
 
 test "if an opening's best nudge is skipped, its other may be taken" {
-  laid = lay_out(row_of([(:window, 95, 100, 11), (:window, 225, 110, 11)], 30))
+  (house, harm) = each(
+    (row_of([(:window, 90, 100, 9), (:window, 225, 90, 11)]), "pier"),
+    (row_of([(:window, 55, 60, 11), (:window, 155, 70, 11)], 25), "bearing"),
+  )
+  laid = lay_out(house)
   listed = suggest(laid)
-  expect effect_of(laid, best_of_each(listed)).1 == ["pier"]
+  expect effect_of(laid, best_of_each(listed)).1 == [harm]
 
   batch = batch_of(laid, listed)
   expect batch.skipped == 1 and batch.nudges.map(nudge => nudge.index).sorted() == [0, 1]
