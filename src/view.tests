@@ -269,6 +269,18 @@ test "a wall that can't be bonded is named, and can be mended" {
   expect screen_after(House {}, "{step}100←c").contains("This course")
 }
 
+test "a wall that can't be bonded is mended by a column at the place that's given" {
+  (typed, wall, place, way_there) = each(
+    ("b200→w100↓\r\r→100↑w100↑\r\r", "A", "x 2.00, y 0.00", "100↓20←"),
+    ("b140↓w100→\r\r20↓100←w100←\r\r", "D", "x 0.00, y 1.40", "100→20↑"),
+  )
+  var app = App.new(room(400, 300))
+  screen = type_into(edit app, typed)
+  expect screen.contains("Wall {wall} can't be") and screen.contains(place)
+  expect type_into(edit app, way_there).contains(place.replace(",", " "))
+  expect type_into(edit app, "c").contains("This course")
+}
+
 test "an opening starts at the cursor, with the usual width or the typed one" {
   expect app_after(room(400, 300), "40→d120→90f100→v").house.openings
     == [north(:door, 40, 100), north(:future_doorway, 160, 90), north(:window, 260, 120)]
