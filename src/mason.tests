@@ -1,6 +1,6 @@
 // `lay_out` panics if the inspection finds anything, so each call of it here tests every rule.
 import ./examples { across, down, north, packed, random_house, room, shifted, spot, with_concrete }
-import ./house { Bearing, Flaw, GridLine, Opening }
+import ./house { Bearing, Flaw, GridLine, Opening, Thickness }
 import ./layout { BlockKind }
 
 fn count(house: House, kind: BlockKind) -> Int {
@@ -159,12 +159,52 @@ test "the wall that's named is the one that can't be bonded" {
   expect lay_out(house) fails Stuck { wall: down(100, 500, 540), .. }
 }
 
-type Part = knot | random(seed: u32)
+// Returns a wall that others meet from each side in turn, these distances apart.
+fn comb(thickness: Thickness, distances: [Int]) -> House {
+  var walls = List<Wall>(), x: GridLine = -60
+  for at, distance in [0] + distances {
+    x += distance
+    walls.push(if at % 2 == 0 { down(x, 40, 100) } else { down(x, -20, 40) })
+  }
 
-fn stuck_wall(walls: [Wall]) -> Wall? {
-  _ = lay_out(House { thickness: 15, courses: 6, walls }) catch Stuck(stuck) { return stuck.wall }
+  House { thickness, courses: 2, walls: walls + [across(40, -100, x + 40)] }
+}
+
+fn with_columns(house: House, columns: [Spot]) -> House {
+  House { ..house, columns: house.columns + columns }
+}
+
+fn stuck_in(house: House) -> Stuck? {
+  _ = lay_out(house) catch Stuck(stuck) { return stuck }
   none
 }
+
+// Puts a column at each place that's given, until the house is laid. Returns those places.
+fn columns_asked_for(house: House) -> List<Spot> {
+  stuck = stuck_in(house) else return []
+  place = spot(stuck.start.x, stuck.start.y)
+  junctions = house.bonded_junctions().filter(junction => stuck.wall.passes(junction))
+  distances = junctions.map(other => (other.x - place.x).abs() + (other.y - place.y).abs())
+  expect junctions.has(place) and distances.any(distance => 0 < distance <= 40)
+  [place] + columns_asked_for(with_columns(house, [place]))
+}
+
+test "the place that's given is a junction that's within a block of another" (seed: u32) {
+  expect columns_asked_for(random_house(seed, 5, 30)) succeeds
+}
+
+test "if one column can mend a wall, it's at the place that's given" (picks: [u8; 6]) {
+  thickness = Thickness(each(15, 20))
+  house = comb(thickness, picks.map(pick => thickness + [5, 5, 10, 15, 100][pick % 5]))
+  if columns_asked_for(house).size <= 1 { return }
+  for junction in house.bonded_junctions() {
+    expect stuck_in(with_columns(house, [junction])) is not none
+  }
+}
+
+type Part = knot | random(seed: u32)
+
+fn stuck_wall(walls: [Wall]) -> Wall? { stuck_in(House { thickness: 15, courses: 6, walls })?.wall }
 
 test "parts of a house that don't touch are bonded just as they are alone" (parts: [Part; 5]) {
   var walls = List<Wall>(), first_stuck: Wall? = none
