@@ -93,8 +93,9 @@
 - Some cuts can't be nudged away: those at a T or a crossing with no column, in a wall whose length is off the
   20 cm module, between an opening and an interlocked corner of 15 cm blocks, and beside a lintel whose bearing is off
   the module.
-- If walls meet too close together to be bonded, the drawing is kept and the wall is named, but nothing is
-  counted or printed until it's mended.
+- If walls meet too close together to be bonded, the drawing is kept, but nothing is counted or printed until it's
+  mended. The screen names the wall, and gives the position, as the cursor shows it, of one of the junctions that are
+  too close. If there's trouble in several places, it gives one at a time.
 - Each cut piece uses up one block: a half if the piece is under 20 cm, and otherwise a whole. Offcuts aren't
   reused. A future doorway's blocks are delivered with the rest.
 - On the sheets, every piece of a future doorway is marked F, and a cut one has its length too, as in 30F. On the

@@ -2,12 +2,12 @@
 // junction first, and has the result inspected.
 import ./bond { Bond, Crossing, Panel, Pour, Turn }
 import ./concrete
-import ./geometry { Point, Rect, Span }
+import ./geometry { Rect, Span }
 import ./house { House, Spot, Wall }
 import ./layout { Block, Layout, min_lap }
 
-// No bond was found for the stretch of `wall` that begins at `start`.
-pub data Stuck { wall: Wall, start: Point }
+// No bond was found for `wall`, since `junction` is too close to another.
+pub data Stuck { wall: Wall, junction: Spot }
 
 // A panel's place in the house. `junctions` has an index into the house's bonded junctions for each
 // of the panel's crossings.
@@ -43,8 +43,8 @@ pub fn Mason.propose(edit self, house: House) -> List<List<Block>> {
   // Each panel with no bond gets a search of its own, so that separate troubles don't multiply.
   for at, site in sites {
     if @bond_of(site.panel_with(turns)) is not none { continue }
-    start = Point.on(site.wall.axis, site.panel.span.start, site.wall.line)
-    turns = @workable_turns(sites[..at + 1], turns) else fail Stuck { wall: site.wall, start }
+    turns = @workable_turns(sites[..at + 1], turns)
+      else @turns_by_junction(sites[..at], site, junctions, turns)
   }
 
   var courses = List.filled(house.courses, List<Block>())
@@ -233,4 +233,24 @@ fn Mason.workable_turns(edit self, sites: [Site], turns: [Turn]) -> List<Turn>? 
   }
 
   none
+}
+
+// Gives a site its junctions one at a time, and fails with the one that leaves no bond. That
+// needn't be one of the closest two, since some close junctions can be bonded.
+fn Mason.turns_by_junction(
+  edit self,
+  earlier: [Site],
+  site: Site,
+  junctions: [Spot],
+  take turns: List<Turn>,
+) -> List<Turn> {
+  // From the far end, each new junction is the first that the search tries to flip.
+  for at, junction in reverse site.junctions {
+    panel = Panel { ..site.panel, crossings: site.panel.crossings[at..] }
+    so_far = Site { wall: site.wall, panel, junctions: site.junctions[at..] }
+    turns = @workable_turns(earlier + [so_far], turns)
+      else fail Stuck { wall: site.wall, junction: junctions[junction] }
+  }
+
+  turns
 }

@@ -1,6 +1,6 @@
 // `lay_out` panics if the inspection finds anything, so each call of it here tests every rule.
 import ./examples { across, down, north, packed, random_house, room, shifted, spot, with_concrete }
-import ./house { Bearing, Flaw, GridLine, Opening, Thickness }
+import ./house { Bearing, Flaw, GridLine, Opening }
 import ./layout { BlockKind }
 
 fn count(house: House, kind: BlockKind) -> Int {
@@ -44,7 +44,7 @@ test "a house that's drawn wrong isn't laid" {
 
 test "a step too small to bond is reported, and a column mends it" {
   house = House { walls: [across(0, 0, 100), down(100, 0, 25), across(25, 100, 200)] }
-  expect lay_out(house) fails Stuck { wall: down(100, 0, 25), start: Point { x: 100, y: 0 } }
+  expect lay_out(house) fails Stuck { wall: down(100, 0, 25), junction: spot(100, 0) }
   expect count(House { ..house, columns: [spot(100, 0)] }, :whole) > 0
 }
 
@@ -160,14 +160,14 @@ test "the wall that's named is the one that can't be bonded" {
 }
 
 // Returns a wall that others meet from each side in turn, these distances apart.
-fn comb(thickness: Thickness, distances: [Int]) -> House {
+fn comb(distances: [Int]) -> House {
   var walls = List<Wall>(), x: GridLine = -60
   for at, distance in [0] + distances {
     x += distance
     walls.push(if at % 2 == 0 { down(x, 40, 100) } else { down(x, -20, 40) })
   }
 
-  House { thickness, courses: 2, walls: walls + [across(40, -100, x + 40)] }
+  House { thickness: 15, courses: 2, walls: walls + [across(40, -100, x + 40)] }
 }
 
 fn with_columns(house: House, columns: [Spot]) -> House {
@@ -182,7 +182,7 @@ fn stuck_in(house: House) -> Stuck? {
 // Puts a column at each place that's given, until the house is laid. Returns those places.
 fn columns_asked_for(house: House) -> List<Spot> {
   stuck = stuck_in(house) else return []
-  place = spot(stuck.start.x, stuck.start.y)
+  place = stuck.junction
   junctions = house.bonded_junctions().filter(junction => stuck.wall.passes(junction))
   distances = junctions.map(other => (other.x - place.x).abs() + (other.y - place.y).abs())
   expect junctions.has(place) and distances.any(distance => 0 < distance <= 40)
@@ -194,12 +194,17 @@ test "the place that's given is a junction that's within a block of another" (se
 }
 
 test "if one column can mend a wall, it's at the place that's given" (picks: [u8; 6]) {
-  thickness = Thickness(each(15, 20))
-  house = comb(thickness, picks.map(pick => thickness + [5, 5, 10, 15, 100][pick % 5]))
+  house = comb(picks.map(pick => [20, 20, 25, 30, 115][pick % 5]))
   if columns_asked_for(house).size <= 1 { return }
   for junction in house.bonded_junctions() {
     expect stuck_in(with_columns(house, [junction])) is not none
   }
+}
+
+test "close junctions that can be bonded aren't blamed for those that can't" {
+  expect lay_out(comb([25, 220, 25])) succeeds
+  expect columns_asked_for(comb([25, 100, 20, 100, 25])) == [spot(65, 40)]
+  expect columns_asked_for(comb([20, 100, 25, 100, 20])) == [spot(185, 40), spot(-60, 40)]
 }
 
 type Part = knot | random(seed: u32)

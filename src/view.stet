@@ -129,9 +129,9 @@ fn counts(app: App, has_warnings: Bool) {
     :laid(laid) => block_counts(app, laid, has_warnings)
     :stuck(stuck) => {
       ui.text("Wall {app.house.wall_name(stuck.wall)} can't be bonded.", style: warning_style)
-      ui.text(
-        "Other walls meet it too close together, after x {meters(stuck.start.x)}, y {meters(stuck.start.y)}. Move one, or put a column there."
-      )
+      ui.text("Other walls meet it too close together, at")
+      ui.text("x {meters(stuck.junction.x)}, y {meters(stuck.junction.y)}.")
+      ui.text("Move one, or put a column there.")
     }
   }
 }
