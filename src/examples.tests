@@ -37,6 +37,8 @@ pub fn north(kind: OpeningKind, start: GridLine, width: Width) -> Opening {
   }
 }
 
+pub const with_window = House { ..room(400, 300), openings: [north(:window, 100, 120)] }
+
 // Draws a house by trying random walls, columns and openings, and keeping those that are allowed.
 // Positions are multiples of `step`, and below `step * reach`.
 pub fn random_house(seed: u32, step: Int, reach: Int) -> House {

@@ -1,52 +1,11 @@
-// A Session runs the view with no terminal.
-import ./examples { Example, across, down, north, room, spot }
+import ./examples { Example, across, down, north, room, spot, with_window }
 import ./geometry { Axis }
 import ./house { Bearing, House, Opening, Spot }
-import ./keys
 import ./layout { Block }
 import ./paper
 import ./sample { two_rooms }
 import ./sheets
-
-// In `typed`, an arrow stands for its key, ⇉ for Shift and the right arrow, and ⎋ for Esc.
-// What's between « and » is pasted.
-fn type_into(edit app: App, typed: Str) -> Text {
-  var session = ui.Session.new((80, 24)), bytes = Text(typed)
-  for (sign, code) in [
-    ("→", "\x1b[C"),
-    ("←", "\x1b[D"),
-    ("↑", "\x1b[A"),
-    ("↓", "\x1b[B"),
-    ("⇉", "\x1b[1;2C"),
-    ("⎋", "\x1b"),
-    ("«", "\x1b[200~"),
-    ("»", "\x1b[201~"),
-  ] {
-    bytes = bytes.replace(sign, code)
-  }
-
-  session.send_keys(bytes, uses_alt: false)
-  session
-    .render((edit provider) => with ui.View = edit provider {
-      on_key((key, has_shift) => { _ = keys.press(edit app, key, has_shift) })
-      on_paste(text => keys.paste(edit app, text))
-      show(app)
-    })
-    .text()
-}
-
-fn screen_after(house: House, typed: Str) -> Text {
-  var app = App.new(house)
-  type_into(edit app, typed)
-}
-
-fn app_after(house: House, typed: Str) -> App {
-  var app = App.new(house)
-  _ = type_into(edit app, typed)
-  app
-}
-
-const draw_room = "w400→\r300↓\r400←\r300↑\r⎋"
+import ./typing { app_after, cuts_in, draw_room, screen_after, starts_and_widths, type_into }
 
 test "an empty plot says how to begin" { expect screen_after(House {}, "").contains("Press w") }
 
@@ -67,7 +26,7 @@ test "the cursor steps along the module, but stops at whatever it meets" {
 
 test "a typed number can be corrected or dropped" {
   expect screen_after(House {}, "125").contains("125_")
-  expect app_after(House {}, "123\x7f5→").cursor.x == 125
+  expect app_after(House {}, "123⌫5→").cursor.x == 125
   expect app_after(House {}, "125⎋→").cursor.x == 20
 }
 
@@ -85,13 +44,13 @@ test "the room is the same in meters as in centimeters" {
 test "a length in meters can leave out a side of its mark, or be corrected" {
   (typed, opening) = each(
     ("1.15→1.20v", north(:window, 115, 120)),
-    ("1.15→1.25\x7fv", north(:window, 115, 120)),
-    ("1.15→1.2.\x7fv", north(:window, 115, 120)),
+    ("1.15→1.25⌫v", north(:window, 115, 120)),
+    ("1.15→1.2.⌫v", north(:window, 115, 120)),
     ("1.15→.9d", north(:door, 115, 90)),
     ("100→d0.1>", north(:door, 110, 100)),
     ("100→d.⎋", north(:door, 100, 100)),
     ("100→d,⎋", north(:door, 100, 100)),
-    ("100→.\x7fd", north(:door, 100, 100)),
+    ("100→.⌫d", north(:door, 100, 100)),
   )
   expect app_after(room(400, 300), typed).house.openings == [opening]
 }
@@ -99,7 +58,7 @@ test "a length in meters can leave out a side of its mark, or be corrected" {
 test "a number is shown as it was typed" {
   typed = each("1.20", "4,", ".", "007", "1.2.0", "1,200", "999995")
   expect screen_after(House {}, typed).contains("{typed}_")
-  expect screen_after(House {}, "{typed}5\x7f").contains("{typed}_")
+  expect screen_after(House {}, "{typed}5⌫").contains("{typed}_")
 }
 
 test "a bad number refuses its whole command, and none of it is left for the next" {
@@ -153,9 +112,9 @@ test "a spoiled number stays on the screen with a warning, whatever else is done
 
 test "a number can be corrected, dropped or pasted, and an unused key leaves it as it is" {
   (typed, width) = each(
-    ("90m\x7f", 90),
-    ("90ñ\x7f", 90),
-    ("9 \x7f0", 90),
+    ("90m⌫", 90),
+    ("90ñ⌫", 90),
+    ("9 ⌫0", 90),
     ("90m⎋", 100),
     ("90\t", 90),
     ("m ", 100),
@@ -178,8 +137,8 @@ test "a paste never runs a command, and the warning fits however long it is" {
 
 test "a key that takes no length refuses one in meters, if it counts courses or edits the house" {
   (keys, reason) = each(
-    (["s", "S", "t", "T", "h", "H", "[", "]", "\x1b[5~", "\x1b[6~", "↑", "↓"], "counts courses"),
-    (["w", "\r", "x", "\x1b[3~", "b", "u", "r"][..], "doesn't take a length"),
+    (["s", "S", "t", "T", "h", "H", "[", "]", "⇞", "⇟", "↑", "↓"], "counts courses"),
+    (["w", "\r", "x", "⌦", "b", "u", "r"][..], "doesn't take a length"),
     (["c"][..], "isn't a number"),
   )
   before = app_after(room(400, 300), "100→v]eHHu")
@@ -193,7 +152,7 @@ test "a key that takes no length refuses one in meters, if it counts courses or 
 test "any number is refused before a key that edits the house and takes none" {
   before = app_after(room(400, 300), "100→HHu")
   var app = copy before
-  typed = each("120", "1", "0", "999995") + each("w", "\r", "x", "\x1b[3~", "b", "R", "u", "r")
+  typed = each("120", "1", "0", "999995") + each("w", "\r", "x", "⌦", "b", "R", "u", "r")
   expect type_into(edit app, typed).contains("doesn't take a length or a count")
   expect app.house == before.house and app.anchor is none and app.number is none
 }
@@ -288,8 +247,6 @@ test "an opening starts at the cursor, with the usual width or the typed one" {
     .contains("W1, window, 1.20 m wide, 1.00 to 2.20 m high")
 }
 
-const with_window = House { ..room(400, 300), openings: [north(:window, 100, 120)] }
-
 test "an opening is slid, resized and erased from anywhere in it" {
   expect app_after(with_window, "200→>>30<+20-2St").house.openings
     == [Opening { ..north(:window, 80, 105), sill: 7, head: 10 }]
@@ -376,18 +333,12 @@ test "taking a nudge does just what the screen offered" (example: Example, pick:
 
   if after.width != before.width { steps.push("widen to {meters(after.width)} m") }
 
-  saved = Tally.of_house(laid).cuts() - Tally.of_house(app.laid_walls()).cuts()
+  saved = Tally.of_house(laid).cuts() - cuts_in(app)
   name = "{laid.house.opening_name(index)}, {before.kind.title}"
   expect offer.starts_with("{name}: {steps.join(" and ")}. Saves {saved} cut")
 }
 
 const door_and_window = "110→d110←110↓v"
-
-fn cuts_in(app: App) -> Int { Tally.of_house(app.laid_walls()).cuts() }
-
-fn starts_and_widths(app: App) -> List<(Int, Int)> {
-  app.house.openings.map(opening => (Int(opening.start), Int(opening.width)))
-}
 
 test "a takes all of the nudges, whichever is chosen, and says what it did" {
   var app = app_after(room(400, 300), door_and_window)
@@ -867,9 +818,8 @@ fn is_used_exactly(number: Str, key: Str, typed: Str? = none) -> Bool {
     return false
   }
 
-  openings = app.house.openings.map(opening => (Int(opening.start), Int(opening.width)))
   length = centimeters_in(number) else panic("{number} isn't a length")
-  expect (Int(app.cursor.x), Int(app.cursor.y), openings) == effect_of(key, length)
+  expect (Int(app.cursor.x), Int(app.cursor.y), starts_and_widths(app)) == effect_of(key, length)
   true
 }
 
@@ -913,7 +863,7 @@ fn keys_and_text(first: Str, strokes: [Keystroke]) -> (Text, Text) {
       :paste(_) => typed.add("«{added}»")
       :unused(pick) => typed.add(unused_keys[pick % unused_keys.size])
       :backspace if written != first => {
-        typed.add("\x7f")
+        typed.add("⌫")
         _ = written.pop()
       }
       else => typed.add(added)
