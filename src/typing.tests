@@ -2,8 +2,10 @@
 import extra/term_ui as ui
 import ./app { App }
 import ./delivery { Tally }
+import ./examples { room }
 import ./house { House }
 import ./keys
+import ./paper
 import ./view
 
 // The signs that tests write for keys, and what a terminal sends for each. Enter is \r.
@@ -59,4 +61,12 @@ pub fn cuts_in(app: App) -> Int { Tally.of_house(app.laid_walls()).cuts() }
 
 pub fn starts_and_widths(app: App) -> List<(Int, Int)> {
   app.house.openings.map(opening => (Int(opening.start), Int(opening.width)))
+}
+
+// Types into the room, and returns the lintels, the volumes and the warnings that its sheets list.
+pub fn concrete_after(typed: Str) -> List<Text> {
+  sheet = paper.printed(app_after(room(400, 300), typed).laid_walls())[1]
+  ["Sobre los vanos Over openings", "Concreto Concrete", "Vano por revisar Opening to check"].map(
+    heading => paper.rows_under(sheet, heading).map(row => Text(row.join(" ").trim())).join("; ")
+  )
 }

@@ -1,10 +1,9 @@
-import ./examples { Example, across, north, room, spot, with_window }
-import ./house { House, Opening }
+import ./examples { Example, across, north, room, with_window }
+import ./house { House }
 import ./layout
 import ./paper
-import ./sample { two_rooms }
 import ./sheets
-import ./typing { app_after, cuts_in, screen_after, starts_and_widths, type_into }
+import ./typing { app_after, concrete_after, screen_after, type_into }
 
 test "an empty plot says how to begin" { expect screen_after(House {}, "").contains("Press w") }
 
@@ -31,177 +30,6 @@ test "the help tells of ring beams and lintels, and all of it fits" {
   expect screen.contains("R         make this course a ring beam")
     and screen.contains("L         lintels")
   for (_, action) in help { expect screen.contains(action) }
-}
-
-test "nudges are listed with what they save, and nothing changes until one is taken" {
-  screen = screen_after(two_rooms, "n↓")
-  expect screen.contains("  W3, window: move 10 cm west. Saves 12 cuts")
-  expect screen.contains("▸ W4, window: move 5 cm east. Saves 12 cuts")
-  expect screen.contains("  D2, door: widen to 1.00 m. Saves 11 cuts")
-  expect app_after(two_rooms, "n↓⎋").house == two_rooms
-  expect app_after(two_rooms, "n↑\r").house.openings[1].width == 100
-  expect app_after(two_rooms, "n\ru").house == two_rooms
-}
-
-test "the sample's nudges save all of its cuts" {
-  expect screen_after(two_rooms, "n\rn\rn\rn").contains("No block has to be cut")
-}
-
-test "taking a nudge does just what the screen offered" (example: Example, pick: u8) {
-  laid = example.laid()
-  var app = App.new(laid.house)
-  screen = type_into(edit app, "n" + "↓".repeat(pick % 8))
-  offer = screen.cut_text("▸ ").1 else return
-  _ = type_into(edit app, "\r")
-
-  [index] = List
-      .filled_by(laid.house.openings.size, at => at)
-      .filter(at => app.house.openings[at] != laid.house.openings[at])
-    else panic("one opening changes")
-  (before, after) = (laid.house.openings[index], app.house.openings[index])
-  directions = if before.axis is :east_west { ["west", "east"] } else { ["north", "south"] }
-  var steps = List<Text>()
-  if after.start < before.start {
-    steps.push("move {before.start - after.start} cm {directions[0]}")
-  }
-
-  if after.start > before.start {
-    steps.push("move {after.start - before.start} cm {directions[1]}")
-  }
-
-  if after.width != before.width { steps.push("widen to {meters(after.width)} m") }
-
-  saved = Tally.of_house(laid).cuts() - cuts_in(app)
-  name = "{laid.house.opening_name(index)}, {before.kind.title}"
-  expect offer.starts_with("{name}: {steps.join(" and ")}. Saves {saved} cut")
-}
-
-const door_and_window = "110→d110←110↓v"
-
-test "a takes all of the nudges, whichever is chosen, and says what it did" {
-  var app = app_after(room(400, 300), door_and_window)
-  expect cuts_in(app) == 34
-
-  offering = type_into(edit app, "n{each("", "↓")}")
-  expect offering.contains("D1, door: move 10 cm west. Saves 22 cuts")
-  expect offering.contains("W2, window: move 10 cm north. Saves 12 cuts")
-  expect offering.contains("↑↓ choose  Enter take it  a take all, saving 34 cuts  Esc close")
-
-  screen = type_into(edit app, "a")
-  expect screen.lines().any(line => line.trim() == "Nudged 2 openings. Saved 34 cuts.")
-  expect starts_and_widths(app) == [(100, 100), (100, 120)] and cuts_in(app) == 0
-  expect app.dialog is none and app.cursor == spot(100, 0)
-}
-
-test "a leaves the cursor on the list's first opening, and not the first that was drawn" {
-  expect app_after(room(400, 300), "110↓v110↑110→dn↓a").cursor == spot(100, 0)
-}
-
-test "one u undoes all that a did, and one r does it again" {
-  before = app_after(room(400, 300), door_and_window)
-  var app = copy before
-  _ = type_into(edit app, "nau")
-  expect app.house == before.house and cuts_in(app) == 34
-  expect starts_and_widths(app) == [(110, 100), (110, 120)]
-
-  _ = type_into(edit app, "r")
-  expect starts_and_widths(app) == [(100, 100), (100, 120)]
-}
-
-test "of an opening's two nudges, a takes the one that saves more" {
-  var app = app_after(room(400, 300), "105→90d105←110↓v")
-  expect cuts_in(app) == 46
-
-  offering = type_into(edit app, "n")
-  expect offering.count("D1, door") == 2 and offering.count("W2, window") == 1
-  expect ["Saves 34", "Saves 23", "Saves 12", "saving 46 cuts  "].all(
-    text => offering.contains(text)
-  )
-  expect type_into(edit app, "a").contains("Nudged 2 openings. Saved 46 cuts.")
-  expect starts_and_widths(app) == [(100, 100), (100, 120)] and cuts_in(app) == 0
-}
-
-test "a saves the cuts beside lintels too, and the lintels follow" {
-  var app = app_after(room(400, 300), "{door_and_window}L")
-  expect cuts_in(app) == 38
-  expect type_into(edit app, "na").contains("Saved 38 cuts.") and cuts_in(app) == 0
-  expect lintels.lintels_of(app.house).map(lintel => (Int(lintel.span.start), Int(lintel.span.end)))
-    == [(80, 220), (80, 240)]
-}
-
-test "a leaves an opening that has no nudge" {
-  var app = app_after(room(400, 300), "{door_and_window}110↑400→100↓d")
-  expect not type_into(edit app, "n").contains("D3, door")
-  expect type_into(edit app, "a").contains("Nudged 2 openings. Saved 34 cuts.")
-  expect starts_and_widths(app) == [(100, 100), (100, 120), (100, 100)]
-}
-
-test "a doesn't go on to nudges that a new search would find" {
-  var app = app_after(room(400, 300), "105→85d")
-  expect cuts_in(app) == 28
-  expect type_into(edit app, "na").contains("Nudged 1 opening. Saved 17 cuts.")
-  expect starts_and_widths(app) == [(100, 85)] and cuts_in(app) == 11
-}
-
-test "a does nothing with the list closed, and Enter still takes one nudge" {
-  before = app_after(room(400, 300), door_and_window + each("", "n⎋", "n5", "?"))
-  var app = copy before
-  _ = type_into(edit app, "a")
-  expect app.house == before.house and app.cursor == before.cursor and app.notice is none
-  expect app.number == before.number.map(number => "{number}a")
-
-  _ = type_into(edit app, "⎋n\r")
-  expect starts_and_widths(app) == [(100, 100), (110, 120)] and cuts_in(app) == 12
-}
-
-test "a skips a nudge that would leave a bearing short, and says so before and afterward" {
-  var app = app_after(room(600, 300), "75→70v2t115→60v30L")
-  cuts = cuts_in(app)
-  offering = type_into(edit app, "n")
-  screen = type_into(edit app, "a")
-  saved = cuts - cuts_in(app)
-  expect offering.contains("a take all, saving {saved} cuts (skips 1)  Esc close")
-  expect screen.contains("Nudged 1 opening. Saved {saved} cuts. Skipped 1 nudge that clashed.")
-  expect lintels.warnings(app.house).is_empty()
-}
-
-test "the line of keys under the list fits, even with a huge saving and many skipped" {
-  var app = app_after(room(400, 300), "110→dn")
-  some(:offer(offer)) = app.dialog else panic("the list is open")
-  batch = Batch { ..offer.batch, saves: 99_999, skipped: 999 }
-  app.dialog = :offer(Offer { ..offer, batch })
-  expect type_into(edit app, "").contains("cuts (skips 999)  Esc close")
-}
-
-test "a does just what the screen offered, in one edit" (example: Example) {
-  laid = example.laid()
-  var app = App.new(laid.house)
-  offering = type_into(edit app, "n")
-  some(:offer(offer)) = copy app.dialog else return
-  screen = type_into(edit app, "a")
-
-  after = copy app.house
-  var nudged = 0
-  for index, opening in after.openings {
-    if opening == laid.house.openings[index] { continue }
-    expect offer.nudges.any(nudge => nudge.index == index and nudge.after == opening)
-    nudged += 1
-  }
-
-  saved = Tally.of_house(laid).cuts() - cuts_in(app)
-  expect saved > 0 and offering.contains("a take all, saving {saved} cut")
-  expect screen.contains("Nudged {nudged} opening") and screen.contains(". Saved {saved} cut")
-  expect after == House { ..laid.house, openings: after.openings }
-  expect drawing.opening_at(after, app.cursor) == offer.nudges[0].index
-
-  _ = type_into(edit app, "u")
-  expect app.house == laid.house
-  _ = type_into(edit app, "r")
-  expect app.house == after
-}
-
-test "it says so if no nudge would help" {
-  expect screen_after(room(410, 300), "n").contains("No small move")
 }
 
 test "an untied place is counted, and named with the cursor on it, until it's undone" {
@@ -302,14 +130,6 @@ test "a hundred warnings fit too" {
   expect screen_after(house, "H").contains("W{count} short bearing")
 }
 
-// Types into the room, and returns the lintels, the volumes and the warnings that its sheets list.
-fn concrete_after(typed: Str) -> List<Text> {
-  sheet = paper.printed(app_after(room(400, 300), typed).laid_walls())[1]
-  ["Sobre los vanos Over openings", "Concreto Concrete", "Vano por revisar Opening to check"].map(
-    heading => paper.rows_under(sheet, heading).map(row => Text(row.join(" ").trim())).join("; ")
-  )
-}
-
 // Each row has the keys, the lintels, the liters of lintels, beams and columns, and the warnings.
 const concrete_cases = [
   ("11]R", "", [0, 560, 0], ""),
@@ -370,12 +190,6 @@ test "a lintel over a narrow pier is counted as short, and is poured all the sam
   expect concrete_after("100→d105→v30L")[0] == "D1, W2 A 12 0.70 2.85"
 }
 
-test "no nudge narrows a pier that two bearings need" {
-  screen = screen_after(room(400, 300), "100→d130→v30Ln")
-  expect screen.contains("W2, window: move 10 cm east")
-  expect not screen.contains("W2, window: move 10 cm west") and not screen.contains("door: widen")
-}
-
 test "turning lintels off gives the sheets that the house had before" {
   [before, after] = ["100→d", "100→dL.3LL"].map(
     typed => sheets.page(app_after(room(400, 300), typed).laid_walls(), "casa").into_text()
@@ -389,14 +203,6 @@ test "lintels leave the untied places as they are" {
   sheet = paper.printed(app_after(room(400, 300), "20→d{each("L", "L30L")}").laid_walls())[1]
   expect paper.rows_under(sheet, "Muro interrumpido Interrupted wall")
     == [["A", "D", "D1", "1", "11", "este east"]]
-}
-
-test "a nudge is offered the way that keeps the bearing" {
-  expect screen_after(room(400, 300), "50→dn").contains("move 10 cm west")
-
-  screen = screen_after(room(400, 300), "50→d50Ln")
-  expect screen.contains("D1, door: move 10 cm east. Saves 21 cuts") and not screen.contains("west")
-  expect concrete_after("50→d50Ln\r")[0] == "D1 A 12 0.00 2.10"
 }
 
 test "the screen counts the chosen course, all courses and the order" (example: Example, pick: u8) {
