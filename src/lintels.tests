@@ -1,6 +1,7 @@
 import ./examples { down, north, packed, room, spot }
 import ./house { Course, CourseCount }
 import ./model
+import ./typing { concrete_after, screen_after }
 
 const plain = House { ..room(400, 300), bearing: 20 }
 
@@ -123,6 +124,29 @@ test "an opening that fills a free-standing wall has no bearing on either side" 
   door = Opening { ..north(:door, 0, 120), axis: :north_south }
   expect shortfalls_in(House { walls: [down(0, 0, 100)], openings: [door], bearing: 10 })
     == [(0, :short_bearing(:north, 0)), (0, :short_bearing(:south, 0))]
+}
+
+test "a bearing ends where another opening is just under it" {
+  (typed, warned) = each(
+    ("105→v", "D1 east 0.05; W2 west 0.05"),
+    ("125→v", "D1 east 0.25; W2 west 0.25"),
+    ("100→v", "D1 east 0.00; W2 west 0.00"),
+    ("130→v", ""),
+    ("100→f", "D1 east 0.00; F2 west 0.00"),
+    ("100→c20→v", ""),
+    ("105→vt", "W2 west 0.05"),
+    ("105→vtt", "W2 west 0.05"),
+    ("105→v11]R", "D1 east 0.05; W2 west 0.05"),
+  )
+  listed = concrete_after("100→d{typed}30L")[2]
+  expect listed.replace("apoyo corto short bearing ", "").replace("oeste ", "").replace("este ", "")
+    == warned
+}
+
+test "a lintel over a narrow pier is counted as short, and is poured all the same" {
+  screen = screen_after(room(400, 300), "100→d105→v30L")
+  expect screen.contains(" 2 lintel warnings ") and screen.contains("W2 short bearing")
+  expect concrete_after("100→d105→v30L")[0] == "D1, W2 A 12 0.70 2.85"
 }
 
 test "the warnings are the model's" (seed: u32) {

@@ -4,6 +4,7 @@ import ./house { GridLine, House, Opening, Spot }
 import ./mason { lay_out }
 import ./model
 import ./paper { rows_under }
+import ./typing { app_after, concrete_after, screen_after }
 
 const hut = House { ..room(400, 300), openings: [north(:door, 100, 90)] }
 
@@ -339,6 +340,13 @@ test "both sides of a T are listed" {
     == ["A E D1 1 11 oeste west", "A E W2 6 11 este east"]
 }
 
+test "lintels leave the untied places as they are" {
+  expect not screen_after(room(400, 300), "40→dL40←40↓v").contains("tied")
+
+  app = app_after(room(400, 300), "20→d{each("L", "L30L")}")
+  expect untied_rows(app.laid_walls()) == [["A", "D", "D1", "1", "11", "este east"]]
+}
+
 test "the sheets list every untied place, name it in just its courses, and say nothing if there's none" (
   seed: u32,
 ) {
@@ -476,4 +484,48 @@ test "with neither lintels nor ring beams, the sheets leave all concrete to the 
   expect ["m³", "hatching", "Steel, mortar"].all(
     text => printed.text().contains(text) != has_neither
   )
+}
+
+// Each row has the keys, the lintels, the liters of lintels, beams and columns, and the warnings.
+const concrete_cases = [
+  ("11]R", "", [0, 560, 0], ""),
+  ("bc11]R", "", [0, 416, 54], ""),
+  ("100→dL", "D1 A 12 0.80 1.40", [56, 0, 0], ""),
+  ("100→dL.3L", "D1 A 12 0.70 1.60", [64, 0, 0], ""),
+  ("100→dL11]R", "", [0, 560, 0], ""),
+  ("45→dL", "D1 A 12 0.25 1.40", [56, 0, 0], ""),
+  ("40→dL", "D1 A 12 0.00 1.60", [64, 0, 0], ""),
+  ("40→dL40←40↓v", "D1 A 12 0.00 1.60; W2 D 12 0.00 1.80", [128, 0, 0], ""),
+  ("100→d130→vL", "D1, W2 A 12 0.80 2.90", [116, 0, 0], ""),
+  ("100→d130→vL130→c", "D1, W2 A 12 0.80 2.80", [112, 0, 96], ""),
+  ("20→dL", "D1 A 12 0.00 1.40", [56, 0, 0], ""),
+  ("20→dL30L", "D1 A 12 0.00 1.50", [60, 0, 0], "D1 apoyo corto short bearing oeste west 0.20"),
+  ("20→dL30Lh", "", [0, 0, 0], "D1 sin cerramiento no lintel"),
+  ("20→dL30Lhu", "D1 A 12 0.00 1.50", [60, 0, 0], "D1 apoyo corto short bearing oeste west 0.20"),
+  (
+    "100→f110→vtL",
+    "W2 A 11 2.00 1.50; F1 A 12 0.80 1.40",
+    [116, 0, 0],
+    "W2 apoyo corto short bearing oeste west 0.10",
+  ),
+  ("100→d100←100↓f4]R", "", [0, 480, 0], ""),
+]
+
+test "the sheets give the lintels, the volumes and the warnings of what was typed" {
+  (typed, listed, liters, warned) = each(concrete_cases)
+  [of_lintels, of_beams, of_columns, sum] = [liters[0], liters[1], liters[2], liters.sum()].map(
+    volume => "0.{volume.zero_pad(3)}"
+  ) else panic("there are four")
+  expect concrete_after(typed) == [
+    listed,
+    "Cerramientos Lintels {of_lintels}; Cadenas Ring beams {of_beams}; Castillos Columns {of_columns}; Suma Sum {sum}",
+    warned,
+  ]
+}
+
+test "turning lintels off gives the sheets that the house had before" {
+  [before, after] = ["100→d", "100→dL.3LL"].map(
+    typed => page(app_after(room(400, 300), typed).laid_walls(), "casa").into_text()
+  ) else panic("there are two")
+  expect after == before
 }

@@ -1,9 +1,8 @@
+// The words on the screen: its help, its counts and its warnings.
 import ./examples { Example, across, north, room, with_window }
 import ./house { House }
 import ./layout
-import ./paper
-import ./sheets
-import ./typing { app_after, concrete_after, screen_after, type_into }
+import ./typing { app_after, screen_after, type_into }
 
 test "an empty plot says how to begin" { expect screen_after(House {}, "").contains("Press w") }
 
@@ -128,81 +127,6 @@ test "a hundred warnings fit too" {
   expect screen.contains(if count == 99 { " 99 lintel warnings " } else { " 100 warnings " })
   expect screen.contains("W{count} has no lintel")
   expect screen_after(house, "H").contains("W{count} short bearing")
-}
-
-// Each row has the keys, the lintels, the liters of lintels, beams and columns, and the warnings.
-const concrete_cases = [
-  ("11]R", "", [0, 560, 0], ""),
-  ("bc11]R", "", [0, 416, 54], ""),
-  ("100→dL", "D1 A 12 0.80 1.40", [56, 0, 0], ""),
-  ("100→dL.3L", "D1 A 12 0.70 1.60", [64, 0, 0], ""),
-  ("100→dL11]R", "", [0, 560, 0], ""),
-  ("45→dL", "D1 A 12 0.25 1.40", [56, 0, 0], ""),
-  ("40→dL", "D1 A 12 0.00 1.60", [64, 0, 0], ""),
-  ("40→dL40←40↓v", "D1 A 12 0.00 1.60; W2 D 12 0.00 1.80", [128, 0, 0], ""),
-  ("100→d130→vL", "D1, W2 A 12 0.80 2.90", [116, 0, 0], ""),
-  ("100→d130→vL130→c", "D1, W2 A 12 0.80 2.80", [112, 0, 96], ""),
-  ("20→dL", "D1 A 12 0.00 1.40", [56, 0, 0], ""),
-  ("20→dL30L", "D1 A 12 0.00 1.50", [60, 0, 0], "D1 apoyo corto short bearing oeste west 0.20"),
-  ("20→dL30Lh", "", [0, 0, 0], "D1 sin cerramiento no lintel"),
-  ("20→dL30Lhu", "D1 A 12 0.00 1.50", [60, 0, 0], "D1 apoyo corto short bearing oeste west 0.20"),
-  (
-    "100→f110→vtL",
-    "W2 A 11 2.00 1.50; F1 A 12 0.80 1.40",
-    [116, 0, 0],
-    "W2 apoyo corto short bearing oeste west 0.10",
-  ),
-  ("100→d100←100↓f4]R", "", [0, 480, 0], ""),
-]
-
-test "the sheets give the lintels, the volumes and the warnings of what was typed" {
-  (typed, listed, liters, warned) = each(concrete_cases)
-  [of_lintels, of_beams, of_columns, sum] = [liters[0], liters[1], liters[2], liters.sum()].map(
-    volume => "0.{volume.zero_pad(3)}"
-  ) else panic("there are four")
-  expect concrete_after(typed) == [
-    listed,
-    "Cerramientos Lintels {of_lintels}; Cadenas Ring beams {of_beams}; Castillos Columns {of_columns}; Suma Sum {sum}",
-    warned,
-  ]
-}
-
-test "a bearing ends where another opening is just under it" {
-  (typed, warned) = each(
-    ("105→v", "D1 east 0.05; W2 west 0.05"),
-    ("125→v", "D1 east 0.25; W2 west 0.25"),
-    ("100→v", "D1 east 0.00; W2 west 0.00"),
-    ("130→v", ""),
-    ("100→f", "D1 east 0.00; F2 west 0.00"),
-    ("100→c20→v", ""),
-    ("105→vt", "W2 west 0.05"),
-    ("105→vtt", "W2 west 0.05"),
-    ("105→v11]R", "D1 east 0.05; W2 west 0.05"),
-  )
-  listed = concrete_after("100→d{typed}30L")[2]
-  expect listed.replace("apoyo corto short bearing ", "").replace("oeste ", "").replace("este ", "")
-    == warned
-}
-
-test "a lintel over a narrow pier is counted as short, and is poured all the same" {
-  screen = screen_after(room(400, 300), "100→d105→v30L")
-  expect screen.contains(" 2 lintel warnings ") and screen.contains("W2 short bearing")
-  expect concrete_after("100→d105→v30L")[0] == "D1, W2 A 12 0.70 2.85"
-}
-
-test "turning lintels off gives the sheets that the house had before" {
-  [before, after] = ["100→d", "100→dL.3LL"].map(
-    typed => sheets.page(app_after(room(400, 300), typed).laid_walls(), "casa").into_text()
-  ) else panic("there are two")
-  expect after == before
-}
-
-test "lintels leave the untied places as they are" {
-  expect not screen_after(room(400, 300), "40→dL40←40↓v").contains("tied")
-
-  sheet = paper.printed(app_after(room(400, 300), "20→d{each("L", "L30L")}").laid_walls())[1]
-  expect paper.rows_under(sheet, "Muro interrumpido Interrupted wall")
-    == [["A", "D", "D1", "1", "11", "este east"]]
 }
 
 test "the screen counts the chosen course, all courses and the order" (example: Example, pick: u8) {
