@@ -1,45 +1,23 @@
 // These tests run the real main on a simulated machine, with a terminal and a disk.
 import file_details
-import extra/tui
 import server/scenarios {
-  HostProcess, becomes_true, main_host, read_file, remove_file, start_command, write_file,
+  becomes_true, main_host, read_file, remove_file, start_command, write_file,
 }
-import ./examples { Example, across, room }
+import ./examples { Example }
+import ./machine {
+  draw_wall, expect_printed_on_quitting, first_room, one_wall, open, open_house, open_room, press,
+  quit, saved_house, screen, write_house,
+}
 import ./mason
 import ./sheets
-
-fn screen(program: HostProcess) -> Text {
-  var pane = tui.Pane.new(80, 24, 0)
-  _ = pane.push(program.terminal_output().bytes)
-  pane.frame(0).text()
-}
-
-// Types the keys, and waits for the screen to show the text.
-fn press(program: HostProcess, typed: Str, expected: Str) {
-  program.type_text(typed)
-  expect becomes_true(1s, () => screen(program).contains(expected))
-}
-
-fn open(arguments: Str) -> HostProcess {
-  program = start_command(arguments, has_terminal: true)
-  press(program, "", "Course 1")
-  program
-}
-
-fn saved_house() -> House? { json.decode<House>(try read_file("casa/house.json")) }
-
-const draw_wall = "w400\x1b[C\r\r"
-const one_wall = House { walls: [across(0, 0, 400)] }
+import ./typing { key_codes }
 
 test "a change survives however the program ends" with scenarios {
   scenarios.run(main, autostart: false, () => {
     program = open("casa")
     press(program, draw_wall, "Wall A")
     match each(0..4) {
-      0 => {
-        program.type_text("q")
-        expect program.wait_for_exit(1s) == 0
-      }
+      0 => quit(program)
       1 => {
         program.type_text("\x03")
         expect program.wait_for_exit(1s) == 130  // Ctrl-C isn't a success.
@@ -59,8 +37,7 @@ test "a change survives however the program ends" with scenarios {
 
 test "a change is saved before the search for nudges, which can take seconds" with scenarios {
   scenarios.run(main, autostart: false, () => {
-    write_file("casa/house.json", json.encode(sample.two_rooms))
-    program = open("casa")
+    program = open_house(sample.two_rooms)
 
     // No time passes during the search here, so this is as if it were killed in the middle.
     program.type_text("Hn")
@@ -74,13 +51,12 @@ test "a change is saved before the search for nudges, which can take seconds" wi
 test "every part of a drawing is saved, and opens again" (example: Example) with scenarios {
   house = example.laid().house
   scenarios.run(main, autostart: false, () => {
-    write_file("casa/house.json", json.encode(house))
-    program = open("casa")
+    program = open_house(house)
     press(program, "H", "of {house.courses + 1},")
     expect becomes_true(200ms, () => saved_house() == House { ..house, courses: house.courses + 1 })
 
-    program.type_text("uq")
-    expect program.wait_for_exit(1s) == 0 and saved_house() == house
+    quit(program, after: "u")
+    expect saved_house() == house
     press(open("casa"), "", "of {house.courses},")
   })
 }
@@ -91,19 +67,17 @@ test "a house that was saved before there was concrete opens with none" with sce
     contents = `{"thickness":20,"courses":12,` + walls + `,"columns":[],"openings":[]}`
     write_file("casa/house.json", contents)
     program = open("casa")
-    program.type_text("Hq")
-    expect program.wait_for_exit(1s) == 0 and saved_house() == House { ..one_wall, courses: 13 }
+    quit(program, after: "H")
+    expect saved_house() == House { ..one_wall, courses: 13 }
   })
 }
 
 test "lintels and ring beams are the same after quitting and opening again" with scenarios {
   scenarios.run(main, autostart: false, () => {
-    write_file("casa/house.json", json.encode(room(400, 300)))
-    program = open("casa")
-    press(program, "100\x1b[CdL.3L4]Rp", "To print")
+    program = open_room()
+    press(program, "100→dL.3L4]Rp", "To print")
     before = read_file("casa/sheets.html")
-    program.type_text("q")
-    expect program.wait_for_exit(1s) == 0
+    quit(program)
     expect saved_house()?.bearing == 30 and saved_house()?.ring_beams == [4]
 
     write_file("casa/sheets.html", "")
@@ -114,11 +88,9 @@ test "lintels and ring beams are the same after quitting and opening again" with
 
 test "nudges that were all taken are still there after quitting and opening again" with scenarios {
   scenarios.run(main, autostart: false, () => {
-    write_file("casa/house.json", json.encode(room(400, 300)))
-    program = open("casa")
-    press(program, "110\x1b[Cd110\x1b[D110\x1b[Bvna", "Nudged 2 openings")
-    program.type_text("{each("", "ur")}q")
-    expect program.wait_for_exit(1s) == 0
+    program = open_room()
+    press(program, "110→d110←110↓vna", "Nudged 2 openings")
+    quit(program, after: each("", "ur"))
     expect saved_house().map(house => house.openings.map(opening => Int(opening.start)))
       == [100, 100]
     press(open("casa"), "n", "No block has to be cut")
@@ -137,7 +109,7 @@ test "the terminal is put back, even after a signal" with scenarios {
 test "after a crash or a failing disk, the file holds the old drawing or the new one"
     with scenarios {
   scenarios.run(main, autostart: false, () => {
-    write_file("casa/house.json", json.encode(one_wall))
+    write_house(one_wall)
     code = simulate(() => {
       program = start_command("casa", has_terminal: true)
       program.type_text("H")
@@ -154,8 +126,8 @@ test "after a crash or a failing disk, the file holds the old drawing or the new
 test "a new folder can start from the sample" with scenarios {
   scenarios.run(main, autostart: false, () => {
     program = open("casa --sample")
-    program.type_text("q")
-    expect program.wait_for_exit(1s) == 0 and saved_house() == sample.two_rooms
+    quit(program)
+    expect saved_house() == sample.two_rooms
   })
 }
 
@@ -177,7 +149,7 @@ test "p writes the sheets for the house as it is now" with scenarios {
 test "a pasted number counts as typed, and printing doesn't hide a spoiled one" with scenarios {
   scenarios.run(main, autostart: false, () => {
     program = open("casa")
-    press(program, "w\x1b[200~400\x1b[201~\x1b[C\r\r90mp", "To print")
+    press(program, "w«400»→\r\r90mp", "To print")
     expect saved_house() == one_wall and screen(program).contains("90m_  That isn't a number")
   })
 }
@@ -194,11 +166,11 @@ test "a house can't be open twice at once" with scenarios {
 
 test "a folder can be written with a dot at its end" with scenarios {
   scenarios.run(main, autostart: false, () => {
-    write_file("casa/house.json", json.encode(room(400, 300)))
+    write_house(first_room)
     program = open("casa/.")
     press(program, "", "Wall A, 4.00 m")
     press(program, "Hp", "open casa/sheets.html in a browser")
-    expect saved_house() == House { ..room(400, 300), courses: 13 }
+    expect saved_house() == House { ..first_room, courses: 13 }
   })
 }
 
@@ -210,8 +182,7 @@ test "however a folder is written, it's the same house, with the same lock and s
       first = open("casa")
       second = scenarios.run_command(written)
       expect second.exit_code == 1 and second.stderr.contains("already open")
-      first.type_text("q")
-      expect first.wait_for_exit(1s) == 0
+      quit(first)
     }
 
     program = open(written)
@@ -242,7 +213,7 @@ test "a file that isn't a good house is left alone" with scenarios {
 
 test "a good house that can't be read just now isn't saved over" with scenarios {
   scenarios.run(main, autostart: false, () => {
-    write_file("casa/house.json", json.encode(one_wall))
+    write_house(one_wall)
     main_host().edit_disk(disk => disk.denied = ["casa/house.json"])
     result = scenarios.run_command("casa --sample")
     expect result.exit_code == 1 and result.stderr.contains("can't read house.json")
@@ -265,8 +236,7 @@ test "a full disk is reported, and the drawing is saved once there's room" with 
 
 test "an undo is saved, even if the save before it failed after replacing the file" with scenarios {
   scenarios.run(main, autostart: false, () => {
-    write_file("casa/house.json", json.encode(one_wall))
-    program = open("casa")
+    program = open_house(one_wall)
 
     // The new file is synced and renamed, but its folder can't be synced.
     main_host().edit_disk(disk => disk.syncs_before_failure = 1)
@@ -275,8 +245,8 @@ test "an undo is saved, even if the save before it failed after replacing the fi
 
     press(program, "u", "Course 1 of 12")
     main_host().edit_disk(disk => disk.syncs_before_failure = none)
-    program.type_text("q")
-    expect program.wait_for_exit(1s) == 0 and saved_house() == one_wall
+    quit(program)
+    expect saved_house() == one_wall
   })
 }
 
@@ -284,24 +254,10 @@ test "a drawing that can't be saved is printed at the end" with scenarios {
   scenarios.run(main, autostart: false, () => {
     program = open("casa")
     main_host().edit_disk(disk => disk.free_bytes = 0)
-    program.type_text("{draw_wall}q")
+    program.type_text(key_codes("{draw_wall}q"))
     expect program.wait_for_exit(1s) == 1
     expect program.terminal_output().contains(json.encode(one_wall))
   })
-}
-
-const first_room = room(400, 300)
-
-fn open_room() -> HostProcess {
-  write_file("casa/house.json", json.encode(first_room))
-  open("casa")
-}
-
-// Quits a program that can't save this house.
-fn expect_printed_on_quitting(program: HostProcess, house: House) {
-  program.type_text("q")
-  expect program.wait_for_exit(1s) == 1
-  expect program.terminal_output().contains(json.encode(house))
 }
 
 test "if another drawing takes the file's place, it's left alone, and this one is printed"
@@ -312,7 +268,7 @@ test "if another drawing takes the file's place, it's left alone, and this one i
       main_host().run_function(() => io.rename("casa", "casa-old"))
     }
 
-    write_file("casa/house.json", json.encode(sample.two_rooms))
+    write_house(sample.two_rooms)
 
     courses = each(13, 12)
     if courses == 13 {
@@ -335,8 +291,8 @@ test "a file that's only missing is written again, by the next change or on quit
       expect becomes_true(200ms, () => saved_house() == house)
     }
 
-    program.type_text("q")
-    expect program.wait_for_exit(1s) == 0 and saved_house() == house
+    quit(program)
+    expect saved_house() == house
   })
 }
 
@@ -437,8 +393,8 @@ test "p doesn't write through a link to the drawing" with scenarios {
     program = open_room()
     link("casa/sheets.html", "house.json")
     press(program, "p", "Not printed: sheets.html is a link")
-    program.type_text("q")
-    expect program.wait_for_exit(1s) == 0 and saved_house() == first_room
+    quit(program)
+    expect saved_house() == first_room
   })
 }
 
