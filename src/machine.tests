@@ -5,11 +5,14 @@ import extra/tui
 import server/scenarios { HostProcess, becomes_true, read_file, start_command, write_file }
 import ./examples { across, room }
 import ./house { House }
+import ./main
 import ./typing { key_codes }
 
 pub const first_room = room(400, 300)
 pub const one_wall = House { walls: [across(0, 0, 400)] }
 pub const draw_wall = "w400→\r\r"
+
+pub fn on_machine(scene: fn()) { scenarios.run(main.main, autostart: false, scene) }
 
 pub fn screen(program: HostProcess) -> Text {
   var pane = tui.Pane.new(80, 24, 0)

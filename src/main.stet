@@ -126,7 +126,7 @@ fn run(path: Setting, first_house: House) -> ui.Ending {
   ending
 }
 
-fn main() -> u8 {
+pub fn main() -> u8 {
   options = cli.read<Options>("blockplan") catch e { return cli.report(e) }
   first_house = if options.sample { sample.two_rooms } else { House {} }
   ending = run(options.folder.setting(), first_house) catch failure {

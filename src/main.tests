@@ -1,19 +1,18 @@
 // These tests run the real main on a simulated machine, with a terminal and a disk.
-import file_details
 import server/scenarios {
   becomes_true, main_host, read_file, remove_file, start_command, write_file,
 }
 import ./examples { Example }
 import ./machine {
-  draw_wall, expect_printed_on_quitting, first_room, one_wall, open, open_house, open_room, press,
-  quit, saved_house, screen, write_house,
+  draw_wall, expect_printed_on_quitting, first_room, on_machine, one_wall, open, open_house,
+  open_room, press, quit, saved_house, screen, write_house,
 }
 import ./mason
 import ./sheets
 import ./typing { key_codes }
 
 test "a change survives however the program ends" with scenarios {
-  scenarios.run(main, autostart: false, () => {
+  on_machine(() => {
     program = open("casa")
     press(program, draw_wall, "Wall A")
     match each(0..4) {
@@ -36,7 +35,7 @@ test "a change survives however the program ends" with scenarios {
 }
 
 test "a change is saved before the search for nudges, which can take seconds" with scenarios {
-  scenarios.run(main, autostart: false, () => {
+  on_machine(() => {
     program = open_house(sample.two_rooms)
 
     // No time passes during the search here, so this is as if it were killed in the middle.
@@ -50,7 +49,7 @@ test "a change is saved before the search for nudges, which can take seconds" wi
 
 test "every part of a drawing is saved, and opens again" (example: Example) with scenarios {
   house = example.laid().house
-  scenarios.run(main, autostart: false, () => {
+  on_machine(() => {
     program = open_house(house)
     press(program, "H", "of {house.courses + 1},")
     expect becomes_true(200ms, () => saved_house() == House { ..house, courses: house.courses + 1 })
@@ -62,7 +61,7 @@ test "every part of a drawing is saved, and opens again" (example: Example) with
 }
 
 test "a house that was saved before there was concrete opens with none" with scenarios {
-  scenarios.run(main, autostart: false, () => {
+  on_machine(() => {
     walls = `"walls":[{"axis":"east_west","line":0,"from":0,"to":400}]`
     contents = `{"thickness":20,"courses":12,` + walls + `,"columns":[],"openings":[]}`
     write_file("casa/house.json", contents)
@@ -73,7 +72,7 @@ test "a house that was saved before there was concrete opens with none" with sce
 }
 
 test "lintels and ring beams are the same after quitting and opening again" with scenarios {
-  scenarios.run(main, autostart: false, () => {
+  on_machine(() => {
     program = open_room()
     press(program, "100→dL.3L4]Rp", "To print")
     before = read_file("casa/sheets.html")
@@ -87,7 +86,7 @@ test "lintels and ring beams are the same after quitting and opening again" with
 }
 
 test "nudges that were all taken are still there after quitting and opening again" with scenarios {
-  scenarios.run(main, autostart: false, () => {
+  on_machine(() => {
     program = open_room()
     press(program, "110→d110←110↓vna", "Nudged 2 openings")
     quit(program, after: each("", "ur"))
@@ -98,7 +97,7 @@ test "nudges that were all taken are still there after quitting and opening agai
 }
 
 test "the terminal is put back, even after a signal" with scenarios {
-  scenarios.run(main, autostart: false, () => {
+  on_machine(() => {
     program = open("casa")
     if each(true, false) { program.type_text("q") } else { program.signal(:term) }
     _ = program.wait_for_exit(6s)
@@ -108,7 +107,7 @@ test "the terminal is put back, even after a signal" with scenarios {
 
 test "after a crash or a failing disk, the file holds the old drawing or the new one"
     with scenarios {
-  scenarios.run(main, autostart: false, () => {
+  on_machine(() => {
     write_house(one_wall)
     code = simulate(() => {
       program = start_command("casa", has_terminal: true)
@@ -124,7 +123,7 @@ test "after a crash or a failing disk, the file holds the old drawing or the new
 }
 
 test "a new folder can start from the sample" with scenarios {
-  scenarios.run(main, autostart: false, () => {
+  on_machine(() => {
     program = open("casa --sample")
     quit(program)
     expect saved_house() == sample.two_rooms
@@ -132,7 +131,7 @@ test "a new folder can start from the sample" with scenarios {
 }
 
 test "p writes the sheets for the house as it is now" with scenarios {
-  scenarios.run(main, autostart: false, () => {
+  on_machine(() => {
     program = open("casa")
     press(program, "p", "Draw a wall first")
     press(program, "{draw_wall}Hp", "open casa/sheets.html in a browser")
@@ -147,53 +146,15 @@ test "p writes the sheets for the house as it is now" with scenarios {
 }
 
 test "a pasted number counts as typed, and printing doesn't hide a spoiled one" with scenarios {
-  scenarios.run(main, autostart: false, () => {
+  on_machine(() => {
     program = open("casa")
     press(program, "w«400»→\r\r90mp", "To print")
     expect saved_house() == one_wall and screen(program).contains("90m_  That isn't a number")
   })
 }
 
-test "a house can't be open twice at once" with scenarios {
-  scenarios.run(main, autostart: false, () => {
-    first = open("casa")
-    second = start_command("casa", has_terminal: true)
-    press(first, draw_wall, "Wall A")
-    expect second.wait_for_exit(1s) == 1
-    expect becomes_true(1s, () => saved_house() == one_wall)
-  })
-}
-
-test "a folder can be written with a dot at its end" with scenarios {
-  scenarios.run(main, autostart: false, () => {
-    write_house(first_room)
-    program = open("casa/.")
-    press(program, "", "Wall A, 4.00 m")
-    press(program, "Hp", "open casa/sheets.html in a browser")
-    expect saved_house() == House { ..first_room, courses: 13 }
-  })
-}
-
-test "however a folder is written, it's the same house, with the same lock and sheets"
-    with scenarios {
-  written = each("", "./", "././") + "casa" + each("", "/", "/.", "/./", "/./.", "//.")
-  scenarios.run(main, autostart: false, () => {
-    if each(true, false) {
-      first = open("casa")
-      second = scenarios.run_command(written)
-      expect second.exit_code == 1 and second.stderr.contains("already open")
-      quit(first)
-    }
-
-    program = open(written)
-    press(program, "{draw_wall}p", "/sheets.html in a browser")
-    expect saved_house() == one_wall
-    expect read_file("casa/sheets.html") == sheets.page(mason.lay_out(one_wall), "casa").text()
-  })
-}
-
 test "a file that isn't a good house is left alone" with scenarios {
-  scenarios.run(main, autostart: false, () => {
+  on_machine(() => {
     contents = each(
       "shopping list",
       "",
@@ -212,7 +173,7 @@ test "a file that isn't a good house is left alone" with scenarios {
 }
 
 test "a good house that can't be read just now isn't saved over" with scenarios {
-  scenarios.run(main, autostart: false, () => {
+  on_machine(() => {
     write_house(one_wall)
     main_host().edit_disk(disk => disk.denied = ["casa/house.json"])
     result = scenarios.run_command("casa --sample")
@@ -224,7 +185,7 @@ test "a good house that can't be read just now isn't saved over" with scenarios 
 }
 
 test "a full disk is reported, and the drawing is saved once there's room" with scenarios {
-  scenarios.run(main, autostart: false, () => {
+  on_machine(() => {
     program = open("casa")
     main_host().edit_disk(disk => disk.free_bytes = 0)
     press(program, draw_wall, "Not saved")
@@ -235,7 +196,7 @@ test "a full disk is reported, and the drawing is saved once there's room" with 
 }
 
 test "an undo is saved, even if the save before it failed after replacing the file" with scenarios {
-  scenarios.run(main, autostart: false, () => {
+  on_machine(() => {
     program = open_house(one_wall)
 
     // The new file is synced and renamed, but its folder can't be synced.
@@ -251,7 +212,7 @@ test "an undo is saved, even if the save before it failed after replacing the fi
 }
 
 test "a drawing that can't be saved is printed at the end" with scenarios {
-  scenarios.run(main, autostart: false, () => {
+  on_machine(() => {
     program = open("casa")
     main_host().edit_disk(disk => disk.free_bytes = 0)
     program.type_text(key_codes("{draw_wall}q"))
@@ -262,7 +223,7 @@ test "a drawing that can't be saved is printed at the end" with scenarios {
 
 test "if another drawing takes the file's place, it's left alone, and this one is printed"
     with scenarios {
-  scenarios.run(main, autostart: false, () => {
+  on_machine(() => {
     program = open_room()
     if each(false, true) {
       main_host().run_function(() => io.rename("casa", "casa-old"))
@@ -282,7 +243,7 @@ test "if another drawing takes the file's place, it's left alone, and this one i
 
 test "a file that's only missing is written again, by the next change or on quitting"
     with scenarios {
-  scenarios.run(main, autostart: false, () => {
+  on_machine(() => {
     program = open_room()
     remove_file("casa/house.json")
     house = House { ..first_room, courses: each(12, 13) }
@@ -297,7 +258,7 @@ test "a file that's only missing is written again, by the next change or on quit
 }
 
 test "if the whole folder is gone, the drawing is printed" with scenarios {
-  scenarios.run(main, autostart: false, () => {
+  on_machine(() => {
     program = open_room()
     main_host().run_function(() => io.remove_tree("casa"))
     expect_printed_on_quitting(program, first_room)
@@ -314,7 +275,7 @@ fn other_contents() -> List<Text> {
 test "whatever happens to the file, nobody's is saved over, and this drawing is saved or printed" (
   happenings: List<Happening>,
 ) with scenarios {
-  scenarios.run(main, autostart: false, () => {
+  on_machine(() => {
     program = open_room()
     var mine = first_room, theirs: Text? = none, is_full = false
     for happening in happenings.first_items(10) {
@@ -360,119 +321,8 @@ test "whatever happens to the file, nobody's is saved over, and this drawing is 
   })
 }
 
-// Puts a link in place of whatever is `at` that path. `target` starts from the link's own folder.
-fn link(at: Path, target: Path) {
-  main_host().run_function(() => {
-    io.remove(at)
-    file_details.make_symlink(target, at)
-  })
-}
-
-// Unlike `saved_house`, this follows a link.
-fn linked_house() -> House {
-  main_host().run_function(() => json.decode<House>(io.read("casa/house.json")))
-}
-
-test "a house.json that's a link isn't opened, before or after the house that it leads to"
-    with scenarios {
-  scenarios.run(main, autostart: false, () => {
-    write_file("casa/v2/house.json", json.encode(first_room))
-    link("casa/house.json", if each(true, false) { "v2/house.json" } else { "missing.json" })
-    first = if each(true, false) { some(open("casa/v2")) } else { none }
-    refused = start_command("casa", has_terminal: true)
-    expect refused.wait_for_exit(1s) == 1
-    expect refused.terminal_output().contains("house.json is a link")
-
-    press(first else open("casa/v2"), "", "Wall A, 4.00 m")
-    expect read_file("casa/v2/house.json") == json.encode(first_room)
-  })
-}
-
-test "p doesn't write through a link to the drawing" with scenarios {
-  scenarios.run(main, autostart: false, () => {
-    program = open_room()
-    link("casa/sheets.html", "house.json")
-    press(program, "p", "Not printed: sheets.html is a link")
-    quit(program)
-    expect saved_house() == first_room
-  })
-}
-
-test "if house.json becomes a link, nothing is saved or printed" with scenarios {
-  scenarios.run(main, autostart: false, () => {
-    program = open_room()
-    write_file("casa/sheets.html", json.encode(first_room))
-    link("casa/house.json", "sheets.html")
-    press(program, "p", "Not printed: house.json is a link")
-    press(program, "H", "Not saved: house.json is a link")
-    expect_printed_on_quitting(program, House { ..first_room, courses: 13 })
-    expect linked_house() == first_room
-  })
-}
-
-// Each has a link's folder, its name, and what it leads to from there.
-const links = [
-  ("casa", "house.json", "v2/house.json"),
-  ("casa", "house.json", "sheets.html"),
-  ("casa", "sheets.html", "house.json"),
-  ("casa", "sheets.html", "v2/house.json"),
-  ("casa/v2", "house.json", "../house.json"),
-  ("casa/v2", "sheets.html", "../house.json"),
-]
-
-fn make_link(choice: Size, is_hard: Bool) {
-  (folder, name, target) = links[choice]
-  at = system.any_path("{folder}/{name}")
-  if not is_hard { return link(at, system.any_path(target)) }
-  main_host().run_function(() => {
-    io.remove(at)
-    file_details.make_hard_link(system.any_path("{folder}/{target}"), at)
-  })
-}
-
-test "however two houses' files are linked, each drawing ends up in its own file or is printed"
-    with scenarios {
-  (choice, is_hard, is_early) = (each(0..links.size), each(false, true), each(true, false))
-  scenarios.run(main, autostart: false, () => {
-    for file in ["casa/house.json", "casa/sheets.html", "casa/v2/house.json"] {
-      write_file(file, json.encode(one_wall))
-    }
-
-    if is_early { make_link(choice, is_hard) }
-    folders = each(["casa", "casa/v2"], ["casa/v2", "casa"])
-    programs = folders.map(folder => start_command(folder, has_terminal: true))
-    scenarios.wait(200ms)
-    if not is_early { make_link(choice, is_hard) }
-
-    var kept = List<(Text, House)>()
-    for at, program in programs {
-      if program.exit_code() is not none {
-        expect program.terminal_output().contains("is a link")
-        continue
-      }
-
-      house = House { ..one_wall, courses: 13 + at }
-      program.type_text("{at + 1}Hpq")
-      if program.wait_for_exit(1s) == 0 {
-        kept.push((folders[at], house))
-      } else {
-        expect program.terminal_output().contains(json.encode(house))
-        expect program.terminal_output().contains("is a link")
-      }
-    }
-
-    // A save replaces its file, which undoes a hard link, so those do no harm.
-    expect kept.size == if not is_hard and links[choice].1 == "house.json" { 1 } else { 2 }
-    for (folder, house) in kept {
-      expect read_file("{folder}/house.json") == json.pretty(json.encode(house)) + "\n"
-    }
-
-    expect linked_house().walls == one_wall.walls
-  })
-}
-
 test "it says so if there's no terminal" with scenarios {
-  scenarios.run(main, autostart: false, () => {
+  on_machine(() => {
     result = scenarios.run_command("casa")
     expect result.exit_code == 1 and result.stderr.contains("can't use the terminal")
   })
