@@ -11,6 +11,18 @@ test "a room is drawn by its dimensions, and its blocks are counted" {
     and screen.contains("whole     441")
 }
 
+test "a new wall's length is shown while it's straight, and Esc leaves the house as it was" {
+  var app = App.new(room(400, 300))
+  straight = type_into(edit app, "200→w150↓")
+  expect straight.contains("New wall, 1.50 m between axes")
+  expect straight.contains("Enter lay the wall") and not straight.contains("  w wall")
+  expect type_into(edit app, "→").contains("New wall: move straight across or down from its start")
+
+  stopped = type_into(edit app, "⎋")
+  expect stopped.contains("  w wall") and not stopped.contains("New wall")
+  expect app.house == room(400, 300)
+}
+
 test "the cursor steps along the module, but stops at whatever it meets" {
   house = House { ..room(400, 300), columns: [spot(35, 0)] }
   expect ["→", "→→", "→→→", "⇉⇉", "←", "5→←"].map(typed => Int(app_after(house, typed).cursor.x))
@@ -40,6 +52,34 @@ test "x erases a column before its wall, or just the stretch that's marked" {
   expect app_after(room(400, 300), "w100→x").house.walls[0] == across(0, 100, 400)
 }
 
+test "Delete erases a door before its wall" {
+  var app = app_after(room(400, 300), "100→d⌦")
+  expect app.house == room(400, 300)
+
+  _ = type_into(edit app, "⌦")
+  expect app.house == House { walls: room(400, 300).walls[1..] }
+}
+
+test "erasing a wall erases its door, and renames the later walls and openings" {
+  var app = App.new(room(400, 300))
+  expect type_into(edit app, "100→d").contains("D1, door")
+  expect type_into(edit app, "100←100↓v").contains("W2, window")
+
+  _ = type_into(edit app, "100↑20→x")
+  expect app.house.walls == room(400, 300).walls[1..] and app.house.openings.size == 1
+  expect type_into(edit app, "20←100↓").contains("W1, window")
+  expect type_into(edit app, "200↓→").contains("Wall B, 4.00 m between axes")
+}
+
+test "erasing a stretch splits its wall, unless the two parts would touch" {
+  var app = App.new(room(400, 300))
+  expect type_into(edit app, "100→w20→x").contains("Two walls would touch side by side.")
+  expect app.house == room(400, 300)
+
+  expect type_into(edit app, "5→x").contains("Wall B, 2.75 m between axes")
+  expect type_into(edit app, "25←").contains("Wall A, 1.00 m between axes")
+}
+
 test "changes are undone and redone in order, and a new one ends the redoing" {
   expect app_after(House {}, "{draw_room}uuuu").house == House {}
   expect app_after(House {}, "{draw_room}bHuuurr").house
@@ -51,6 +91,12 @@ test "the course that's shown stays within the walls" {
   expect screen_after(room(400, 300), "]]").contains("Course 3 of 12, 0.40 to 0.60 m")
   expect screen_after(room(400, 300), "99]2h").contains("Course 10 of 10")
   expect screen_after(room(400, 300), "[").contains("Course 1 of 12")
+}
+
+test "Page Up and Page Down show another course" {
+  var app = App.new(room(400, 300))
+  expect type_into(edit app, "3⇞").contains("Course 4 of 12")
+  expect type_into(edit app, "⇟").contains("Course 3 of 12")
 }
 
 test "a wall that can't be bonded is named, and can be mended" {

@@ -11,6 +11,7 @@ import ./machine {
 }
 import ./mason
 import ./sheets
+import ./typing { draw_room }
 
 // Puts a link in place of whatever is `at` that path. `target` starts from the link's own folder.
 fn link(at: Path, target: Path) {
@@ -60,6 +61,27 @@ test "however a folder is written, it's the same house, with the same lock and s
     press(program, "{draw_wall}p", "/sheets.html in a browser")
     expect saved_house() == one_wall
     expect read_file("casa/sheets.html") == sheets.page(mason.lay_out(one_wall), "casa").text()
+  })
+}
+
+test "a link to a folder leads to the same house, with the same lock" with scenarios {
+  on_machine(() => {
+    main_host().run_function(() => io.make_folders("casa"))
+    link("otra", "casa")
+    program = open("otra")
+    press(program, "{draw_room}p", "To print")
+    expect saved_house() == first_room and read_file("casa/sheets.html") is not none
+
+    second = scenarios.run_command("casa")
+    expect second.exit_code == 1 and second.stderr.contains("already open")
+  })
+}
+
+test "a house whose folder is given as a dot has sheets headed Casa" with scenarios {
+  on_machine(() => {
+    press(open("."), "{draw_room}p", "To print")
+    page = read_file("sheets.html") else panic("there are no sheets")
+    expect page.contains("<h1>Casa</h1>")
   })
 }
 

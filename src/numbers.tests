@@ -148,6 +148,19 @@ test "a key that doesn't edit the house ignores a number" {
   expect screen_after(room(400, 300), "120e").contains("Wall A, seen from the south")
 }
 
+test "a key that doesn't edit the house uses up a good number" {
+  typed = "100→90{each("z", "e", "n", "p", "?x")}d"
+  expect app_after(room(400, 300), typed).house.openings == [north(:door, 100, 100)]
+}
+
+test "a refusal uses up a spoiled number, so the rest of its unit is taken for commands" {
+  var app = app_after(room(400, 300), "100→")
+  expect type_into(edit app, ".9 mt").contains("That wasn't a number")
+
+  _ = type_into(edit app, "s d")
+  expect app.house.openings == [north(:door, 100, 100)]
+}
+
 test "a length that's typed over the help or the nudges keeps its first character" {
   (typed, length) = each(("1.20←", 120), ("120←", 120), (".5←", 50))
   app = app_after(room(400, 300), "240→70d{each("?", "n")}{typed}")

@@ -20,6 +20,18 @@ test "nudges are listed with what they save, and nothing changes until one is ta
   expect app_after(two_rooms, "n\ru").house == two_rooms
 }
 
+test "the list shows four nudges at a time, and the choice goes around its ends" {
+  var app = App.new(room(400, 300))
+  first = type_into(edit app, "105→90d105←105↓90d195↓110→vn")
+  expect first.contains("Nudge 1 of 5") and first.contains("a take all, saving 80 cuts")
+  expect first.count("Saves") == 4 and not first.contains("W3, window")
+
+  last = type_into(edit app, "↑")
+  expect last.contains("Nudge 5 of 5") and last.count("Saves") == 1
+  expect last.contains("W3, window: move 10 cm west. Saves 12 cuts")
+  expect type_into(edit app, "↓") == first
+}
+
 test "the sample's nudges save all of its cuts" {
   expect screen_after(two_rooms, "n\rn\rn\rn").contains("No block has to be cut")
 }

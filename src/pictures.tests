@@ -8,7 +8,7 @@ import ./examples { Example, room, spot, with_window }
 import ./geometry { Axis }
 import ./house { House, Spot }
 import ./layout { Block, Layout }
-import ./typing { screen_after }
+import ./typing { screen_after, type_into }
 import ./view
 
 data Cell { char: Char, style: Style }
@@ -133,6 +133,17 @@ test "a tall wall scrolls to the course that's shown" {
 test "a 6 m room of whole blocks isn't drawn with the key's sign for a half" {
   screen = screen_after(room(600, 300), "")
   expect screen.contains("[]   half        0") and not screen.contains("[][]")
+}
+
+test "z zooms in twice, and then back out" {
+  var app = App.new(room(600, 300))
+  first = type_into(edit app, "")
+  expect first.contains("[_[_[_")
+  expect type_into(edit app, "z").contains("[__][__][__]")
+
+  nearest = type_into(edit app, "z")
+  expect nearest.contains("┌──────┐┌──────┐") and nearest.contains("└──────┘└──────┘")
+  expect type_into(edit app, "z") == first
 }
 
 test "at any scale, the key's signs mean what it says" (
