@@ -1,10 +1,11 @@
 // What each key does.
 import extra/tui { Key }
-import ./app { App, Number, Offer, Refusal, Stride }
+import ./app { App, Offer, Stride }
 import ./drawing { Adjustment }
 import ./house { Flaw, grid }
 import ./layout { Layout }
-import ./numbers
+import ./numbers { Number }
+import ./refusals { Refusal }
 
 // What a key can ask of the world outside the editor.
 pub type Request = print(Frozen<Layout>) | quit

@@ -1,6 +1,9 @@
 // Reads the number that was typed before a command, which is made of digits and decimal marks.
 // Spaces may follow it.
-import ./app { Number, Refusal }
+import ./refusals { Refusal }
+
+// Long enough to cross the plot, in centimeters.
+pub type Number = Int where 0 <= it <= 99_999
 
 pub fn is_mark(byte: u8) -> Bool { byte is '.' | ',' }
 pub fn has_mark(typed: Str) -> Bool { typed.bytes.any(byte => is_mark(byte)) }

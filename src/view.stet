@@ -1,7 +1,7 @@
 // What the screen shows.
 import extra/term_ui as ui
 import extra/tui { Key, Run, Style }
-import ./app { App, Offer, Refusal }
+import ./app { App, Offer }
 import ./cells
 import ./delivery { Delivery, Tally }
 import ./drawing
@@ -12,6 +12,7 @@ import ./lintels
 import ./nudges { Batch, Nudge }
 import ./numbers
 import ./plan_picture { Scene }
+import ./refusals { Refusal }
 import ./side_picture
 import ./ties
 
