@@ -11,7 +11,7 @@ import ./house {
 import ./layout { Block, Layout }
 import ./mason { Stuck }
 import ./nudges { Batch, Nudge }
-import ./numbers { Number }
+import ./numbers { Number, TypedNumber }
 import ./refusals { Refusal }
 
 pub type Outcome = laid(Frozen<Layout>) | stuck(Stuck)
@@ -36,8 +36,8 @@ pub type App {
   is_side_view: Bool = false,
   past: List<Frozen<House>> = [],
   future: List<Frozen<House>> = [],
-  // The number for the next command, just as it was typed.
-  pub number: Text? = none,
+  // The number for the next command.
+  pub number: TypedNumber = TypedNumber.new(),
   pub zoom: Zoom = :fit,
   pub dialog: Dialog? = none,
   // Shown until the next key.

@@ -4,13 +4,49 @@ import ./app { App, Offer, Stride }
 import ./drawing { Adjustment }
 import ./house { Flaw, grid }
 import ./layout { Layout }
-import ./numbers { Number }
+import ./numbers { Number, NumberRule }
 import ./refusals { Refusal }
 
 // What a key can ask of the world outside the editor.
 pub type Request = print(Frozen<Layout>) | quit
 
-const line_breaks_and_tabs = ascii_set("\r\n\t")
+// A new key needs a row here, which says what it does with a typed number, and an arm in `run`.
+table Command    | keys: List<Key>          | number_rule: NumberRule {
+  left           | [:left]                  | :reads_length
+  right          | [:right]                 | :reads_length
+  up             | [:up]                    | :reads_length
+  down           | [:down]                  | :reads_length
+  course_above   | [:char(']'), :page_up]   | :reads_courses
+  course_below   | [:char('['), :page_down] | :reads_courses
+  draw_wall      | [:char('w'), :enter]     | :refuses
+  stop_drawing   | [:escape]                | :cancels
+  column         | [:char('c')]             | :spoils('c')
+  door           | [:char('d')]             | :reads_length
+  window         | [:char('v')]             | :reads_length
+  future_doorway | [:char('f')]             | :reads_length
+  slide_back     | [:char('<')]             | :reads_length
+  slide_forward  | [:char('>')]             | :reads_length
+  narrow         | [:char('-')]             | :reads_length
+  widen          | [:char('+'), :char('=')] | :reads_length
+  lower_sill     | [:char('s')]             | :reads_courses
+  raise_sill     | [:char('S')]             | :reads_courses
+  lower_head     | [:char('t')]             | :reads_courses
+  raise_head     | [:char('T')]             | :reads_courses
+  erase          | [:char('x'), :delete]    | :refuses
+  lower_walls    | [:char('h')]             | :reads_courses
+  raise_walls    | [:char('H')]             | :reads_courses
+  thickness      | [:char('b')]             | :refuses
+  ring_beam      | [:char('R')]             | :refuses
+  lintels        | [:char('L')]             | :reads_length
+  undo           | [:char('u')]             | :refuses
+  redo           | [:char('r')]             | :refuses
+  nudges         | [:char('n')]             | :waits_if_spoiled
+  side_view      | [:char('e')]             | :keeps_spoiled
+  zoom           | [:char('z')]             | :keeps_spoiled
+  help           | [:char('?')]             | :keeps_spoiled
+  print          | [:char('p')]             | :keeps_spoiled
+  quit           | [:char('q')]             | :ignores
+}
 
 pub fn press(edit app: App, key: Key, has_shift: Bool) -> Request? {
   app.notice = none
@@ -27,32 +63,27 @@ pub fn press(edit app: App, key: Key, has_shift: Bool) -> Request? {
 
 // A paste only ever adds to the number, so its letters spoil that, and run no commands.
 pub fn paste(edit app: App, text: Str) {
-  number = "{app.number else ""}{text.split_in(line_breaks_and_tabs).list().join(" ")}"
-  if number.is_blank() { return }
-  (app.number, app.dialog, app.notice) = (Text(number.trim_start()), none, none)
+  app.number.paste(text)
+  if app.number.text is not none { (app.dialog, app.notice) = (none, none) }
 }
 
 fn respond(edit app: App, key: Key, has_shift: Bool) -> Request? {
   // A dialog closes at any key that it has no use for, but mustn't swallow the start of a number.
   dialog = app.dialog.take()
-  if key is :char(char) and char is '0'..='9' | '.' | ',' {
-    app.number = "{app.number else ""}{char}"
-    return none
-  }
-
-  if dialog is not none {
+  begins_number = key is :char(first) and numbers.can_begin_with(first)
+  if dialog is not none and not begins_number {
     if dialog is some(:offer(offer)) { answer_offer(edit app, offer, key) }
     return none
   }
 
-  var number = app.number.take()
-  if key is :backspace | :escape and edit number is some(typed) {
-    _ = typed.pop()
-    if key is :backspace and not typed.is_empty() { app.number = typed }
+  command = command_for(app, key) else {
+    if key is :char(char) { app.number.add(char) }
+    if key is :backspace { app.number.backspace() }
     return none
   }
 
-  command(edit app, key, has_shift, number)
+  :run(amount) = app.number.hand_over(command.number_rule) else return none
+  run(edit app, command, amount, has_shift)
 }
 
 fn answer_offer(edit app: App, offer: Offer, key: Key) {
@@ -65,76 +96,60 @@ fn answer_offer(edit app: App, offer: Offer, key: Key) {
   }
 }
 
-fn typed_length(number: Str?) -> Number? { numbers.length(try number) }
-
-fn stride(number: Str?, has_shift: Bool) -> Stride {
-  if typed_length(number) is some(typed) {
-    :exactly(typed)
-  } else if has_shift {
-    :jump
-  } else {
-    :step
+// From the side, the up and down arrows go from course to course.
+fn command_for(app: App, key: Key) -> Command? {
+  command = try Command.all.first_where(command => command.keys.has(key))
+  match command {
+    :up if app.side_wall() is not none => :course_above
+    :down if app.side_wall() is not none => :course_below
+    else => command
   }
 }
 
-fn length(number: Str?) -> i32 { i32(typed_length(number) else grid) }
+fn stride_of(length: Number?, has_shift: Bool) -> Stride {
+  if length is some(typed) { :exactly(typed) } else if has_shift { :jump } else { :step }
+}
 
-fn count(number: Str?) -> i32 { i32(numbers.courses(number else "1")) }
-
-fn command(edit app: App, key: Key, has_shift: Bool, number: Str?) -> Request? {
-  // These would edit the house without the number, and so not as it was meant.
-  is_plain_edit = key is :char('w' | 'x' | 'b' | 'R' | 'u' | 'r') | :enter | :delete
-  if is_plain_edit and number is not none { fail Refusal.takes_no_number }
-
-  // A spoiled number outlasts these, since they may be more of its unit, as in "36in". The nudges
-  // would hide its warning, so they have to wait.
-  if key is :char('e' | 'z' | 'n' | 'p' | '?') and numbers.is_spoiled(number else "") {
-    app.number = number
-    if key is :char('n') { return none }
-  }
-
-  side_wall = app.side_wall()
-  match key {
-    :left => app.move(side_wall?.axis else :east_west, -1, stride(number, has_shift))
-    :right => app.move(side_wall?.axis else :east_west, 1, stride(number, has_shift))
-    :up if side_wall is not none => app.climb(count(number))
-    :down if side_wall is not none => app.climb(-count(number))
-    :up => app.move(:north_south, -1, stride(number, has_shift))
-    :down => app.move(:north_south, 1, stride(number, has_shift))
-    :char(']') | :page_up => app.climb(count(number))
-    :char('[') | :page_down => app.climb(-count(number))
-    :char('e') => app.switch_view()
-    :char('z') => app.zoom = app.zoom.next
-    :char('w') | :enter => app.draw_wall()
-    :escape => app.stop_drawing()
-    :char('c') if number is none => app.add_column()
-    :char('d') => app.add_opening(:door, typed_length(number))
-    :char('v') => app.add_opening(:window, typed_length(number))
-    :char('f') => app.add_opening(:future_doorway, typed_length(number))
-    :char('<') => app.adjust_opening(Adjustment { slide: -length(number) })
-    :char('>') => app.adjust_opening(Adjustment { slide: length(number) })
-    :char('-') => app.adjust_opening(Adjustment { widen: -length(number) })
-    :char('+' | '=') => app.adjust_opening(Adjustment { widen: length(number) })
-    :char('s') => app.adjust_opening(Adjustment { sill: -count(number) })
-    :char('S') => app.adjust_opening(Adjustment { sill: count(number) })
-    :char('t') => app.adjust_opening(Adjustment { head: -count(number) })
-    :char('T') => app.adjust_opening(Adjustment { head: count(number) })
-    :char('x') | :delete => app.erase()
-    :char('H') => app.add_courses(count(number))
-    :char('h') => app.add_courses(-count(number))
-    :char('b') => app.switch_thickness()
-    :char('R') => app.switch_ring_beam()
-    :char('L') if number is some(typed) => app.set_bearing(numbers.length(typed))
-    :char('L') => app.switch_lintels()
-    :char('n') => app.offer_nudges()
-    :char('u') => app.undo()
-    :char('r') => app.redo()
-    :char('?') => app.dialog = :help
-    :char('p') => return :print(app.laid_walls())
-    :char('q') => return :quit
-    // Any other character joins a number, even the c of "cm", and any other key leaves it as it is.
-    :char(char) => app.number = number.map(typed => "{typed}{char}")
-    else => app.number = number
+// `amount` is the typed length or count of courses, whichever the command's rule reads.
+fn run(edit app: App, command: Command, amount: Number?, has_shift: Bool) -> Request? {
+  (length, count) = (i32(amount else grid), i32(amount else 1))
+  stride = stride_of(amount, has_shift)
+  match command {
+    :left => app.move(app.side_wall()?.axis else :east_west, -1, stride)
+    :right => app.move(app.side_wall()?.axis else :east_west, 1, stride)
+    :up => app.move(:north_south, -1, stride)
+    :down => app.move(:north_south, 1, stride)
+    :course_above => app.climb(count)
+    :course_below => app.climb(-count)
+    :draw_wall => app.draw_wall()
+    :stop_drawing => app.stop_drawing()
+    :column => app.add_column()
+    :door => app.add_opening(:door, amount)
+    :window => app.add_opening(:window, amount)
+    :future_doorway => app.add_opening(:future_doorway, amount)
+    :slide_back => app.adjust_opening(Adjustment { slide: -length })
+    :slide_forward => app.adjust_opening(Adjustment { slide: length })
+    :narrow => app.adjust_opening(Adjustment { widen: -length })
+    :widen => app.adjust_opening(Adjustment { widen: length })
+    :lower_sill => app.adjust_opening(Adjustment { sill: -count })
+    :raise_sill => app.adjust_opening(Adjustment { sill: count })
+    :lower_head => app.adjust_opening(Adjustment { head: -count })
+    :raise_head => app.adjust_opening(Adjustment { head: count })
+    :erase => app.erase()
+    :lower_walls => app.add_courses(-count)
+    :raise_walls => app.add_courses(count)
+    :thickness => app.switch_thickness()
+    :ring_beam => app.switch_ring_beam()
+    :lintels if amount is some(bearing) => app.set_bearing(bearing)
+    :lintels => app.switch_lintels()
+    :undo => app.undo()
+    :redo => app.redo()
+    :nudges => app.offer_nudges()
+    :side_view => app.switch_view()
+    :zoom => app.zoom = app.zoom.next
+    :help => app.dialog = :help
+    :print => return :print(app.laid_walls())
+    :quit => return :quit
   }
 
   none

@@ -1,20 +1,95 @@
-// Reads the number that was typed before a command, which is made of digits and decimal marks.
-// Spaces may follow it.
+// The number that's typed before a command: how it's written, what a command does with it, and what
+// it means. It's made of digits and decimal marks, and spaces may follow it.
 import ./refusals { Refusal }
 
 // Long enough to cross the plot, in centimeters.
 pub type Number = Int where 0 <= it <= 99_999
 
-pub fn is_mark(byte: u8) -> Bool { byte is '.' | ',' }
-pub fn has_mark(typed: Str) -> Bool { typed.bytes.any(byte => is_mark(byte)) }
+// `text` is just as it was typed. It's none until a number is begun, and once that's used up.
+pub type TypedNumber { pub readonly text: Text? = none }
+
+pub fn TypedNumber.new() -> TypedNumber { TypedNumber {} }
+
+pub fn can_begin_with(char: Char) -> Bool { char is '0'..='9' | '.' | ',' }
+
+// Once a number is begun, any character joins it, even one that spoils it.
+pub fn TypedNumber.add(edit self, char: Char) {
+  if @text is not none or can_begin_with(char) { @text = "{@text else ""}{char}" }
+}
+
+const line_breaks_and_tabs = ascii_set("\r\n\t")
+
+pub fn TypedNumber.paste(edit self, pasted: Str) {
+  typed = "{@text else ""}{pasted.split_in(line_breaks_and_tabs).list().join(" ")}"
+  if not typed.is_blank() { @text = Text(typed.trim_start()) }
+}
+
+pub fn TypedNumber.backspace(edit self) {
+  var typed = @text.take() else return
+  _ = typed.pop()
+  if not typed.is_empty() { @text = typed }
+}
+
+// What a command does if a number was typed before it.
+pub type NumberRule =
+  | reads_length
+  | reads_courses
+  // It's refused, since it would edit the house without the number, and so not as it was meant.
+  | refuses
+  // It uses up a good number. A spoiled one stays, since the key may be more of its unit, as the n
+  // is in "36in".
+  | keeps_spoiled
+  // The same, but it doesn't run while the number is spoiled, since it would hide the warning.
+  | waits_if_spoiled
+  // Its letter joins the number instead, since it may begin a unit, as c does in "90cm".
+  | spoils(Char)
+  // It drops the number instead of running.
+  | cancels
+  // It drops any number, and runs.
+  | ignores
+
+// Whether a command is to run, and with what length or count.
+pub type Verdict = run(Number?) | skip
+
+// Fails with a Refusal if the command can't take this number, which is then used up all the same.
+pub fn TypedNumber.hand_over(edit self, rule: NumberRule) -> Verdict {
+  typed = @text.take() else return :run(none)
+  if rule is :keeps_spoiled | :waits_if_spoiled and is_spoiled(typed) { @text = typed }
+
+  match rule {
+    :reads_length => :run(length(typed))
+    :reads_courses => :run(courses(typed))
+    :refuses => fail Refusal.takes_no_number
+    :waits_if_spoiled if is_spoiled(typed) => :skip
+    :keeps_spoiled | :waits_if_spoiled | :ignores => :run(none)
+    :spoils(letter) => {
+      @text = "{typed}{letter}"
+      :skip
+    }
+    :cancels => :skip
+  }
+}
+
+// The mistakes that are pointed out while a number is still being typed.
+pub type Mistake = spoiled | too_many_digits
+
+pub fn TypedNumber.mistake(self) -> Mistake? {
+  typed = try @text
+  if is_spoiled(typed) { return :spoiled }
+  if not has_mark(typed) and value_of(typed.trim_end().bytes) is none { return :too_many_digits }
+  none
+}
+
+fn is_mark(byte: u8) -> Bool { byte is '.' | ',' }
+fn has_mark(typed: Str) -> Bool { typed.bytes.any(byte => is_mark(byte)) }
 
 // Whether it has any other character, or a space inside it.
-pub fn is_spoiled(typed: Str) -> Bool {
+fn is_spoiled(typed: Str) -> Bool {
   typed.trim_end().bytes.any(byte => not byte.is_digit() and not is_mark(byte))
 }
 
 // Returns centimeters. A number with a mark is in meters.
-pub fn length(typed: Str) -> Number {
+fn length(typed: Str) -> Number {
   spec number = typed.trim_end()
   claim if succeeds { number.bytes.all(byte => byte is '0'..='9' | '.' | ',') }
   claim if succeeds and not has_mark(number) { result == value_of_digits(number.bytes, 10) }
@@ -43,14 +118,10 @@ pub fn length(typed: Str) -> Number {
   value_of(digits) else fail Refusal.off_plot
 }
 
-pub fn courses(typed: Str) -> Number {
+fn courses(typed: Str) -> Number {
   if is_spoiled(typed) { fail Refusal.spoiled_number }
   if has_mark(typed) { fail Refusal.mark_in_courses }
   value_of(typed.trim_end().bytes) else fail Refusal.too_many_digits
-}
-
-pub fn has_too_many_digits(typed: Str) -> Bool {
-  not has_mark(typed) and value_of(typed.trim_end().bytes) is none
 }
 
 // Returns none if it's too large.

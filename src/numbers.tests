@@ -134,7 +134,7 @@ test "any number is refused before a key that edits the house and takes none" {
   var app = copy before
   typed = each("120", "1", "0", "999995") + each("w", "\r", "x", "⌦", "b", "R", "u", "r")
   expect type_into(edit app, typed).contains("doesn't take a length or a count")
-  expect app.house == before.house and app.anchor is none and app.number is none
+  expect app.house == before.house and app.anchor is none and app.number.text is none
 }
 
 test "c spoils any number, and adds no column" {

@@ -155,7 +155,7 @@ test "a does nothing with the list closed, and Enter still takes one nudge" {
   var app = copy before
   _ = type_into(edit app, "a")
   expect app.house == before.house and app.cursor == before.cursor and app.notice is none
-  expect app.number == before.number.map(number => "{number}a")
+  expect app.number.text == before.number.text.map(number => "{number}a")
 
   _ = type_into(edit app, "⎋n\r")
   expect starts_and_widths(app) == [(100, 100), (110, 120)] and cuts_in(app) == 12

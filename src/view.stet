@@ -10,7 +10,7 @@ import ./house { House, course_height }
 import ./layout { Layout }
 import ./lintels
 import ./nudges { Batch, Nudge }
-import ./numbers
+import ./numbers { TypedNumber }
 import ./plan_picture { Scene }
 import ./refusals { Refusal }
 import ./side_picture
@@ -198,29 +198,28 @@ pub fn warning_line(message: Str) { ui.label(message, style: warning_style) }
 // What fits beside its warning. A paste can be of any length.
 const spoiled_number_width = 19
 
-fn spoiled_number_warning(number: Str?) -> Text? {
-  typed = try number
-  if not numbers.is_spoiled(typed) { return none }
-
-  end = typed.last_bytes(spoiled_number_width)
-  shown = "{if end == typed { "" } else { "…" }}{end}"
-  "{shown}_  That isn't a number. Backspace corrects it, Esc drops it."
+fn number_warning(number: TypedNumber) -> Text? {
+  typed = try number.text
+  match try number.mistake() {
+    :spoiled => {
+      end = typed.last_bytes(spoiled_number_width)
+      shown = "{if end == typed { "" } else { "…" }}{end}"
+      "{shown}_  That isn't a number. Backspace corrects it, Esc drops it."
+    }
+    :too_many_digits => "{typed}_  {Refusal.too_many_digits.message}"
+  }
 }
 
 fn status_line(app: App) {
-  // A notice mustn't hide this, so then there are two lines.
-  spoiled = spoiled_number_warning(app.number)
-  if spoiled is some(warning) { warning_line(warning) }
+  // A notice mustn't hide this warning, so then there are two lines.
+  warning = number_warning(app.number)
+  if warning is some(message) { warning_line(message) }
   if app.notice is some(:warning(message)) { return warning_line(message) }
   if app.notice is some(:news(message)) { return ui.label(message, style: Style { color: :green }) }
-  if spoiled is not none { return }
+  if warning is not none { return }
 
-  if app.number is some(number) and numbers.has_too_many_digits(number) {
-    return warning_line("{number}_  {Refusal.too_many_digits.message}")
-  }
-
-  subject = if app.number is some(number) {
-    "{number}_  now press an arrow or a command"
+  subject = if app.number.text is some(typed) {
+    "{typed}_  now press an arrow or a command"
   } else {
     cursor_subject(app)
   }
