@@ -21,10 +21,10 @@ pub fn propose(house: House) -> List<List<Rect>> {
 }
 
 fn beam_spans(house: House, wall: Wall, course: Int) -> List<Span> {
-  openings = house.openings
-    .filter(opening => opening.is_in_course(course) and house.wall_holds(wall, opening))
+  openings = house.openings_in(wall)
+    .filter(opening => opening.is_in_course(course))
     .map(opening => opening.span())
-  house.wall_area(wall).along(wall.axis).without(house.column_spans(wall) + openings)
+  house.wall_span(wall).without(house.column_spans(wall) + openings)
 }
 
 // Adds the parts of a stretch of wall that aren't poured yet.

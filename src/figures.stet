@@ -204,7 +204,7 @@ const side_margin = 30
 // One wall from the side, with west or north on the left.
 pub fn side(laid: Layout, wall: Wall) -> Html {
   house = laid.house
-  whole = standing(house.wall_area(wall).along(wall.axis), 0, house.courses)
+  whole = standing(house.wall_span(wall), 0, house.courses)
   var figure = Figure {}
   for index in 0..house.courses {
     for block in laid.blocks_in(wall, index) {
@@ -224,11 +224,8 @@ pub fn side(laid: Layout, wall: Wall) -> Html {
     figure.labels.push(Label { place, size: 12, text: "{index + 1}" })
   }
 
-  for column in house.columns {
-    if not wall.passes(column) { continue }
-    figure.shapes.push(
-      rect(standing(house.square(column).along(wall.axis), 0, house.courses), "column")
-    )
+  for span in house.column_spans(wall) {
+    figure.shapes.push(rect(standing(span, 0, house.courses), "column"))
   }
 
   for number, opening in house.openings {

@@ -172,9 +172,24 @@ pub fn House.wall_holds(self, wall: Wall, opening: Opening) -> Bool {
   wall.axis == opening.axis and @wall_area(wall).contains(@opening_area(opening))
 }
 
+// The house has to have been checked, so that each of its openings has a wall.
+pub fn House.wall_of(self, opening: Opening) -> Wall {
+  @walls.first_where(wall => @wall_holds(wall, opening)) else panic("the house was checked")
+}
+
+pub fn House.openings_in(self, wall: Wall) -> List<Opening> {
+  @openings.filter(opening => @wall_holds(wall, opening))
+}
+
+// Returns the whole stretch of a wall, from one outer end to the other.
+pub fn House.wall_span(self, wall: Wall) -> Span { @wall_area(wall).along(wall.axis) }
+
+// Returns the stretch of a wall that the square at this spot takes up.
+pub fn House.span_at(self, wall: Wall, spot: Spot) -> Span { @square(spot).along(wall.axis) }
+
 // Returns the stretches of a wall that its columns take up.
 pub fn House.column_spans(self, wall: Wall) -> List<Span> {
-  @columns.filter(column => wall.passes(column)).map(column => @square(column).along(wall.axis))
+  @columns.filter(column => wall.passes(column)).map(column => @span_at(wall, column))
 }
 
 // Returns every corner, T and crossing, once each.
@@ -236,6 +251,19 @@ pub fn House.bonded_junctions(self) -> List<Spot> {
   }
 
   @junctions().filter(spot => not @columns.has(spot))
+}
+
+// Returns a wall's junctions that have no column, from its west or north end.
+pub fn House.bonded_junctions_in(self, wall: Wall) -> List<Spot> {
+  var spots = wall.meetings(@walls)
+  spots.retain(spot => not @columns.has(spot))
+  spots.sort_by(spot => spot.point().along(wall.axis))
+  spots
+}
+
+// Returns the stretches of a wall that those junctions take up.
+pub fn House.bonded_junction_spans(self, wall: Wall) -> List<Span> {
+  @bonded_junctions_in(wall).map(spot => @span_at(wall, spot))
 }
 
 pub table Flaw        | message: Str {

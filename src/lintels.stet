@@ -80,20 +80,16 @@ pub data Lintel { wall: Wall, course: Level, span: Span, openings: List<Size> }
 // Returns the lintels of a checked house, by wall, course and start. A ring beam's course has none.
 pub fn lintels_of(house: House) -> List<Lintel> {
   bearing = house.bearing else return []
-  junctions = house.bonded_junctions()
-  house.walls.flat_map(wall => {
-    squares =
-      junctions.filter(spot => wall.passes(spot)).map(spot => house.square(spot).along(wall.axis))
-    lintels_in(house, wall, squares, bearing)
-  })
+  house.walls.flat_map(wall => lintels_in(house, wall, bearing))
 }
 
-fn lintels_in(house: House, wall: Wall, junctions: [Span], bearing: Bearing) -> List<Lintel> {
+fn lintels_in(house: House, wall: Wall, bearing: Bearing) -> List<Lintel> {
   var by_head = Map<Level, List<Size>>()
   for index, opening in house.openings {
     if house.wall_holds(wall, opening) { by_head.get_or_insert(opening.head, []).push(index) }
   }
 
+  junctions = house.bonded_junction_spans(wall)
   var lintels = List<Lintel>()
   for course, indexes in by_head {
     if course == house.courses or house.is_ring_beam(course) { continue }

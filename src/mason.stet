@@ -87,25 +87,20 @@ fn pours_in(house: House, wall: Wall, poured: [List<Rect>]) -> List<Pour> {
 }
 
 fn sites_of(house: House, wall: Wall, junctions: [Spot], poured: [List<Rect>]) -> List<Site> {
-  var crossings = List<(Int, Span)>()
-  for index, spot in junctions {
-    if wall.passes(spot) { crossings.push((index, house.square(spot).along(wall.axis))) }
-  }
-
-  crossings.sort_by(((_, span)) => span.start)
-  openings = house.openings.filter(opening => house.wall_holds(wall, opening))
+  (spots, openings) = (house.bonded_junctions_in(wall), house.openings_in(wall))
   pours = pours_in(house, wall, poured)
-  house.wall_area(wall).along(wall.axis).without(house.column_spans(wall)).map(span => {
-    inside = crossings.filter(((_, crossing)) => span.contains(crossing))
+  house.wall_span(wall).without(house.column_spans(wall)).map(span => {
+    inside = spots.filter(spot => span.contains(house.span_at(wall, spot)))
     panel = Panel {
       span,
       courses: house.courses,
       openings: openings.filter(opening => span.contains(opening.span())),
-      crossings: inside.map(((_, crossing)) => Crossing { span: crossing, our_turn: :first }),
+      crossings: inside.map(spot => Crossing { span: house.span_at(wall, spot), our_turn: :first }),
       pours: pours.filter(pour => span.overlaps(pour.span)),
     }
 
-    Site { wall, panel, junctions: inside.map(((index, _)) => index) }
+    indexes = inside.map(spot => Int(junctions.find(spot) else panic("it's one of the house's")))
+    Site { wall, panel, junctions: indexes }
   })
 }
 

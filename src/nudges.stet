@@ -175,8 +175,7 @@ fn gap(a: Span, b: Span) -> Int { max(a.start - b.end, b.start - a.end) }
 // The engineer counted on the wall beside an opening, and on any column that frames it. So a nudge
 // doesn't pare a pier down to under half a block, or pull an opening away from its column.
 fn respects_design(house: House, before: Opening, after: Opening) -> Bool {
-  wall = house.walls.first_where(wall => house.wall_holds(wall, before))
-    else panic("the house was checked")
+  wall = house.wall_of(before)
   columns = house.column_spans(wall)
   columns.all(column => gap(column, before.span()) > 0 or gap(column, after.span()) == 0)
     and pier_ends(house, wall, before, columns)
@@ -186,11 +185,10 @@ fn respects_design(house: House, before: Opening, after: Opening) -> Bool {
 // Returns what a pier beside this opening could end at, apart from a column or what lies beyond
 // one.
 fn pier_ends(house: House, wall: Wall, opening: Opening, columns: [Span]) -> List<Span> {
-  whole = house.wall_area(wall).along(wall.axis)
-  junctions = house.bonded_junctions().filter(spot => wall.passes(spot))
-  others = house.openings.filter(other => other != opening and house.wall_holds(wall, other))
+  whole = house.wall_span(wall)
+  others = house.openings_in(wall).filter(other => other != opening)
   ends = [whole.start, whole.end].map(at => Span { start: at, end: at })
-    + junctions.map(spot => house.square(spot).along(wall.axis))
+    + house.bonded_junction_spans(wall)
     + others.map(other => other.span())
   ends.filter(end => not columns.any(column => end.joined(opening.span()).contains(column)))
 }

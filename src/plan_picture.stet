@@ -54,7 +54,7 @@ fn ends_wall(house: House, block: Block) -> Bool {
   house.walls.any(
     wall => wall.axis == block.axis
       and wall.line == block.area.across(wall.axis).start
-      and wall.to + house.thickness == block.span().end
+      and house.wall_span(wall).end == block.span().end
   )
 }
 

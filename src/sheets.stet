@@ -3,7 +3,7 @@
 import markup
 import ./delivery { Delivery, Order, Tally }
 import ./figures
-import ./geometry { Side, Span, meters }
+import ./geometry { Side, meters }
 import ./house { House, OpeningKind, Wall, course_height, half_length }
 import ./layout { Block, Layout }
 import ./lintels { Warning }
@@ -128,8 +128,7 @@ fn opening_table(laid: Layout) -> Html {
 
   var rows = List<Html>()
   for index, opening in house.openings {
-    wall = house.walls.first_where(wall => house.wall_holds(wall, opening))
-      else panic("the house was checked")
+    wall = house.wall_of(opening)
     lengths = [
       opening.start - wall.from,
       opening.width,
@@ -380,9 +379,7 @@ fn steps(laid: Layout, wall: Wall, index: Size) -> List<Step> {
     found.push((span.start, :concrete(span.length(), house.is_ring_beam(index))))
   }
 
-  for column in house.columns {
-    if wall.passes(column) { found.push((column.point().along(wall.axis), :column)) }
-  }
+  for span in house.column_spans(wall) { found.push((span.start, :column)) }
 
   for number, opening in house.openings {
     if house.wall_holds(wall, opening)
@@ -426,8 +423,7 @@ fn wall_row(laid: Layout, wall: Wall, index: Size) -> Html {
 }
 
 fn side_figure(laid: Layout, wall: Wall) -> Html {
-  (name, length) =
-    (laid.house.wall_name(wall), meters(laid.house.wall_area(wall).along(wall.axis).length()))
+  (name, length) = (laid.house.wall_name(wall), meters(laid.house.wall_span(wall).length()))
   seen = if wall.axis is :east_west {
     both("visto desde el sur", "seen from the south")
   } else {

@@ -1,5 +1,5 @@
 import ./examples { Example, crowded, down, north, packed, random_house, room, spot }
-import ./geometry { Point }
+import ./geometry { Point, Span }
 import ./house { GridLine, House, Opening, Spot }
 import ./mason { lay_out }
 import ./model

@@ -17,7 +17,7 @@ pub fn draw(
   zoom: Zoom,
 ) {
   house = laid.house
-  (whole, here) = (house.wall_area(wall).along(wall.axis), house.square(cursor).along(wall.axis))
+  (whole, here) = (house.wall_span(wall), house.span_at(wall, cursor))
   scale = zoom.scale(scale => cells.fits(whole, scale, frame.columns, margin))
   ruler = Ruler.around(whole, here.start, scale, frame.columns, margin)
 
@@ -57,9 +57,5 @@ fn draw_course(edit frame: Frame, laid: Layout, wall: Wall, course: Size, ruler:
     }
   }
 
-  for column in house.columns {
-    if wall.passes(column) {
-      row_cells(house.square(column).along(wall.axis), ruler, row).draw_column(edit frame)
-    }
-  }
+  for span in house.column_spans(wall) { row_cells(span, ruler, row).draw_column(edit frame) }
 }
