@@ -418,7 +418,7 @@ fn has_reach(house: House, poured: [Rect], opening: Opening, side: Side, bearing
   for distance in 0..bearing {
     if not poured.any(area => area.contains(slice(house, opening, side, distance))) {
       point = opening.beside(side, distance)
-      return not can_be_tied(house, opening.head, point.x, point.y)
+      return not has_solid_wall(house, opening.head, point.x, point.y)
     }
   }
 
@@ -583,11 +583,12 @@ fn is_run_through(house: House, course: Int, inside: [Block], spot: Spot, axis: 
   ]
   sides.all(
     ((side, x, y)) => inside.any(block => block.area.has(x, y)) == (side == axis)
-      or not can_be_tied(house, course, x, y)
+      or not has_solid_wall(house, course, x, y)
   )
 }
 
-pub fn can_be_tied(house: House, course: Int, x: Int, y: Int) -> Bool {
+// Whether this point is in a wall, and not in a column or any kind of opening.
+pub fn has_solid_wall(house: House, course: Int, x: Int, y: Int) -> Bool {
   claim result == is_solid(house, course, x, y)
 
   house.walls.any(wall => house.wall_area(wall).has(x, y))

@@ -23,7 +23,7 @@ fn reach(house: House, course: Int, opening: Opening, side: Side, bearing: Beari
   var distance: Distance = 0
   while distance < bearing {
     point = opening.beside(side, distance)
-    if not layout.can_be_tied(house, course, point.x, point.y) { break }
+    if not layout.has_solid_wall(house, course, point.x, point.y) { break }
 
     proof has_wall_for_a_step(house, course, opening, side, distance)
     distance += grid
