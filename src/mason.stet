@@ -34,19 +34,12 @@ pub fn lay_out(house: House) -> Layout {
 pub fn Mason.propose(edit self, house: House) -> List<List<Block>> {
   (junctions, poured) = (house.bonded_junctions(), concrete.propose(house))
   sites = house.walls.flat_map(wall => sites_of(house, wall, junctions, poured))
-  var turns = @rough_turns(sites, junctions.size)
-  @polish_turns(sites, edit turns)
+  easy = @easy_turns(sites, junctions.size)
+  turns = @bonded_turns(sites, junctions, easy)
+  @place_blocks(house, sites, turns)
+}
 
-  // A house with no concrete keeps the blocks that it has always had, which may be half built.
-  if poured.any(areas => not areas.is_empty()) { @try_swapped_turns(sites, edit turns) }
-
-  // Each panel with no bond gets a search of its own, so that separate troubles don't multiply.
-  for at, site in sites {
-    if @bond_of(site.panel_with(turns)) is not none { continue }
-    turns = @workable_turns(sites[..at + 1], turns)
-      else @turns_by_junction(sites[..at], site, junctions, turns)
-  }
-
+fn Mason.place_blocks(edit self, house: House, sites: [Site], turns: [Turn]) -> List<List<Block>> {
   var courses = List.filled(house.courses, List<Block>())
   for site in sites {
     (wall, panel) = (site.wall, site.panel_with(turns))
@@ -113,6 +106,18 @@ fn Site.panel_with(self, turns: [Turn]) -> Panel {
   }
 
   panel
+}
+
+// Returns turns that take little effort, though they may leave some panels with no bond.
+fn Mason.easy_turns(edit self, sites: [Site], junction_count: Size) -> List<Turn> {
+  var turns = @rough_turns(sites, junction_count)
+  @polish_turns(sites, edit turns)
+
+  // Don't extend the swap to houses with no concrete, even to save a cut. Only the drawing is
+  // saved, so a different search would give different blocks to a house that may be half built.
+  has_concrete = sites.any(site => not site.panel.pours.is_empty())
+  if has_concrete { @try_swapped_turns(sites, edit turns) }
+  turns
 }
 
 // Estimates the effort of the part of a panel from one crossing to the next, as if they were its
@@ -209,6 +214,26 @@ fn Mason.effort_around(edit self, junction: Int, sites: [Site], turns: [Turn]) -
   effort
 }
 
+// Changes the turns until every panel has a bond, or fails with Stuck. Each panel with no bond gets
+// a search of its own, so that separate troubles don't multiply.
+fn Mason.bonded_turns(
+  edit self,
+  sites: [Site],
+  junctions: [Spot],
+  take turns: List<Turn>,
+) -> List<Turn> {
+  for at, site in sites {
+    if @bond_of(site.panel_with(turns)) is not none { continue }
+    turns = @workable_turns(sites[..at + 1], turns)
+      else match @find_junction_at_fault(sites[..at], site, turns) {
+        :at_fault(junction) => fail Stuck { wall: site.wall, junction: junctions[junction] }
+        :bonded_after_all(found) => found
+      }
+  }
+
+  turns
+}
+
 // The search below could take forever on a house that has no bond at all.
 const max_attempts = 300
 
@@ -230,22 +255,23 @@ fn Mason.workable_turns(edit self, sites: [Site], turns: [Turn]) -> List<Turn>? 
   none
 }
 
-// Gives a site its junctions one at a time, and fails with the one that leaves no bond. That
-// needn't be one of the closest two, since some close junctions can be bonded.
-fn Mason.turns_by_junction(
+type Finding = at_fault(junction: Int) | bonded_after_all(turns: List<Turn>)
+
+// Gives a site its junctions one at a time, and blames the one that leaves no bond. That needn't be
+// one of the closest two, since some close junctions can be bonded. These smaller searches may also
+// reach a bond that one large search gave up on.
+fn Mason.find_junction_at_fault(
   edit self,
   earlier: [Site],
   site: Site,
-  junctions: [Spot],
   take turns: List<Turn>,
-) -> List<Turn> {
+) -> Finding {
   // From the far end, each new junction is the first that the search tries to flip.
   for at, junction in reverse site.junctions {
     panel = Panel { ..site.panel, crossings: site.panel.crossings[at..] }
     so_far = Site { wall: site.wall, panel, junctions: site.junctions[at..] }
-    turns = @workable_turns(earlier + [so_far], turns)
-      else fail Stuck { wall: site.wall, junction: junctions[junction] }
+    turns = @workable_turns(earlier + [so_far], turns) else return :at_fault(junction)
   }
 
-  turns
+  :bonded_after_all(turns)
 }
