@@ -63,8 +63,7 @@ pub fn press(edit app: App, key: Key, has_shift: Bool) -> Request? {
 
 // A paste only ever adds to the number, so its letters spoil that, and run no commands.
 pub fn paste(edit app: App, text: Str) {
-  app.number.paste(text)
-  if app.number.text is not none { (app.dialog, app.notice) = (none, none) }
+  if app.number.paste(text) { (app.dialog, app.notice) = (none, none) }
 }
 
 fn respond(edit app: App, key: Key, has_shift: Bool) -> Request? {

@@ -19,9 +19,12 @@ pub fn TypedNumber.add(edit self, char: Char) {
 
 const line_breaks_and_tabs = ascii_set("\r\n\t")
 
-pub fn TypedNumber.paste(edit self, pasted: Str) {
+// Returns false, and changes nothing, if the number would be all blanks.
+pub fn TypedNumber.paste(edit self, pasted: Str) -> Bool {
   typed = "{@text else ""}{pasted.split_in(line_breaks_and_tabs).list().join(" ")}"
-  if not typed.is_blank() { @text = Text(typed.trim_start()) }
+  if typed.is_blank() { return false }
+  @text = Text(typed.trim_start())
+  true
 }
 
 pub fn TypedNumber.backspace(edit self) {

@@ -115,6 +115,12 @@ test "a paste never runs a command, and the warning fits however long it is" {
   expect app.house == room(400, 300)
 }
 
+test "a paste that leaves only blanks doesn't close the help" {
+  // The second leaves a no-break space as the whole number.
+  before = each("", "«\u{a0}5»⌫")
+  expect screen_after(House {}, "{before}?« »").contains("Keys.")
+}
+
 test "a key that takes no length refuses one in meters, if it counts courses or edits the house" {
   (keys, reason) = each(
     (["s", "S", "t", "T", "h", "H", "[", "]", "⇞", "⇟", "↑", "↓"], "counts courses"),
