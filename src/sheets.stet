@@ -27,22 +27,31 @@ pub fn page(laid: Layout, name: Str) -> Html {
     <section><h1>{name}</h1>{delivery_tables(laid)}</section>
     <section>{opening_table(laid)}{untied_table(laid.house, untied)}{concrete_tables(laid)}{instructions(laid)}</section>
     {courses}
-    <section><h2>{both("Muros", "Walls")}</h2>{sides}</section>
+    <section>{heading(both("Muros", "Walls"))}{sides}</section>
     </html>
 
     """
 }
 
-fn heads(titles: [(Str, Str)]) -> Html {
-  cells = titles.map(((spanish, english)) => head(both(spanish, english)))
-  "<tr>{cells}</tr>"
-}
+fn heading(title: Html) -> Html { "<h2>{title}</h2>" }
+fn paragraph(words: Html) -> Html { "<p>{words}</p>" }
 
 fn head(title: Html) -> Html { "<th>{title}</th>" }
-fn cell(value: Str) -> Html { "<td>{value}</td>" }
+fn cell(value: Html) -> Html { "<td>{value}</td>" }
 
-fn row(title: Html, values: [Text]) -> Html {
+fn row(title: Html, values: [Html]) -> Html {
   "<tr>{head(title)}{values.map(value => cell(value))}</tr>\n"
+}
+
+// `columns` has each one's name in Spanish and in English. `intro` comes just after the heading.
+data Table { title: Html, intro: Html = "", columns: List<(Text, Text)>, rows: List<Html> }
+
+// A table with no rows is left out, and so is its heading.
+fn Table.html(self) -> Html {
+  if @rows.is_empty() { return "" }
+
+  heads = @columns.map(((spanish, english)) => head(both(spanish, english)))
+  "{heading(@title)}{@intro}<table><tr>{heads}</tr>{@rows}</table>"
 }
 
 fn count_row(title: Html, counts: [Int]) -> Html { row(title, counts.map(count => "{count}")) }
@@ -52,7 +61,23 @@ fn order_row(title: Html, order: Order) -> Html {
 }
 
 fn delivery_tables(laid: Layout) -> Html {
+  "{order_table(laid)}\n{course_table(laid)}\n{cut_table(laid)}"
+}
+
+fn order_table(laid: Layout) -> Html {
   (order, thickness) = (Delivery.of(laid), laid.house.thickness)
+  Table {
+    title: both("Entrega", "Delivery"),
+    intro: "\n",
+    columns: [("Block", "Block"), ("Se usan", "Used"), ("Reserva", "Spare"), ("Pedir", "Order")],
+    rows: [
+      order_row(both("Entero, {thickness} × 20 × 40 cm", "Whole"), order.wholes),
+      order_row(both("Medio, {thickness} × 20 × 20 cm", "Half"), order.halves),
+    ],
+  }.html()
+}
+
+fn course_table(laid: Layout) -> Html {
   var rows = List<Html>(), wholes = 0, halves = 0
   for index, blocks in laid.courses {
     tally = Tally.of(blocks)
@@ -61,25 +86,19 @@ fn delivery_tables(laid: Layout) -> Html {
     rows.push(count_row("{index + 1}", [tally.wholes, tally.halves, tally.cuts(), wholes, halves]))
   }
 
-  order_heads =
-    heads([("Block", "Block"), ("Se usan", "Used"), ("Reserva", "Spare"), ("Pedir", "Order")])
-  course_heads = heads([
-    ("Hilada", "Course"),
-    ("Enteros", "Whole"),
-    ("Medios", "Half"),
-    ("Cortes", "Cut"),
-    ("Enteros usados hasta aquí", "Wholes used so far"),
-    ("Medios usados hasta aquí", "Halves used so far"),
-  ])
-  whole_row = order_row(both("Entero, {thickness} × 20 × 40 cm", "Whole"), order.wholes)
-  half_row = order_row(both("Medio, {thickness} × 20 × 20 cm", "Half"), order.halves)
-  """
-    <h2>{both("Entrega", "Delivery")}</h2>
-    <table>{order_heads}{whole_row}{half_row}</table>
-    <h2>{both("Por hilada", "By course")}</h2>
-    <table>{course_heads}{rows}</table>
-    {cut_table(laid)}
-    """
+  Table {
+    title: both("Por hilada", "By course"),
+    intro: "\n",
+    columns: [
+      ("Hilada", "Course"),
+      ("Enteros", "Whole"),
+      ("Medios", "Half"),
+      ("Cortes", "Cut"),
+      ("Enteros usados hasta aquí", "Wholes used so far"),
+      ("Medios usados hasta aquí", "Halves used so far"),
+    ],
+    rows,
+  }.html()
 }
 
 fn cut_table(laid: Layout) -> Html {
@@ -91,21 +110,24 @@ fn cut_table(laid: Layout) -> Html {
   }
 
   if counts.is_empty() {
-    return "<p>{both("No hay que cortar ningún block.", "No block has to be cut.")}</p>"
+    return paragraph(both("No hay que cortar ningún block.", "No block has to be cut."))
   }
 
   rows = counts.keys().sorted().map(length => {
     source = if length > half_length { "entero / whole" } else { "medio / half" }
-    row("{length}", ["{length - 1} cm", source, "{counts[length]}"])
+    row("{length}", ["{length - 1} cm", "{source}", "{counts[length]}"])
   })
 
-  titles = heads([
-    ("Pieza", "Piece"),
-    ("Cortar a", "Cut to"),
-    ("De un block", "From a"),
-    ("Cantidad", "Count"),
-  ])
-  "<h2>{both("Cortes", "Cuts")}</h2><table>{titles}{rows}</table>"
+  Table {
+    title: both("Cortes", "Cuts"),
+    columns: [
+      ("Pieza", "Piece"),
+      ("Cortar a", "Cut to"),
+      ("De un block", "From a"),
+      ("Cantidad", "Count"),
+    ],
+    rows,
+  }.html()
 }
 
 table spanish_title(kind: OpeningKind) -> Str {
@@ -124,30 +146,31 @@ fn start_of(wall: Wall) -> Html {
 
 fn opening_table(laid: Layout) -> Html {
   house = laid.house
-  if house.openings.is_empty() { return "" }
-
   var rows = List<Html>()
   for index, opening in house.openings {
     wall = house.wall_of(opening)
-    lengths = [
-      opening.start - wall.from,
-      opening.width,
-      opening.sill * course_height,
-      opening.head * course_height,
-    ]
     title = both("{house.opening_name(index)} {spanish_title(opening.kind)}", opening.kind.title)
-    rows.push(row(title, [house.wall_name(wall)] + lengths.map(length => meters(length))))
+    rows.push(row(title, [
+      "{house.wall_name(wall)}",
+      "{meters(opening.start - wall.from)}",
+      "{meters(opening.width)}",
+      "{meters(opening.sill * course_height)}",
+      "{meters(opening.head * course_height)}",
+    ]))
   }
 
-  titles = heads([
-    ("Vano", "Opening"),
-    ("Muro", "Wall"),
-    ("Desde el extremo oeste o norte", "From its west or north end"),
-    ("Ancho", "Width"),
-    ("Desde la altura", "From height"),
-    ("Hasta la altura", "To height"),
-  ])
-  "<h2>{both("Vanos, en metros", "Openings, in meters")}</h2><table>{titles}{rows}</table>"
+  Table {
+    title: both("Vanos, en metros", "Openings, in meters"),
+    columns: [
+      ("Vano", "Opening"),
+      ("Muro", "Wall"),
+      ("Desde el extremo oeste o norte", "From its west or north end"),
+      ("Ancho", "Width"),
+      ("Desde la altura", "From height"),
+      ("Hasta la altura", "To height"),
+    ],
+    rows,
+  }.html()
 }
 
 table spanish_side(side: Side) -> Str {
@@ -157,23 +180,27 @@ table spanish_side(side: Side) -> Str {
   :south => "sur"
 }
 
-fn untied_table(house: House, places: [UntiedPlace]) -> Html {
-  if places.is_empty() { return "" }
+fn side_name(side: Side) -> Html { both(spanish_side(side), side.name) }
 
+fn untied_table(house: House, places: [UntiedPlace]) -> Html {
   rows = places.map(place => untied_row(house, place))
-  titles = heads([
-    ("Muro interrumpido", "Interrupted wall"),
-    ("Llega al muro", "Meets wall"),
-    ("Lo interrumpe", "Interrupted by"),
-    ("Primera hilada", "First course"),
-    ("Última hilada", "Last course"),
-    ("Lado del encuentro", "Side of the junction"),
-  ])
   advice = both(
     "Aquí ningún block amarra un muro con el otro. Revise estos lugares con el ingeniero antes de construir.",
     "No block ties one wall to the other here. Check these places with the engineer before you build.",
   )
-  "<h2>{both("Lugares sin amarre", "Untied places")}</h2><p>{advice}</p><table>{titles}{rows}</table>"
+  Table {
+    title: both("Lugares sin amarre", "Untied places"),
+    intro: paragraph(advice),
+    columns: [
+      ("Muro interrumpido", "Interrupted wall"),
+      ("Llega al muro", "Meets wall"),
+      ("Lo interrumpe", "Interrupted by"),
+      ("Primera hilada", "First course"),
+      ("Última hilada", "Last course"),
+      ("Lado del encuentro", "Side of the junction"),
+    ],
+    rows,
+  }.html()
 }
 
 fn untied_row(house: House, place: UntiedPlace) -> Html {
@@ -183,8 +210,7 @@ fn untied_row(house: House, place: UntiedPlace) -> Html {
     :column(_) => both("castillo", "column")
   }
 
-  side = both(spanish_side(place.side), place.side.name)
-  "<tr><th>{wall}</th>{cell(other)}<td>{obstacle}</td>{cell("{place.bottom + 1}")}{cell("{place.top}")}<td>{side}</td></tr>\n"
+  row("{wall}", ["{other}", obstacle, "{place.bottom + 1}", "{place.top}", side_name(place.side)])
 }
 
 fn untied_line(house: House, place: UntiedPlace) -> Html {
@@ -198,7 +224,7 @@ fn untied_line(house: House, place: UntiedPlace) -> Html {
     "Sin amarre: muro {wall} con muro {other}, por {spanish} al {spanish_side(place.side)}.",
     "Not tied: wall {wall} at wall {other}, by {english} to the {place.side.name}.",
   )
-  "<p>{line}</p>"
+  paragraph(line)
 }
 
 fn concrete_tables(laid: Layout) -> Html {
@@ -210,52 +236,58 @@ fn concrete_tables(laid: Layout) -> Html {
 fn warning_table(house: House) -> Html {
   bearing = meters(house.bearing else return "")
   rows = lintels.warnings(house).map(warning => warning_row(house, warning))
-  if rows.is_empty() { return "" }
-
-  titles = heads([
-    ("Vano por revisar", "Opening to check"),
-    ("Aviso", "Warning"),
-    ("Lado", "Side"),
-    ("Apoyo, en metros", "Bearing, in meters"),
-  ])
   advice = both(
     "El apoyo debe ser de {bearing} m a cada lado. Revise estos vanos con el ingeniero antes de construir.",
     "The bearing should be {bearing} m on each side. Check these openings with the engineer before you build.",
   )
-  "<h2>{both("Avisos de cerramientos", "Lintel warnings")}</h2><p>{advice}</p><table>{titles}{rows}</table>"
+  Table {
+    title: both("Avisos de cerramientos", "Lintel warnings"),
+    intro: paragraph(advice),
+    columns: [
+      ("Vano por revisar", "Opening to check"),
+      ("Aviso", "Warning"),
+      ("Lado", "Side"),
+      ("Apoyo, en metros", "Bearing, in meters"),
+    ],
+    rows,
+  }.html()
 }
 
 fn warning_row(house: House, warning: Warning) -> Html {
-  (title, direction, bearing): (Html, Html, Text) = match warning.shortfall {
-    :no_lintel => (both("sin cerramiento", "no lintel"), "", "")
-    :short_bearing(side, length) =>
-      (both("apoyo corto", "short bearing"), both(spanish_side(side), side.name), meters(length))
+  values: List<Html> = match warning.shortfall {
+    :no_lintel => [both("sin cerramiento", "no lintel"), "", ""]
+    :short_bearing(side, length) => [
+      both("apoyo corto", "short bearing"),
+      side_name(side),
+      "{meters(length)}",
+    ]
   }
 
-  "<tr><th>{house.opening_name(warning.opening)}</th><td>{title}</td><td>{direction}</td>{cell(bearing)}</tr>\n"
+  row("{house.opening_name(warning.opening)}", values)
 }
 
 fn lintel_table(house: House) -> Html {
   rows = lintels.lintels_of(house).map(lintel => {
     names = lintel.openings.map(index => house.opening_name(index)).join(", ")
     row("{names}", [
-      house.wall_name(lintel.wall),
+      "{house.wall_name(lintel.wall)}",
       "{lintel.course + 1}",
-      meters(lintel.span.start - lintel.wall.from),
-      meters(lintel.span.length()),
+      "{meters(lintel.span.start - lintel.wall.from)}",
+      "{meters(lintel.span.length())}",
     ])
   })
 
-  if rows.is_empty() { return "" }
-
-  titles = heads([
-    ("Sobre los vanos", "Over openings"),
-    ("Muro", "Wall"),
-    ("Hilada", "Course"),
-    ("Desde el extremo oeste o norte", "From its west or north end"),
-    ("Largo", "Length"),
-  ])
-  "<h2>{both("Cerramientos, en metros", "Lintels, in meters")}</h2><table>{titles}{rows}</table>"
+  Table {
+    title: both("Cerramientos, en metros", "Lintels, in meters"),
+    columns: [
+      ("Sobre los vanos", "Over openings"),
+      ("Muro", "Wall"),
+      ("Hilada", "Course"),
+      ("Desde el extremo oeste o norte", "From its west or north end"),
+      ("Largo", "Length"),
+    ],
+    rows,
+  }.html()
 }
 
 fn ring_beam_line(house: House) -> Html {
@@ -264,19 +296,22 @@ fn ring_beam_line(house: House) -> Html {
 
   (list, plural) = (courses.join(", "), if courses.size == 1 { "" } else { "s" })
   line = both("Hilada{plural} {list}.", "Course{plural} {list}.")
-  "<h2>{both("Cadenas", "Ring beams")}</h2><p>{line}</p>"
+  "{heading(both("Cadenas", "Ring beams"))}{paragraph(line)}"
 }
 
 fn volume_table(laid: Layout) -> Html {
   poured = Volumes.of(laid)
-  titles = heads([("Concreto", "Concrete"), ("Metros cúbicos", "Cubic meters")])
   rows = [
-    row(both("Cerramientos", "Lintels"), [cubic_meters(poured.lintels)]),
-    row(both("Cadenas", "Ring beams"), [cubic_meters(poured.ring_beams)]),
-    row(both("Castillos", "Columns"), [cubic_meters(poured.columns)]),
-    row(both("Suma", "Sum"), [cubic_meters(poured.total())]),
+    row(both("Cerramientos", "Lintels"), ["{cubic_meters(poured.lintels)}"]),
+    row(both("Cadenas", "Ring beams"), ["{cubic_meters(poured.ring_beams)}"]),
+    row(both("Castillos", "Columns"), ["{cubic_meters(poured.columns)}"]),
+    row(both("Suma", "Sum"), ["{cubic_meters(poured.total())}"]),
   ]
-  "<h2>{both("Concreto, en m³", "Concrete, in m³")}</h2><table>{titles}{rows}</table>"
+  Table {
+    title: both("Concreto, en m³", "Concrete, in m³"),
+    columns: [("Concreto", "Concrete"), ("Metros cúbicos", "Cubic meters")],
+    rows,
+  }.html()
 }
 
 fn instruction(spanish: Str, english: Str) -> Html { "<li>{both(spanish, english)}</li>" }
@@ -316,7 +351,7 @@ fn instructions(laid: Layout) -> Html {
     )
   }
 
-  "<h2>{both("Antes de empezar", "Before you start")}</h2><ul>{items}</ul>"
+  "{heading(both("Antes de empezar", "Before you start"))}<ul>{items}</ul>"
 }
 
 fn key(class: Str, width: Int, title: Html) -> Html {
@@ -345,7 +380,7 @@ fn course_sheet(laid: Layout, index: Size, name: Str, untied: [UntiedPlace]) -> 
   warnings =
     untied.filter(place => place.is_in_course(index)).map(place => untied_line(laid.house, place))
   """
-    <section><h2>{title}</h2>
+    <section>{heading(title)}
     <p>{name} · {meters(index * course_height)} – {meters((index + 1) * course_height)} m</p>
     <p>{keys}</p>{warnings}
     {figures.course(laid, index)}
@@ -419,7 +454,7 @@ fn wall_row(laid: Layout, wall: Wall, index: Size) -> Html {
     parts.push(if run.size == 1 { step_html(run[0]) } else { "{run.size} de {step_html(run[0])}" })
   }
 
-  "<tr><th>{laid.house.wall_name(wall)}</th><td>{start_of(wall)}</td><td>{parts}</td></tr>\n"
+  row("{laid.house.wall_name(wall)}", [start_of(wall), "{parts}"])
 }
 
 fn side_figure(laid: Layout, wall: Wall) -> Html {
