@@ -39,6 +39,9 @@ pub fn north(kind: OpeningKind, start: GridLine, width: Width) -> Opening {
 
 pub const with_window = House { ..room(400, 300), openings: [north(:window, 100, 120)] }
 
+// The door is off the module, so the blocks beside it are cut.
+pub const with_cut_door = House { ..room(400, 300), openings: [north(:door, 100, 90)] }
+
 // Draws a house by trying random walls, columns and openings, and keeping those that are allowed.
 // Positions are multiples of `step`, and below `step * reach`.
 pub fn random_house(seed: u32, step: Int, reach: Int) -> House {

@@ -1,7 +1,8 @@
 // Reads the printed page back, so that tests can see it as a family would.
 import html { Tag }
+import markup
 import ./geometry { Cm, Point, Rect, Span }
-import ./layout { Layout }
+import ./layout { Block, Layout }
 import ./sheets
 
 pub data Shape { class: Text, area: Rect }
@@ -118,4 +119,23 @@ pub fn Drawing.is_in_view(self) -> Bool {
 // Returns the rows of the sheet's table that has this first heading, if there is one.
 pub fn rows_under(sheet: Sheet, heading: Str) -> List<List<Text>> {
   sheet.tables.filter(table => table[0][0] == heading).flat_map(table => copy table[1..])
+}
+
+// Returns the page's words, with a space in place of each tag.
+pub fn words_of(html: Html) -> Text {
+  html.text().split('<').map(part => part.cut('>').1 else part).join(" ").words().list().join(" ")
+}
+
+pub fn centimeters(meters: Str) -> Int {
+  meters.replace(".", "").to_int() else panic("that isn't a length")
+}
+
+// Returns how many whole blocks, halves and cut pieces there are.
+pub fn counted(blocks: [Block]) -> [Int; 3] {
+  lengths = blocks.map(block => block.length())
+  [
+    lengths.count(length => length == 40),
+    lengths.count(length => length == 20),
+    lengths.count(length => length != 40 and length != 20),
+  ]
 }

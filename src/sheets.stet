@@ -1,19 +1,19 @@
 // The sheets that go to the site, as one web page that prints a course to a page. They're in
 // Spanish for the families, with English beside it.
 import markup
-import ./delivery { Delivery, Order, Tally }
+import ./delivery { Tally }
 import ./figures
 import ./geometry { Side, meters }
-import ./house { House, OpeningKind, Wall, course_height, half_length }
-import ./layout { Block, Layout }
+import ./house { House, OpeningKind, Wall, course_height }
+import ./layout { Layout }
 import ./lintels { Warning }
+import ./sheets/delivery_sheet { delivery_tables }
+import ./sheets/elements { Table, both, heading, paragraph, row }
 import ./ties { UntiedPlace }
 import ./volumes { Volumes, cubic_meters }
 
 const style: Html = embed "sheets.html"
 const hatching: Html = embed "hatching.html"
-
-fn both(spanish: Str, english: Str) -> Html { "{spanish} <i lang='en'>{english}</i>" }
 
 pub fn page(laid: Layout, name: Str) -> Html {
   untied = ties.untied_places(laid.house)
@@ -31,103 +31,6 @@ pub fn page(laid: Layout, name: Str) -> Html {
     </html>
 
     """
-}
-
-fn heading(title: Html) -> Html { "<h2>{title}</h2>" }
-fn paragraph(words: Html) -> Html { "<p>{words}</p>" }
-
-fn head(title: Html) -> Html { "<th>{title}</th>" }
-fn cell(value: Html) -> Html { "<td>{value}</td>" }
-
-fn row(title: Html, values: [Html]) -> Html {
-  "<tr>{head(title)}{values.map(value => cell(value))}</tr>\n"
-}
-
-// `columns` has each one's name in Spanish and in English. `intro` comes just after the heading.
-data Table { title: Html, intro: Html = "", columns: List<(Text, Text)>, rows: List<Html> }
-
-// A table with no rows is left out, and so is its heading.
-fn Table.html(self) -> Html {
-  if @rows.is_empty() { return "" }
-
-  heads = @columns.map(((spanish, english)) => head(both(spanish, english)))
-  "{heading(@title)}{@intro}<table><tr>{heads}</tr>{@rows}</table>"
-}
-
-fn count_row(title: Html, counts: [Int]) -> Html { row(title, counts.map(count => "{count}")) }
-
-fn order_row(title: Html, order: Order) -> Html {
-  count_row(title, [order.used, order.spare, order.total()])
-}
-
-fn delivery_tables(laid: Layout) -> Html {
-  "{order_table(laid)}\n{course_table(laid)}\n{cut_table(laid)}"
-}
-
-fn order_table(laid: Layout) -> Html {
-  (order, thickness) = (Delivery.of(laid), laid.house.thickness)
-  Table {
-    title: both("Entrega", "Delivery"),
-    intro: "\n",
-    columns: [("Block", "Block"), ("Se usan", "Used"), ("Reserva", "Spare"), ("Pedir", "Order")],
-    rows: [
-      order_row(both("Entero, {thickness} × 20 × 40 cm", "Whole"), order.wholes),
-      order_row(both("Medio, {thickness} × 20 × 20 cm", "Half"), order.halves),
-    ],
-  }.html()
-}
-
-fn course_table(laid: Layout) -> Html {
-  var rows = List<Html>(), wholes = 0, halves = 0
-  for index, blocks in laid.courses {
-    tally = Tally.of(blocks)
-    wholes += tally.wholes_used()
-    halves += tally.halves_used()
-    rows.push(count_row("{index + 1}", [tally.wholes, tally.halves, tally.cuts(), wholes, halves]))
-  }
-
-  Table {
-    title: both("Por hilada", "By course"),
-    intro: "\n",
-    columns: [
-      ("Hilada", "Course"),
-      ("Enteros", "Whole"),
-      ("Medios", "Half"),
-      ("Cortes", "Cut"),
-      ("Enteros usados hasta aquí", "Wholes used so far"),
-      ("Medios usados hasta aquí", "Halves used so far"),
-    ],
-    rows,
-  }.html()
-}
-
-fn cut_table(laid: Layout) -> Html {
-  var counts = Map<Int, Int>()
-  for blocks in laid.courses {
-    for block in blocks {
-      if block.kind() is :cut { counts.increment(block.length()) }
-    }
-  }
-
-  if counts.is_empty() {
-    return paragraph(both("No hay que cortar ningún block.", "No block has to be cut."))
-  }
-
-  rows = counts.keys().sorted().map(length => {
-    source = if length > half_length { "entero / whole" } else { "medio / half" }
-    row("{length}", ["{length - 1} cm", "{source}", "{counts[length]}"])
-  })
-
-  Table {
-    title: both("Cortes", "Cuts"),
-    columns: [
-      ("Pieza", "Piece"),
-      ("Cortar a", "Cut to"),
-      ("De un block", "From a"),
-      ("Cantidad", "Count"),
-    ],
-    rows,
-  }.html()
 }
 
 table spanish_title(kind: OpeningKind) -> Str {

@@ -1,38 +1,17 @@
-import ./examples { Example, crowded, down, north, packed, random_house, room, spot }
+import ./examples { Example, crowded, down, north, packed, random_house, room, spot, with_cut_door }
 import ./geometry { Point, Span }
 import ./house { GridLine, House, Opening, Spot }
 import ./mason { lay_out }
 import ./model
-import ./paper { rows_under }
+import ./paper { centimeters, counted, rows_under, words_of }
 import ./typing { app_after, concrete_after, screen_after }
 
-const hut = House { ..room(400, 300), openings: [north(:door, 100, 90)] }
-
-// Returns the page's words, with a space in place of each tag.
-fn words(html: Html) -> Text {
-  html.text().split('<').map(part => part.cut('>').1 else part).join(" ").words().list().join(" ")
-}
-
-test "the first sheet has the order, the running counts and the cuts" {
-  text =
-    words(page(lay_out(House { ..room(400, 300), openings: [north(:door, 100, 100)] }), "casa"))
-  expect text.contains("Entero, 20 × 20 × 40 cm Whole 387 20 407")
-  expect text.contains("Medio, 20 × 20 × 20 cm Half 11 1 12")
-  expect text.contains(" 2 32 1 0 64 2 ") and text.contains(" 12 35 0 0 387 11 ")
-  expect text.contains("No block has to be cut")
-}
-
-test "a cut is listed with the length to saw, which leaves room for its joint" {
-  expect words(page(lay_out(hut), "casa"))
-    .contains("10 9 cm medio / half 6 30 29 cm entero / whole 5")
-}
-
 test "each course has a sheet, and each wall a side view" {
-  printed = page(lay_out(hut), "casa")
+  printed = page(lay_out(with_cut_door), "casa")
   expect printed.text().count("<svg class='plan'") == 12
     and printed.text().count("<svg class='side'") == 4
-  expect words(printed).contains("Hilada 12 de 12")
-  expect words(printed).contains("D1 puerta door A 1.00 0.90 0.00 2.20")
+  expect words_of(printed).contains("Hilada 12 de 12")
+  expect words_of(printed).contains("D1 puerta door A 1.00 0.90 0.00 2.20")
 }
 
 test "a wall's pieces are listed in the order they're laid" {
@@ -42,7 +21,7 @@ test "a wall's pieces are listed in the order they're laid" {
     openings: [north(:door, 80, 80), north(:future_doorway, 240, 80)],
   }
 
-  rows = [0, 1].map(index => words(wall_row(lay_out(house), house.walls[0], index)))
+  rows = [0, 1].map(index => words_of(wall_row(lay_out(house), house.walls[0], index)))
   expect rows.has(
     "A desde el oeste from the west 2 de 40, D1 (0.80 m), 2 de 40, 2 de 40 F, 2 de 40, castillo column"
   )
@@ -69,7 +48,7 @@ test "each wall's list gives its concrete in its place, with its length" {
 }
 
 test "a house's name can't add markup" {
-  expect not page(lay_out(hut), "<script>").text().contains("<script>")
+  expect not page(lay_out(with_cut_door), "<script>").text().contains("<script>")
 }
 
 test "the steps listed for a wall add up to its length" (seed: u32) {
@@ -87,8 +66,6 @@ test "the steps listed for a wall add up to its length" (seed: u32) {
   }
 }
 
-// The tests below read the whole printed page.
-
 // Returns the items of a list such as "2 de 40, *30*", with each repeat written out.
 fn items_of(list: Str) -> List<Text> {
   list.split_text(", ").list().flat_map(item => {
@@ -103,9 +80,9 @@ fn items_of(list: Str) -> List<Text> {
 
 // Follows a wall's list from its west or north end, as a mason would, and returns the blocks that
 // it has them lay. Whatever else it names has to be at the place that they've reached.
-fn follow(laid: Layout, wall: Wall, index: Size, list: Str) -> List<Block> {
+fn follow(laid: Layout, wall: Wall, index: Size, list: Str) -> List<layout.Block> {
   house = laid.house
-  var blocks = List<Block>(), at = Int(wall.from)
+  var blocks = List<layout.Block>(), at = Int(wall.from)
   for item in items_of(list) {
     if item == "castillo column" {
       expect house.columns.has(Spot.on(wall.axis, GridLine(at), wall.line))
@@ -136,7 +113,7 @@ fn follow(laid: Layout, wall: Wall, index: Size, list: Str) -> List<Block> {
       area = house.strip(wall.axis, wall.line, Span { start: at, end: at + length })
       expect item.contains("F") == house.is_infill(area, index)
       expect item.starts_with("*") == (length != 20 and length != 40)
-      blocks.push(Block { axis: wall.axis, area })
+      blocks.push(layout.Block { axis: wall.axis, area })
       at += length
     }
   }
@@ -151,7 +128,7 @@ test "following the lists on a course's page lays that course, each block once" 
     [rows] = sheet.tables else panic("a course has one table")
     expect rows.size == laid.house.walls.size
 
-    var built = List<Block>()
+    var built = List<layout.Block>()
     for number, wall in laid.house.walls {
       [name, start, list] = rows[number] else panic("a wall has three cells")
       expect name == laid.house.wall_name(wall)
@@ -165,16 +142,6 @@ test "following the lists on a course's page lays that course, each block once" 
 
     expect built.size == laid.courses[index].size and Set.of(built) == Set.of(laid.courses[index])
   }
-}
-
-// Returns how many whole blocks, halves and cut pieces there are.
-fn counted(blocks: [Block]) -> [Int; 3] {
-  lengths = blocks.map(block => block.length())
-  [
-    lengths.count(length => length == 40),
-    lengths.count(length => length == 20),
-    lengths.count(length => length != 40 and length != 20),
-  ]
 }
 
 test "a course's page gives its own number, height and counts" (example: Example) {
@@ -201,58 +168,6 @@ test "a course's page gives its own number, height and counts" (example: Example
   }
 }
 
-// Returns the lengths of the pieces that each course's plan draws.
-fn drawn_lengths(laid: Layout) -> List<List<Int>> {
-  paper.course_sheets(laid).map(
-    sheet => sheet.drawings
-      .filter(drawing => drawing.class == "plan")
-      .flat_map(plan => plan.shapes.filter(shape => shape.class is "whole" | "half" | "cut"))
-      .map(shape => shape.area.x.length() * shape.area.y.length() / laid.house.thickness)
-  )
-}
-
-fn cells(numbers: [Int]) -> List<Text> { numbers.map(number => "{number}") }
-
-fn order_cells(used: Int) -> List<Text> {
-  spare = (used + 19) / 20
-  cells([used, spare, used + spare])
-}
-
-test "the first sheet orders a block for every piece in the drawings" (example: Example) {
-  laid = example.laid()
-  [order, by_course, ..] = paper.printed(laid)[0].tables else panic("a table is missing")
-  var rows = List<List<Text>>(), long = 0, short = 0
-  for index, lengths in drawn_lengths(laid) {
-    long += lengths.count(length => length > 20)
-    short += lengths.count(length => length <= 20)
-    [wholes, halves, cuts] = counted(laid.courses[index])
-    rows.push(cells([index + 1, wholes, halves, cuts, long, short]))
-  }
-
-  expect by_course[1..] == rows
-  expect order[1..] == [
-    ["Entero, {laid.house.thickness} × 20 × 40 cm Whole"] + order_cells(long),
-    ["Medio, {laid.house.thickness} × 20 × 20 cm Half"] + order_cells(short),
-  ]
-}
-
-test "the cut list has every cut piece in the drawings, and no other" (example: Example) {
-  laid = example.laid()
-  drawn = drawn_lengths(laid).join([])
-  var rows = List<List<Text>>()
-  for length in [5, 10, 15, 25, 30, 35] {
-    count = drawn.count(other => other == length)
-    source = if length < 20 { "medio / half" } else { "entero / whole" }
-    if count > 0 {
-      rows.push(["{length}", "{length - 1} cm", source, "{count}"])
-    }
-  }
-
-  first = paper.printed(laid)[0]
-  expect first.tables[2..].flat_map(table => copy table[1..]) == rows
-  expect first.lines.any(line => line.contains("No block has to be cut")) == rows.is_empty()
-}
-
 test "each column of numbers is under its own heading" {
   sheets = paper.printed(Example.busy(20).laid())
   expect (sheets[0].tables + sheets[1].tables).map(table => table[0].join(" | ")) == [
@@ -270,10 +185,6 @@ test "an opening is measured from the end of its own wall" {
     ["F3 puerta futura future doorway", "C", "0.70", "0.90", "0.00", "1.00"],
     ["W4 ventana window", "A", "3.00", "0.60", "0.80", "1.60"],
   ]
-}
-
-fn centimeters(meters: Str) -> Int {
-  meters.replace(".", "").to_int() else panic("that isn't a length")
 }
 
 test "measuring from the table of openings puts each where it was drawn" (example: Example) {
@@ -388,7 +299,7 @@ test "the sheets explain the F if there's a future doorway" (example: Example) {
 }
 
 test "each kind of block, a column and an opening are filled differently" {
-  printed = page(lay_out(hut), "casa")
+  printed = page(lay_out(with_cut_door), "casa")
   fills = ["whole", "half", "cut", "column", "crossing", "opening"].map(class => {
     rule = printed.text().cut_text("rect.{class} \{ fill: ").1 else panic("it has no fill")
     Text(rule.split_in(ascii_set("; ")).first() else "")
@@ -398,7 +309,7 @@ test "each kind of block, a column and an opening are filled differently" {
 }
 
 test "concrete is hatched, as nothing else is" {
-  printed = page(lay_out(House { ..hut, bearing: 20 }), "casa")
+  printed = page(lay_out(House { ..with_cut_door, bearing: 20 }), "casa")
   expect printed.text().contains("rect.concrete \{ fill: url(#hatching)")
   expect printed.text().count("url(") == 1 and printed.text().count("<pattern id='hatching'") == 1
 }
