@@ -3,20 +3,21 @@
 import markup
 import ./delivery { Tally }
 import ./figures
-import ./geometry { Side, meters }
+import ./geometry { meters }
 import ./house { House, OpeningKind, Wall, course_height }
 import ./layout { Layout }
-import ./lintels { Warning }
+import ./sheets/concrete_lists { concrete_tables }
 import ./sheets/delivery_sheet { delivery_tables }
-import ./sheets/elements { Table, both, heading, paragraph, row }
+import ./sheets/elements { Table, both, heading, row }
+import ./sheets/engineer_lists { untied_line, untied_table, warning_table }
 import ./ties { UntiedPlace }
-import ./volumes { Volumes, cubic_meters }
 
 const style: Html = embed "sheets.html"
 const hatching: Html = embed "hatching.html"
 
 pub fn page(laid: Layout, name: Str) -> Html {
   untied = ties.untied_places(laid.house)
+  to_check: List<Html> = [untied_table(laid.house, untied), warning_table(laid.house)]
   courses = List.filled_by(laid.courses.size, index => course_sheet(laid, index, name, untied))
   sides = laid.house.walls.map(wall => side_figure(laid, wall))
   styles: Html = if laid.house.uses_concrete() { "{style}{hatching}" } else { style }
@@ -25,7 +26,7 @@ pub fn page(laid: Layout, name: Str) -> Html {
     <html lang='es'><meta charset='utf-8'><title>{name}</title>
     {styles}
     <section><h1>{name}</h1>{delivery_tables(laid)}</section>
-    <section>{opening_table(laid)}{untied_table(laid.house, untied)}{concrete_tables(laid)}{instructions(laid)}</section>
+    <section>{opening_table(laid)}{to_check}{concrete_tables(laid)}{instructions(laid)}</section>
     {courses}
     <section>{heading(both("Muros", "Walls"))}{sides}</section>
     </html>
@@ -72,147 +73,6 @@ fn opening_table(laid: Layout) -> Html {
       ("Desde la altura", "From height"),
       ("Hasta la altura", "To height"),
     ],
-    rows,
-  }.html()
-}
-
-table spanish_side(side: Side) -> Str {
-  :west  => "oeste"
-  :east  => "este"
-  :north => "norte"
-  :south => "sur"
-}
-
-fn side_name(side: Side) -> Html { both(spanish_side(side), side.name) }
-
-fn untied_table(house: House, places: [UntiedPlace]) -> Html {
-  rows = places.map(place => untied_row(house, place))
-  advice = both(
-    "Aquí ningún block amarra un muro con el otro. Revise estos lugares con el ingeniero antes de construir.",
-    "No block ties one wall to the other here. Check these places with the engineer before you build.",
-  )
-  Table {
-    title: both("Lugares sin amarre", "Untied places"),
-    intro: paragraph(advice),
-    columns: [
-      ("Muro interrumpido", "Interrupted wall"),
-      ("Llega al muro", "Meets wall"),
-      ("Lo interrumpe", "Interrupted by"),
-      ("Primera hilada", "First course"),
-      ("Última hilada", "Last course"),
-      ("Lado del encuentro", "Side of the junction"),
-    ],
-    rows,
-  }.html()
-}
-
-fn untied_row(house: House, place: UntiedPlace) -> Html {
-  (wall, other) = place.wall_names(house)
-  obstacle: Html = match place.obstacle {
-    :opening(index) => "{house.opening_name(index)}"
-    :column(_) => both("castillo", "column")
-  }
-
-  row("{wall}", ["{other}", obstacle, "{place.bottom + 1}", "{place.top}", side_name(place.side)])
-}
-
-fn untied_line(house: House, place: UntiedPlace) -> Html {
-  (wall, other) = place.wall_names(house)
-  (spanish, english): (Text, Text) = match place.obstacle {
-    :opening(index) => (house.opening_name(index), house.opening_name(index))
-    :column(_) => ("un castillo", "a column")
-  }
-
-  line = both(
-    "Sin amarre: muro {wall} con muro {other}, por {spanish} al {spanish_side(place.side)}.",
-    "Not tied: wall {wall} at wall {other}, by {english} to the {place.side.name}.",
-  )
-  paragraph(line)
-}
-
-fn concrete_tables(laid: Layout) -> Html {
-  house = laid.house
-  if not house.uses_concrete() { return "" }
-  "{warning_table(house)}{lintel_table(house)}{ring_beam_line(house)}{volume_table(laid)}"
-}
-
-fn warning_table(house: House) -> Html {
-  bearing = meters(house.bearing else return "")
-  rows = lintels.warnings(house).map(warning => warning_row(house, warning))
-  advice = both(
-    "El apoyo debe ser de {bearing} m a cada lado. Revise estos vanos con el ingeniero antes de construir.",
-    "The bearing should be {bearing} m on each side. Check these openings with the engineer before you build.",
-  )
-  Table {
-    title: both("Avisos de cerramientos", "Lintel warnings"),
-    intro: paragraph(advice),
-    columns: [
-      ("Vano por revisar", "Opening to check"),
-      ("Aviso", "Warning"),
-      ("Lado", "Side"),
-      ("Apoyo, en metros", "Bearing, in meters"),
-    ],
-    rows,
-  }.html()
-}
-
-fn warning_row(house: House, warning: Warning) -> Html {
-  values: List<Html> = match warning.shortfall {
-    :no_lintel => [both("sin cerramiento", "no lintel"), "", ""]
-    :short_bearing(side, length) => [
-      both("apoyo corto", "short bearing"),
-      side_name(side),
-      "{meters(length)}",
-    ]
-  }
-
-  row("{house.opening_name(warning.opening)}", values)
-}
-
-fn lintel_table(house: House) -> Html {
-  rows = lintels.lintels_of(house).map(lintel => {
-    names = lintel.openings.map(index => house.opening_name(index)).join(", ")
-    row("{names}", [
-      "{house.wall_name(lintel.wall)}",
-      "{lintel.course + 1}",
-      "{meters(lintel.span.start - lintel.wall.from)}",
-      "{meters(lintel.span.length())}",
-    ])
-  })
-
-  Table {
-    title: both("Cerramientos, en metros", "Lintels, in meters"),
-    columns: [
-      ("Sobre los vanos", "Over openings"),
-      ("Muro", "Wall"),
-      ("Hilada", "Course"),
-      ("Desde el extremo oeste o norte", "From its west or north end"),
-      ("Largo", "Length"),
-    ],
-    rows,
-  }.html()
-}
-
-fn ring_beam_line(house: House) -> Html {
-  courses = house.ring_beam_courses().map(course => "{course + 1}")
-  if courses.is_empty() { return "" }
-
-  (list, plural) = (courses.join(", "), if courses.size == 1 { "" } else { "s" })
-  line = both("Hilada{plural} {list}.", "Course{plural} {list}.")
-  "{heading(both("Cadenas", "Ring beams"))}{paragraph(line)}"
-}
-
-fn volume_table(laid: Layout) -> Html {
-  poured = Volumes.of(laid)
-  rows = [
-    row(both("Cerramientos", "Lintels"), ["{cubic_meters(poured.lintels)}"]),
-    row(both("Cadenas", "Ring beams"), ["{cubic_meters(poured.ring_beams)}"]),
-    row(both("Castillos", "Columns"), ["{cubic_meters(poured.columns)}"]),
-    row(both("Suma", "Sum"), ["{cubic_meters(poured.total())}"]),
-  ]
-  Table {
-    title: both("Concreto, en m³", "Concrete, in m³"),
-    columns: [("Concreto", "Concrete"), ("Metros cúbicos", "Cubic meters")],
     rows,
   }.html()
 }

@@ -1,10 +1,9 @@
-import ./examples { Example, crowded, down, north, packed, random_house, room, spot, with_cut_door }
+import ./examples { Example, north, random_house, room, spot, with_cut_door }
 import ./geometry { Point, Span }
 import ./house { GridLine, House, Opening, Spot }
 import ./mason { lay_out }
-import ./model
 import ./paper { centimeters, counted, rows_under, words_of }
-import ./typing { app_after, concrete_after, screen_after }
+import ./typing { app_after }
 
 test "each course has a sheet, and each wall a side view" {
   printed = page(lay_out(with_cut_door), "casa")
@@ -203,95 +202,6 @@ test "measuring from the table of openings puts each where it was drawn" (exampl
   }
 }
 
-fn untied_rows(laid: Layout) -> List<List<Text>> {
-  rows_under(paper.printed(laid)[1], "Muro interrumpido Interrupted wall")
-}
-
-fn untied_lines(sheet: paper.Sheet) -> List<Text> {
-  sheet.lines.filter(line => line.starts_with("Sin amarre"))
-}
-
-test "a door against a corner is listed for the engineer, and named in its courses" {
-  laid = lay_out(House { ..room(400, 300), openings: [north(:door, 20, 100)] })
-  sheet = paper.printed(laid)[1]
-  expect sheet.tables[1].map(row => row.join(" | ")) == [
-    "Muro interrumpido Interrupted wall | Llega al muro Meets wall | Lo interrumpe Interrupted by | Primera hilada First course | Última hilada Last course | Lado del encuentro Side of the junction",
-    "A | D | D1 | 1 | 11 | este east",
-  ]
-  expect sheet.lines.any(
-    line => line.contains("con el ingeniero") and line.contains("with the engineer")
-  )
-
-  courses = paper.course_sheets(laid)
-  expect untied_lines(courses[10]) == [
-    "Sin amarre: muro A con muro D, por D1 al este. Not tied: wall A at wall D, by D1 to the east.",
-  ]
-  expect untied_lines(courses[11]).is_empty()
-}
-
-test "a window, a future doorway and a column are each listed with their own courses" {
-  (house, expected) = each(
-    (House { ..room(400, 300), openings: [north(:window, 20, 120)] }, "A D W1 6 11 este east"),
-    (
-      House { ..room(400, 300), openings: [north(:future_doorway, 20, 100)] },
-      "A D F1 1 11 este east",
-    ),
-    (House { ..room(400, 300), columns: [spot(20, 0)] }, "A D castillo column 1 12 este east"),
-  )
-  expect untied_rows(lay_out(house)).map(row => row.join(" ")) == [expected]
-}
-
-test "both sides of a T are listed" {
-  house = House {
-    walls: room(400, 300).walls + [down(200, 0, 300)],
-    openings: [north(:door, 100, 100), north(:window, 220, 120)],
-  }
-
-  expect untied_rows(lay_out(house)).map(row => row.join(" "))
-    == ["A E D1 1 11 oeste west", "A E W2 6 11 este east"]
-}
-
-test "lintels leave the untied places as they are" {
-  expect not screen_after(room(400, 300), "40→dL40←40↓v").contains("tied")
-
-  app = app_after(room(400, 300), "20→d{each("L", "L30L")}")
-  expect untied_rows(app.laid_walls()) == [["A", "D", "D1", "1", "11", "este east"]]
-}
-
-test "the sheets list every untied place, name it in just its courses, and say nothing if there's none" (
-  seed: u32,
-) {
-  laid = crowded(seed)
-  (house, places, rows) = (laid.house, ties.untied_places(laid.house), untied_rows(laid))
-  expect rows.size == places.size
-  printed = page(laid, "casa")
-  expect ["amarre:", "sin amarre", "Untied", "Not tied"].all(
-    text => printed.text().contains(text) != places.is_empty()
-  )
-
-  var lines = List.filled(house.courses, List<Text>())
-  for at, place in places {
-    (name, other_name) = place.wall_names(house)
-    (obstacle, spanish, english): (Text, Text, Text) = match place.obstacle {
-      :opening(index) =>
-        (house.opening_name(index), house.opening_name(index), house.opening_name(index))
-      :column(_) => ("castillo column", "un castillo", "a column")
-    }
-
-    (lado, side) =
-      [("oeste", "west"), ("este", "east"), ("norte", "north"), ("sur", "south")][Int(place.side)]
-    expect rows[at]
-      == [name, other_name, obstacle, "{place.bottom + 1}", "{place.top}", "{lado} {side}"]
-    for course in place.bottom..place.top {
-      lines[course].push(
-        "Sin amarre: muro {name} con muro {other_name}, por {spanish} al {lado}. Not tied: wall {name} at wall {other_name}, by {english} to the {side}."
-      )
-    }
-  }
-
-  expect paper.course_sheets(laid).map(sheet => untied_lines(sheet)) == lines
-}
-
 test "the sheets explain the F if there's a future doorway" (example: Example) {
   laid = example.laid()
   expect paper.printed(laid)[1].lines.any(line => line.contains("Don't tie the blocks marked F"))
@@ -314,77 +224,6 @@ test "concrete is hatched, as nothing else is" {
   expect printed.text().count("url(") == 1 and printed.text().count("<pattern id='hatching'") == 1
 }
 
-test "measuring from the table of lintels puts each where the model has it" (seed: u32) {
-  house = packed(seed)
-  var places = Map<(Text, Text), List<Int>>()
-  for cells in rows_under(paper.printed(lay_out(house))[1], "Sobre los vanos Over openings") {
-    [names, name, course, distance, length] = cells else panic("a lintel has five cells")
-    wall = house.walls.first_where(wall => house.wall_name(wall) == name) else panic("no such wall")
-    start = house.wall_area(wall).along(wall.axis).start + centimeters(distance)
-    end = start + centimeters(length)
-    for at in start..end { places.get_or_insert((name, course), []).push(at) }
-
-    var below = List<Text>()
-    for number, opening in house.openings {
-      if house.wall_holds(wall, opening)
-          and "{opening.head + 1}" == course
-          and start <= opening.start < end {
-        below.push(house.opening_name(number))
-      }
-    }
-
-    expect names == below.join(", ")
-  }
-
-  for wall in house.walls {
-    for course in 0..house.courses {
-      expect (places.get((house.wall_name(wall), "{course + 1}")) else [])
-        == model.lintel_places(house, wall, course)
-    }
-  }
-}
-
-test "the sheets list every lintel warning for the engineer, and say nothing if there's none" (
-  seed: u32,
-) {
-  house = packed(seed)
-  sheet = paper.printed(lay_out(house))[1]
-  expected = lintels.warnings(house).map(warning => {
-    name = house.opening_name(warning.opening)
-    match warning.shortfall {
-      :no_lintel => "{name}|sin cerramiento no lintel||"
-      :short_bearing(side, length) => {
-        direction = ["oeste west", "este east", "norte north", "sur south"][Int(side)]
-        "{name}|apoyo corto short bearing|{direction}|{meters(length)}"
-      }
-    }
-  })
-
-  expect rows_under(sheet, "Vano por revisar Opening to check").map(row => row.join("|"))
-    == expected
-  expect sheet.lines.any(line => line.contains("Check these openings with the engineer"))
-    != expected.is_empty()
-}
-
-test "the concrete's tables have their headings in both languages" {
-  house = House {
-    ..room(400, 300),
-    openings: [north(:door, 20, 100)],
-    ring_beams: [4, 0],
-    bearing: 30,
-  }
-
-  sheet = paper.printed(lay_out(house))[1]
-  expect sheet.tables[2..].map(table => table[0].join(" | ")) == [
-    "Vano por revisar Opening to check | Aviso Warning | Lado Side | Apoyo, en metros Bearing, in meters",
-    "Sobre los vanos Over openings | Muro Wall | Hilada Course | Desde el extremo oeste o norte From its west or north end | Largo Length",
-    "Concreto Concrete | Metros cúbicos Cubic meters",
-  ]
-  expect rows_under(sheet, "Concreto Concrete").map(row => row[0])
-    == ["Cerramientos Lintels", "Cadenas Ring beams", "Castillos Columns", "Suma Sum"]
-  expect sheet.lines.join(" ").contains("Cadenas Ring beams Hiladas 1, 5. Courses 1, 5.")
-}
-
 test "with neither lintels nor ring beams, the sheets leave all concrete to the engineer" (
   example: Example,
 ) {
@@ -395,43 +234,6 @@ test "with neither lintels nor ring beams, the sheets leave all concrete to the 
   expect ["m³", "hatching", "Steel, mortar"].all(
     text => printed.text().contains(text) != has_neither
   )
-}
-
-// Each row has the keys, the lintels, the liters of lintels, beams and columns, and the warnings.
-const concrete_cases = [
-  ("11]R", "", [0, 560, 0], ""),
-  ("bc11]R", "", [0, 416, 54], ""),
-  ("100→dL", "D1 A 12 0.80 1.40", [56, 0, 0], ""),
-  ("100→dL.3L", "D1 A 12 0.70 1.60", [64, 0, 0], ""),
-  ("100→dL11]R", "", [0, 560, 0], ""),
-  ("45→dL", "D1 A 12 0.25 1.40", [56, 0, 0], ""),
-  ("40→dL", "D1 A 12 0.00 1.60", [64, 0, 0], ""),
-  ("40→dL40←40↓v", "D1 A 12 0.00 1.60; W2 D 12 0.00 1.80", [128, 0, 0], ""),
-  ("100→d130→vL", "D1, W2 A 12 0.80 2.90", [116, 0, 0], ""),
-  ("100→d130→vL130→c", "D1, W2 A 12 0.80 2.80", [112, 0, 96], ""),
-  ("20→dL", "D1 A 12 0.00 1.40", [56, 0, 0], ""),
-  ("20→dL30L", "D1 A 12 0.00 1.50", [60, 0, 0], "D1 apoyo corto short bearing oeste west 0.20"),
-  ("20→dL30Lh", "", [0, 0, 0], "D1 sin cerramiento no lintel"),
-  ("20→dL30Lhu", "D1 A 12 0.00 1.50", [60, 0, 0], "D1 apoyo corto short bearing oeste west 0.20"),
-  (
-    "100→f110→vtL",
-    "W2 A 11 2.00 1.50; F1 A 12 0.80 1.40",
-    [116, 0, 0],
-    "W2 apoyo corto short bearing oeste west 0.10",
-  ),
-  ("100→d100←100↓f4]R", "", [0, 480, 0], ""),
-]
-
-test "the sheets give the lintels, the volumes and the warnings of what was typed" {
-  (typed, listed, liters, warned) = each(concrete_cases)
-  [of_lintels, of_beams, of_columns, sum] = [liters[0], liters[1], liters[2], liters.sum()].map(
-    volume => "0.{volume.zero_pad(3)}"
-  ) else panic("there are four")
-  expect concrete_after(typed) == [
-    listed,
-    "Cerramientos Lintels {of_lintels}; Cadenas Ring beams {of_beams}; Castillos Columns {of_columns}; Suma Sum {sum}",
-    warned,
-  ]
 }
 
 test "turning lintels off gives the sheets that the house had before" {
