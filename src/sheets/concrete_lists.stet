@@ -1,7 +1,7 @@
 // The lintels, the ring beams' courses and the cubic meters to pour.
 import markup
 import ../geometry { meters }
-import ../house { House, Wall }
+import ../house { House }
 import ../layout { Layout }
 import ../lintels
 import ../volumes { Volumes, cubic_meters }

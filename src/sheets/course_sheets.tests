@@ -1,7 +1,7 @@
 import ../examples { Example, north, random_house, room, spot }
 import ../geometry { Point, Span }
 import ../house { GridLine, House, Opening, Spot }
-import ../layout
+import ../layout { Block }
 import ../mason { lay_out }
 import ../paper { centimeters, counted, words_of }
 
@@ -67,9 +67,9 @@ fn items_of(list: Str) -> List<Text> {
 
 // Follows a wall's list from its west or north end, as a mason would, and returns the blocks that
 // it has them lay. Whatever else it names has to be at the place that they've reached.
-fn follow(laid: Layout, wall: Wall, index: Size, list: Str) -> List<layout.Block> {
+fn follow(laid: Layout, wall: Wall, index: Size, list: Str) -> List<Block> {
   house = laid.house
-  var blocks = List<layout.Block>(), at = Int(wall.from)
+  var blocks = List<Block>(), at = Int(wall.from)
   for item in items_of(list) {
     if item == "castillo column" {
       expect house.columns.has(Spot.on(wall.axis, GridLine(at), wall.line))
@@ -100,7 +100,7 @@ fn follow(laid: Layout, wall: Wall, index: Size, list: Str) -> List<layout.Block
       area = house.strip(wall.axis, wall.line, Span { start: at, end: at + length })
       expect item.contains("F") == house.is_infill(area, index)
       expect item.starts_with("*") == (length != 20 and length != 40)
-      blocks.push(layout.Block { axis: wall.axis, area })
+      blocks.push(Block { axis: wall.axis, area })
       at += length
     }
   }
@@ -115,7 +115,7 @@ test "following the lists on a course's page lays that course, each block once" 
     [rows] = sheet.tables else panic("a course has one table")
     expect rows.size == laid.house.walls.size
 
-    var built = List<layout.Block>()
+    var built = List<Block>()
     for number, wall in laid.house.walls {
       [name, start, list] = rows[number] else panic("a wall has three cells")
       expect name == laid.house.wall_name(wall)

@@ -13,7 +13,8 @@ pub fn row(title: Html, values: [Html]) -> Html {
   "<tr>{head(title)}{values.map(value => cell(value))}</tr>\n"
 }
 
-// `columns` has each one's name in Spanish and in English. `intro` comes just after the heading.
+// `columns` has each one's name in Spanish and in English. `intro` goes between the heading and
+// the table, and is some advice, or just a line break in the page's source.
 pub data Table { title: Html, intro: Html = "", columns: List<(Text, Text)>, rows: List<Html> }
 
 // A table with no rows is left out, and so is its heading.

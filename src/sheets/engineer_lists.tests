@@ -1,13 +1,13 @@
 import ../examples { crowded, down, north, packed, room, spot }
 import ../house { House, Opening }
+import ../layout { Layout }
 import ../mason { lay_out }
 import ../paper { rows_under }
 import ../sheets { page }
 import ../ties
 import ../typing { app_after, screen_after }
-import ../layout
 
-fn untied_rows(laid: layout.Layout) -> List<List<Text>> {
+fn untied_rows(laid: Layout) -> List<List<Text>> {
   rows_under(paper.printed(laid)[1], "Muro interrumpido Interrupted wall")
 }
 
