@@ -10,15 +10,12 @@ import ./house {
 }
 import ./layout { Block, Layout }
 import ./mason { Stuck }
-import ./nudges { Batch, Nudge }
+import ./nudges { Nudge }
 import ./numbers { Number, TypedNumber }
+import ./offers { Offer }
 import ./refusals { Refusal }
 
 pub type Outcome = laid(Frozen<Layout>) | stuck(Stuck)
-
-// `chosen` is the nudge that Enter would take, and `batch` is what taking them all would do.
-pub data Offer { nudges: List<Nudge>, chosen: Size, batch: Batch }
-  where chosen < nudges.size and batch.nudges.all(nudge => nudges.has(nudge))
 
 pub type Dialog = help | offer(Offer)
 
@@ -260,16 +257,13 @@ pub fn App.offer_nudges(edit self) {
   laid = @laid_walls()
   if Tally.of_house(laid).cuts() == 0 { fail Refusal.no_cuts }
 
-  found = nudges.suggest(laid)
-  if found.is_empty() { fail Refusal.no_nudges }
-  @choose_nudge(Offer { nudges: found, chosen: 0, batch: nudges.batch_of(laid, found) }, 0)
+  @open_offer(Offer.for_layout(laid) else fail Refusal.no_nudges)
 }
 
-// Moves the choice up or down the list, and puts the cursor on that opening.
-pub fn App.choose_nudge(edit self, offer: Offer, step: i8) {
-  chosen = (offer.chosen + step).floor_mod(offer.nudges.size)
-  @point_at(offer.nudges[chosen].before)
-  (@dialog, @anchor) = (:offer(Offer { ..offer, chosen }), none)
+// Lists the nudges, with the cursor on the chosen one's opening.
+pub fn App.open_offer(edit self, offer: Offer) {
+  @point_at(offer.nudges[offer.chosen].before)
+  (@dialog, @anchor) = (:offer(offer), none)
 }
 
 pub fn App.take_nudge(edit self, nudge: Nudge) {
@@ -289,7 +283,7 @@ pub fn App.take_all_nudges(edit self, offer: Offer) {
 
   @change(nudges.with_nudges(@house, offer.batch.nudges))
   @point_at(@house.openings[offer.nudges[0].index])
-  @notice = :news(report_of(offer.batch))
+  @notice = :news(offers.batch_report(offer.batch))
 }
 
 // If taking them all changed the house, one undo puts it back, and one redo does it all again.
@@ -305,13 +299,6 @@ pub fn taking_all_is_one_edit(take app: App, offer: Offer) -> Bool {
   if app.house != before { return false }
   app.redo() catch Refusal(_) { return false }
   app.house == after
-}
-
-fn report_of(batch: Batch) -> Text {
-  openings = batch.nudges.size.with_noun("opening", "openings")
-  done = "Nudged {openings}. Saved {batch.saves.with_noun("cut", "cuts")}."
-  if batch.skipped == 0 { return done }
-  "{done} Skipped {batch.skipped.with_noun("nudge", "nudges")} that clashed."
 }
 
 fn App.point_at(edit self, opening: Opening) {

@@ -1,10 +1,11 @@
 // What each key does.
 import extra/tui { Key }
-import ./app { App, Offer, Stride }
+import ./app { App, Stride }
 import ./drawing { Adjustment }
 import ./house { Flaw, grid }
 import ./layout { Layout }
 import ./numbers { Number, NumberRule }
+import ./offers { Offer }
 import ./refusals { Refusal }
 
 // What a key can ask of the world outside the editor.
@@ -87,8 +88,8 @@ fn respond(edit app: App, key: Key, has_shift: Bool) -> Request? {
 
 fn answer_offer(edit app: App, offer: Offer, key: Key) {
   match key {
-    :up => app.choose_nudge(offer, -1)
-    :down => app.choose_nudge(offer, 1)
+    :up => app.open_offer(offer.stepped(-1))
+    :down => app.open_offer(offer.stepped(1))
     :enter => app.take_nudge(offer.nudges[offer.chosen])
     :char('a') => app.take_all_nudges(offer)
     else => {}

@@ -1,12 +1,9 @@
 // Choosing and taking nudges on the screen. nudges.tests checks which ones are found.
-import ./app { App, Offer }
+import ./app { App }
 import ./delivery { Tally }
 import ./drawing
 import ./examples { Example, room, spot }
-import ./geometry { meters }
-import ./house { House }
 import ./lintels
-import ./nudges { Batch }
 import ./sample { two_rooms }
 import ./typing { app_after, concrete_after, cuts_in, screen_after, starts_and_widths, type_into }
 

@@ -1,7 +1,7 @@
 // What the screen shows.
 import extra/term_ui as ui
 import extra/tui { Key, Run, Style }
-import ./app { App, Offer }
+import ./app { App }
 import ./cells
 import ./delivery { Delivery, Tally }
 import ./drawing
@@ -9,8 +9,9 @@ import ./geometry { meters }
 import ./house { House, course_height }
 import ./layout { Layout }
 import ./lintels
-import ./nudges { Batch, Nudge }
+import ./nudges { Nudge }
 import ./numbers { TypedNumber }
+import ./offers { Offer }
 import ./plan_picture { Scene }
 import ./refusals { Refusal }
 import ./side_picture
@@ -293,34 +294,12 @@ fn offer_panel(app: App, offer: Offer) {
     () => {
       for at in first..min(first + offer_rows, offer.nudges.size) {
         is_chosen = at == offer.chosen
-        line = "{if is_chosen { "▸" } else { " " }} {nudge_text(app, offer.nudges[at])}"
-        ui.label(line, style: Style { reverse: is_chosen })
+        text = offers.nudge_text(app.house, offer.nudges[at])
+        ui.label("{if is_chosen { "▸" } else { " " }} {text}", style: Style { reverse: is_chosen })
       }
     },
   )
-  key_line(["↑↓ choose", "Enter take it", batch_hint(offer.batch), "Esc close"])
-}
-
-fn batch_hint(batch: Batch) -> Text {
-  hint = "a take all, saving {batch.saves.with_noun("cut", "cuts")}"
-  if batch.skipped == 0 { hint } else { "{hint} (skips {batch.skipped})" }
-}
-
-fn nudge_text(app: App, nudge: Nudge) -> Text {
-  var steps = List<Text>()
-  (back, forward) = if nudge.before.axis is :east_west {
-    ("west", "east")
-  } else {
-    ("north", "south")
-  }
-
-  if nudge.slide() != 0 {
-    steps.push("move {nudge.slide().abs()} cm {if nudge.slide() < 0 { back } else { forward }}")
-  }
-
-  if nudge.widening() > 0 { steps.push("widen to {meters(nudge.after.width)} m") }
-  name = "{app.house.opening_name(nudge.index)}, {nudge.before.kind.title}"
-  "{name}: {steps.join(" and ")}. Saves {nudge.saves.with_noun("cut", "cuts")}"
+  key_line(["↑↓ choose", "Enter take it", "a {offers.batch_hint(offer.batch)}", "Esc close"])
 }
 
 const help = [
