@@ -83,8 +83,8 @@ pub fn App.switch_view(edit self) {
   (@is_side_view, @anchor) = (true, none)
 }
 
-// Returns the house that was replaced.
-fn App.show(edit self, house: House) -> Frozen<House> {
+// Lays the house out and makes it the current one. Returns the house that it replaced.
+fn App.replace_house(edit self, house: House) -> Frozen<House> {
   claim if fails { identical(self, old self) }
 
   outcome = outcome_of(house)
@@ -98,20 +98,20 @@ fn App.change(edit self, house: House) {
   claim if fails { identical(self, old self) }
 
   if house == @house { return }
-  before = @show(house)
+  before = @replace_house(house)
   @past.push(before)
   @future.clear()
 }
 
 pub fn App.undo(edit self) {
   earlier = @past.pop() else fail Refusal.nothing_to_undo
-  later = @show(earlier)
+  later = @replace_house(earlier)
   @future.push(later)
 }
 
 pub fn App.redo(edit self) {
   later = @future.pop() else fail Refusal.nothing_to_redo
-  earlier = @show(later)
+  earlier = @replace_house(later)
   @past.push(earlier)
 }
 
@@ -286,6 +286,16 @@ pub fn App.take_all_nudges(edit self, offer: Offer) {
   @notice = :news(offers.batch_report(offer.batch))
 }
 
+fn App.point_at(edit self, opening: Opening) {
+  (@cursor, @heading) = (Spot.on(opening.axis, opening.start, opening.line), opening.axis)
+}
+
+// Stops at the floor and at the top.
+pub fn App.climb(edit self, count: i32) { @course = (@course + count).clamp(0, @house.courses - 1) }
+
+// Nothing calls this. It's only here for its claim to be proved, and is written as a function since
+// the rule is about three commands in a row.
+//
 // If taking them all changed the house, one undo puts it back, and one redo does it all again.
 pub fn taking_all_is_one_edit(take app: App, offer: Offer) -> Bool {
   claim if succeeds { result }
@@ -300,10 +310,3 @@ pub fn taking_all_is_one_edit(take app: App, offer: Offer) -> Bool {
   app.redo() catch Refusal(_) { return false }
   app.house == after
 }
-
-fn App.point_at(edit self, opening: Opening) {
-  (@cursor, @heading) = (Spot.on(opening.axis, opening.start, opening.line), opening.axis)
-}
-
-// Stops at the floor and at the top.
-pub fn App.climb(edit self, count: i32) { @course = (@course + count).clamp(0, @house.courses - 1) }
