@@ -41,21 +41,28 @@ fn Contents.settle(edit self, bytes: List<u8>) { self = Contents { last: bytes }
 shared port OwnContents = Contents { has, begin_saving, settle }
 default OwnContents = Contents {}
 
+// What this program last knew of the drawing's file.
+pub type DrawingFile =
+  | missing
+  | holds(House)
+  // A save failed, perhaps after it had replaced the file. So even the old drawing has to be saved
+  // again, if the change is undone.
+  | in_doubt
+
 pub type Folder {
   // As the user wrote it. A Path that ends in /. has no name, and can't be followed by a slash.
   path: Setting,
-  // The drawing that was last read or saved, or none if there's no file or the last save failed.
-  pub readonly saved: House?,
+  pub readonly drawing: DrawingFile,
 }
 
 // Fails if there's a drawing that can't be read, so that it's never saved over.
 pub fn Folder.open(path: Setting) -> Folder {
   bytes = io.read(file_in(path, "house.json")) catch io.Error { reason: :missing, .. } {
-    return Folder { path, saved: none }
+    return Folder { path, drawing: :missing }
   }
 
   OwnContents.settle(bytes)
-  Folder { path, saved: json.decode_saved<House>(bytes) }
+  Folder { path, drawing: :holds(json.decode_saved<House>(bytes)) }
 }
 
 // Fails unless the drawing's file is missing, or holds what this program last read or wrote.
@@ -69,28 +76,30 @@ fn Folder.own_file(self) -> Snapshot {
   found
 }
 
+pub fn Folder.has_saved(self, house: House) -> Bool { @drawing is :holds(saved) and saved == house }
+
 pub fn Folder.save(edit self, house: House) {
-  claim if succeeds { @saved == house }
-  claim if succeeds and old @saved != house { Snapshot.replace_if_unchanged returned _ }
-  claim if fails { @saved is none }
+  claim if succeeds { @drawing == :holds(house) }
+  claim if succeeds and old @drawing != :holds(house) { Snapshot.replace_if_unchanged returned _ }
+  claim if fails { @drawing is :in_doubt }
 
-  if @saved == house { return }
+  if not @has_saved(house) { @write(house) }
+}
 
-  // A save can fail after it has replaced the file, and then the old drawing has to be saved again
-  // if the change is undone.
-  @saved = none
+// This looks at the file even if the house hasn't changed, since the file may have.
+pub fn Folder.save_on_quitting(edit self, house: House) {
+  is_missing = @own_file().bytes is none
+  if is_missing { @write(house) } else { @save(house) }
+}
+
+fn Folder.write(edit self, house: House) {
+  @drawing = :in_doubt  // It stays so if any step below fails.
   found = @own_file()
   bytes = concat([json.pretty(json.encode(house)), "\n"])
   OwnContents.begin_saving(bytes)
   found.replace_if_unchanged(file_in(@path, "house.json"), bytes)
   OwnContents.settle(bytes)
-  @saved = house
-}
-
-// This looks at the file even if the house hasn't changed, since the file may have.
-pub fn Folder.save_on_quitting(edit self, house: House) {
-  if @own_file().bytes is none { @saved = none }
-  @save(house)
+  @drawing = :holds(house)
 }
 
 // Returns the file's name, as the user would type it.

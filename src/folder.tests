@@ -16,7 +16,7 @@ test "a save isn't taken for somebody else's after a panic puts the folder's sta
 
   folder.save(House { courses: 13 })
   folder.save(House { courses: 14 })
-  expect Folder.open("casa").saved == House { courses: 14 }
+  expect Folder.open("casa").drawing == :holds(House { courses: 14 })
 }
 
 test "a revision is still left alone after the same edit is made here" {
@@ -25,7 +25,7 @@ test "a revision is still left alone after the same edit is made here" {
   // This is another copy of the program.
   with OwnContents = Contents {} { _ = folder_with(House { courses: 13 }) }
   for courses in [13, 14, 12] { expect mine.save(House { courses }) fails Hazard.changed }
-  expect Folder.open("casa").saved == House { courses: 13 }
+  expect Folder.open("casa").drawing == :holds(House { courses: 13 })
 }
 
 test "saving goes on once the folder is put back" {
@@ -35,5 +35,5 @@ test "saving goes on once the folder is put back" {
 
   io.rename("casa-old", "casa")
   folder.save(House { courses: 13 })
-  expect Folder.open("casa").saved == House { courses: 13 }
+  expect Folder.open("casa").drawing == :holds(House { courses: 13 })
 }

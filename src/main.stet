@@ -38,7 +38,8 @@ type State { app: App, folder: Folder, save_failure: Text? = none }
 fn load(path: Setting, first_house: House) -> State {
   {
     opened = Folder.open(path)
-    State { app: App.new(opened.saved else first_house), folder: opened }
+    house = if opened.drawing is :holds(saved) { saved } else { first_house }
+    State { app: App.new(house), folder: opened }
   } catch e {
     reason: LogLine = match e {
       io.Error(error) => "{error}"
@@ -59,7 +60,7 @@ fn save(edit state: State) {
 // A change waits for a timer or the next key, since a panic undoes the whole event that it's in,
 // and a save that goes wrong mustn't take the change with it. Either also retries a failed save.
 fn autosave(edit state: State) {
-  if state.folder.saved == state.app.house { return }
+  if state.folder.has_saved(state.app.house) { return }
   if ui.every("save", save_interval) { save(edit state) }
   if state.save_failure is some(message) { view.warning_line(message) }
 }
