@@ -34,8 +34,8 @@ pub fn lay_out(house: House) -> Layout {
 
 // Returns the blocks of each course of a checked house. They haven't been inspected.
 pub fn Mason.propose(edit self, house: House) -> List<List<Block>> {
-  (junctions, poured) = (house.bonded_junctions(), concrete.propose(house))
-  sites = house.walls.flat_map(wall => sites_of(house, wall, junctions, poured))
+  junctions = house.bonded_junctions()
+  sites = sites_of(house, junctions)
   easy = @easy_turns(sites, junctions.size)
   turns = @bonded_turns(sites, junctions, easy)
   @place_blocks(house, sites, turns)
@@ -81,7 +81,15 @@ fn pours_in(house: House, wall: Wall, poured: [List<Rect>]) -> List<Pour> {
   pours
 }
 
-fn sites_of(house: House, wall: Wall, junctions: [Spot], poured: [List<Rect>]) -> List<Site> {
+fn sites_of(house: House, junctions: [Spot]) -> List<Site> {
+  var indexes = Map<Spot, Int>()
+  for index, spot in junctions { indexes[spot] = index }
+
+  poured = concrete.propose(house)
+  house.walls.flat_map(wall => sites_in(house, wall, indexes, poured))
+}
+
+fn sites_in(house: House, wall: Wall, indexes: Map<Spot, Int>, poured: [List<Rect>]) -> List<Site> {
   (spots, openings) = (house.bonded_junctions_in(wall), house.openings_in(wall))
   pours = pours_in(house, wall, poured)
   house.wall_span(wall).without(house.column_spans(wall)).map(span => {
@@ -94,8 +102,8 @@ fn sites_of(house: House, wall: Wall, junctions: [Spot], poured: [List<Rect>]) -
       pours: pours.filter(pour => span.overlaps(pour.span)),
     }
 
-    indexes = inside.map(spot => Int(junctions.find(spot) else panic("it's one of the house's")))
-    Site { wall, panel, junctions: indexes }
+    junctions = inside.map(spot => indexes.get(spot) else panic("each junction has an index"))
+    Site { wall, panel, junctions }
   })
 }
 
