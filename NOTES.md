@@ -58,8 +58,8 @@
 - Blocks are 40 × 20 cm. Sizes include a 1 cm joint, half at each end. So a 40 block is 39 cm long, and an opening is
   built 1 cm wider than it's drawn. The cut list gives the length to saw.
 - Between two columns, a wall has one pattern of joints for odd courses and one for even courses. They're chosen with
-  the concrete in mind, so `L` or `R` can change the blocks of any course. Openings and concrete only interrupt a
-  pattern, even where that costs a lintel's course a couple of cuts.
+  the openings and the concrete in mind, which then only interrupt them, even where that costs a lintel's course a
+  couple of cuts.
 - Fewer cuts come first, then half-block laps, then fewer pieces. A 5 cm sliver counts as three cuts.
 - Each cut piece uses up one block, and offcuts aren't reused. A future doorway's blocks are delivered with the rest.
 - If walls meet too close together to be bonded, the drawing is kept, but nothing is counted or printed until it's

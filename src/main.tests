@@ -21,6 +21,19 @@ test "a new folder can start from the sample" with scenarios {
   })
 }
 
+test "README.md's first house comes out as it says" with scenarios {
+  on_machine(() => {
+    program = open("casa")
+    press(program, "w400→\r300↓\r400←\r300↑\r\r110→d", "[__][__]///++········///[__]")
+    press(program, "n", "move 10 cm west. Saves 22 cuts")
+    press(program, "\r", "cut         0")
+    press(program, "LH12]R", "1 ring beam")
+    expect screen(program).contains("whole     403") and screen(program).contains("half       13")
+    press(program, "p", "open casa/sheets.html in a browser")
+    quit(program)
+  })
+}
+
 test "p writes the sheets for the house as it is now" with scenarios {
   on_machine(() => {
     program = open("casa")
